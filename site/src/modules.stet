@@ -1,0 +1,57 @@
+// A salvaged battery module, and what the test bench found out about it.
+import time { Date }
+
+// Readings are exact decimals, so a set that sits right on a limit is never lost to rounding.
+pub type AmpHours = Decimal(1)
+pub type Milliohms = Decimal(2)
+
+// These are the ranges that the bench can measure.
+pub type Capacity = AmpHours where 0 <= it <= 200, "Enter 0 to 200 Ah."
+pub type Resistance = Milliohms where 0.01 <= it <= 20, "Enter 0.01 to 20 mΩ."
+
+pub table Model | label: Str   | code: Str | rated: Capacity {
+  kestrel       | "Kestrel 60" | "KE"      | 60.0
+  marlin        | "Marlin 75"  | "MA"      | 75.0
+  oryx          | "Oryx 94"    | "OR"      | 94.0
+  wren          | "Wren 50"    | "WR"      | 50.0
+}
+
+pub table Damage | label: Str {
+  swollen        | "Swollen"
+  cracked        | "Cracked case"
+  corroded       | "Corroded terminals"
+}
+
+pub data Reading { capacity: Capacity, resistance: Resistance }
+
+pub data Module {
+  key id: Int,
+  model: Model,
+  received: Date,
+  shelf: Text,
+  // This is none until the module has been tested.
+  reading: Reading?,
+  damage: Damage? = none,
+}
+
+// A module that's tested and undamaged. Sets are made only of these.
+pub data Candidate {
+  key id: Int,
+  model: Model,
+  received: Date,
+  capacity: Capacity,
+  resistance: Resistance,
+}
+
+pub fn Module.candidate(self) -> Candidate? {
+  claim (result is none) == (@reading is none or @damage is not none)
+
+  if @damage is not none { return none }
+  Reading { capacity, resistance } = try @reading
+  Candidate { id: @id, model: @model, received: @received, capacity, resistance }
+}
+
+// The number on a module's label. Ids count from 0, and labels from 1.
+pub fn serial(model: Model, id: Int) -> Text { "{model.code}-{(id + 1).zero_pad(4)}" }
+
+expect serial(:oryx, 41) == "OR-0042"
