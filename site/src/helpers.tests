@@ -1,5 +1,6 @@
 import time { Date }
-import ./modules { Candidate, Capacity, Resistance }
+import ./modules { AmpHours, Candidate, Capacity, Milliohms, Resistance }
+import ./pool { Pool }
 import ./sets { Order, SetSize, Spreads }
 
 pub const today = Date { year: 2026, month: 1, day: 1 }
@@ -21,3 +22,38 @@ pub fn order_of(size: SetSize) -> Order {
 }
 
 pub fn ids(group: [Candidate]) -> List<Int> { group.map(member => member.id).sorted() }
+
+// Generated modules are crowded onto a small grid, so that they often tie and sit on a limit.
+pub type Step = Int where 0 <= it <= 8
+pub data Spot { across: Step, up: Step, age: Step }
+
+pub fn crowd(spots: [Spot]) -> List<Candidate> {
+  List.filled_by(min(spots.size, 10), id => {
+    spot = spots[id]
+    kestrel(
+      id,
+      AmpHours.units(500 + 2 * spot.across),
+      Milliohms.units(150 + 2 * spot.up),
+      age: spot.age,
+    )
+  })
+}
+
+// Every way to choose some of the candidates, for the slow answers that the search is held to.
+pub fn subsets(candidates: [Candidate]) -> List<List<Candidate>> {
+  var found: List<List<Candidate>> = [[]]
+  for candidate in candidates { found += found.map(group => group + [candidate]) }
+  found
+}
+
+// The share of order_of's spreads that a group uses, in tenths. Up to 10 is a match.
+pub fn tenths_used(group: [Candidate]) -> Int {
+  var most = 0
+  for a in group {
+    for b in group {
+      most = max(most, max((a.capacity - b.capacity).units, (a.resistance - b.resistance).units))
+    }
+  }
+
+  most
+}

@@ -83,3 +83,9 @@ pub fn Extremes.resistance_spread(self) -> Milliohms { @high.resistance - @low.r
 pub fn MatchedSet.average_age(self, today: Date) -> Int {
   @members.sum(member => time.days_between(member.received, today)) / @order.size
 }
+
+pub spec fn are_apart(one: MatchedSet, other: MatchedSet) -> Bool {
+  every a in one.members {
+    every b in other.members { a.id != b.id }
+  }
+}

@@ -1,0 +1,41 @@
+// A window is the allowed spreads, laid over the stock at one place. Any modules that are inside
+// the same window are alike enough to be sold together.
+import ./modules { Candidate, Reading }
+import ./sets { Spreads }
+
+// `corner` has the lowest capacity and the lowest resistance that are inside.
+pub data Window { corner: Reading, spreads: Spreads }
+
+pub fn Window.covers(self, candidate: Candidate) -> Bool {
+  0 <= candidate.capacity - @corner.capacity <= @spreads.capacity
+    and 0 <= candidate.resistance - @corner.resistance <= @spreads.resistance
+}
+
+// The window whose left edge touches one module, and whose bottom edge touches another.
+pub fn window_against(left: Candidate, bottom: Candidate, spreads: Spreads) -> Window {
+  Window { corner: Reading { capacity: left.capacity, resistance: bottom.resistance }, spreads }
+}
+
+// A window can be slid right and then up until each of those edges touches a module, and it loses
+// none on the way. So the search only has to try the places where both edges touch.
+pub fn worth_trying(candidates: [Candidate], spreads: Spreads) -> List<Window> {
+  claim every window in result { window.spreads == spreads }
+  claim every left in candidates {
+    every bottom in candidates {
+      window = window_against(left, bottom, spreads)
+      if window.covers(left) and window.covers(bottom) { result.has(window) }
+    }
+  }
+
+  var found = List<Window>()
+  for left in candidates {
+    for bottom in candidates {
+      window = window_against(left, bottom, spreads)
+      if window.covers(left) and window.covers(bottom) { found.push(window) }
+    }
+  }
+
+  // Ties go to the window that's tried first. In this order, that one always touches the modules
+  // that were picked from it, so holding some other set can't change the pick.
+  found.sorted_by(window => (-window.corner.capacity.units, -window.corner.resistance.units))
+}
