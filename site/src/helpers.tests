@@ -1,5 +1,5 @@
 import time { Date }
-import ./modules { AmpHours, Candidate, Capacity, Milliohms, Resistance }
+import ./modules { AmpHours, Candidate, Capacity, Milliohms, Module, Reading, Resistance }
 import ./pool { Pool }
 import ./sets { Order, SetSize, Spreads }
 
@@ -56,4 +56,15 @@ pub fn tenths_used(group: [Candidate]) -> Int {
   }
 
   most
+}
+
+// A sound Kestrel's test record. A warehouse gives it its id.
+pub fn record(capacity: Capacity, resistance: Resistance, age: Int = 0) -> Module {
+  Module {
+    id: 0,
+    model: :kestrel,
+    received: days_ago(age),
+    shelf: "A-01",
+    reading: Reading { capacity, resistance },
+  }
 }

@@ -1,4 +1,5 @@
 // What a customer asks for, and the sets that answer it.
+import json { Json }
 import time { Date }
 import ./modules { AmpHours, Candidate, Capacity, Milliohms, Model, Reading }
 
@@ -18,7 +19,10 @@ pub fn Order.accepts(self, candidate: Candidate) -> Bool {
 // Code that could build a set that breaks one of these claims is refused by the prover.
 pub type MatchedSet { pub readonly order: Order, pub readonly members: List<Candidate> }
   // It has exactly the requested number of modules, and none is counted twice.
-  claim @members.size == @order.size and @members.all_distinct(member => member.id)
+  claim @members.size == @order.size
+  claim every later in 0..@members.size {
+    every earlier in 0..later { @members[earlier].id != @members[later].id }
+  }
   // They're all of the one model, and none is below the minimum capacity.
   claim every member in @members {
     member.model == @order.model and member.capacity >= @order.minimum
@@ -30,6 +34,8 @@ pub type MatchedSet { pub readonly order: Order, pub readonly members: List<Cand
         and a.resistance - b.resistance <= @order.spreads.resistance
     }
   }
+
+pub MatchedSet is Json
 
 pub fn MatchedSet.new(order: Order, take members: List<Candidate>) -> MatchedSet {
   proved require is_match(order, members)
@@ -84,8 +90,8 @@ pub fn MatchedSet.average_age(self, today: Date) -> Int {
   @members.sum(member => time.days_between(member.received, today)) / @order.size
 }
 
-pub spec fn are_apart(one: MatchedSet, other: MatchedSet) -> Bool {
-  every a in one.members {
-    every b in other.members { a.id != b.id }
-  }
+pub fn MatchedSet.has(self, id: Int) -> Bool { @members.any(member => member.id == id) }
+
+pub fn are_apart(one: MatchedSet, other: MatchedSet) -> Bool {
+  one.members.all(a => other.members.all(b => a.id != b.id))
 }

@@ -1,0 +1,117 @@
+// The stock, and the sets that are held for customers. This is what the page saves.
+import json { Json }
+import time { Date }
+import ./modules { Candidate, Damage, Module, Reading }
+import ./pool { Pool }
+import ./sets { MatchedSet, Order, are_apart }
+
+pub data Hold { key number: Int, customer: Text, since: Date, set: MatchedSet }
+
+pub type Warehouse {
+  pub readonly modules: List<Module>,
+  pub readonly holds: List<Hold>,
+  next_number: Int,
+}
+  // A module's id is its position.
+  claim every position, module in @modules { module.id == position }
+  // No module belongs to two held sets, and no two holds share a number.
+  claim every later in 0..@holds.size {
+    every earlier in 0..later {
+      are_apart(@holds[earlier].set, @holds[later].set)
+        and @holds[earlier].number != @holds[later].number
+    }
+  }
+  // No held module is damaged or untested, and each still has the readings that it was matched on.
+  claim every hold in @holds {
+    every member in hold.set.members { is_sound(@modules, member) }
+  }
+  claim every hold in @holds { hold.number < @next_number }
+
+pub Warehouse is Json
+
+// Whether the records show this module as tested and undamaged, with this model and these readings.
+pub fn is_sound(records: [Module], member: Candidate) -> Bool {
+  record = records.get(member.id) else return false
+  record.damage is none
+    and record.model == member.model
+    and record.reading == Reading { capacity: member.capacity, resistance: member.resistance }
+}
+
+pub fn Warehouse.new(records: [Module]) -> Warehouse {
+  numbered = List.filled_by(records.size, id => Module { ..records[id], id })
+  Warehouse { modules: numbered, holds: [], next_number: 1 }
+}
+
+pub fn Warehouse.is_held(self, id: Int) -> Bool { @holds.any(hold => hold.set.has(id)) }
+
+pub fn Warehouse.hold_of(self, id: Int) -> Hold? { @holds.first_where(hold => hold.set.has(id)) }
+
+// The modules that could go into a new set for this order.
+pub fn Warehouse.pool(self, order: Order) -> Pool {
+  claim result.order == order
+  claim every candidate in result.candidates {
+    is_sound(@modules, candidate) and not @is_held(candidate.id)
+  }
+
+  // Nothing that could be sold is left out.
+  claim every module in @modules {
+    if module.candidate() is some(candidate)
+        and order.accepts(candidate)
+        and not @is_held(module.id) {
+      result.candidates.has(candidate)
+    }
+  }
+
+  var free = List<Candidate>()
+  for module in @modules {
+    candidate = module.candidate() else continue
+    if order.accepts(candidate) and not @is_held(module.id) { free.push(candidate) }
+  }
+
+  Pool(order, free)
+}
+
+// Returns false if the set is out of date, as when another tab has just held one of its modules.
+pub fn Warehouse.hold(edit self, set: MatchedSet, customer: Str, since: Date) -> Bool {
+  claim result
+    == every member in set.members { is_sound(@modules, member) and not old @is_held(member.id) }
+  claim if result {
+    @holds == old @holds + [Hold { number: old @next_number, customer, since, set }]
+  } else {
+    @holds == old @holds
+  }
+
+  claim @modules == old @modules
+
+  if set.members.any(member => @is_held(member.id) or not is_sound(@modules, member)) {
+    return false
+  }
+
+  @holds.push(Hold { number: @next_number, customer, since, set })
+  @next_number += 1
+  true
+}
+
+pub fn Warehouse.release(edit self, number: Int) {
+  claim @holds == (old @holds).filter(hold => hold.number != number)
+  claim @modules == old @modules
+
+  @holds.retain(hold => hold.number != number)
+}
+
+// Returns false for a held module, whose record is what a customer has been promised.
+pub fn Warehouse.record_test(edit self, id: Int, reading: Reading?, damage: Damage?) -> Bool {
+  claim result == (0 <= id < @modules.size and not old @is_held(id))
+  claim if result {
+    @modules == (old @modules).with_item_at(id, Module { ..old @modules[id], reading, damage })
+  } else {
+    @modules == old @modules
+  }
+
+  claim @holds == old @holds
+
+  if not (0 <= id < @modules.size) or @is_held(id) { return false }
+  @modules[id].reading = reading
+  @modules[id].damage = damage
+  true
+}

@@ -1,0 +1,61 @@
+import ./helpers { ids, order_of, record, today }
+
+const good = record(50.0, 1.5)
+
+fn first_set(stock: Warehouse) -> MatchedSet {
+  stock.pool(order_of(2)).best_set(:tightest) else panic("there's a set")
+}
+
+test "damaged, untested, weak and other models' modules stay out of the pool" {
+  stock = Warehouse([
+    Module { ..good, damage: :swollen },
+    good,
+    Module { ..good, reading: none },
+    Module { ..good, model: :wren },
+    record(41.9, 1.5),
+  ])
+  expect ids(stock.pool(order_of(2)).candidates) == [1]
+}
+
+test "a set is held once, and its modules come back when it's released" {
+  var stock = Warehouse([good, good, good])
+  set = first_set(stock)
+  expect stock.hold(set, "Ada", today)
+  expect not stock.hold(set, "Ben", today)
+  expect ids(stock.pool(order_of(2)).candidates) == [2]
+  stock.release(1)
+  expect ids(stock.pool(order_of(2)).candidates) == [0, 1, 2]
+}
+
+test "releasing a hold twice doesn't release the next customer's" {
+  var stock = Warehouse([good, good])
+  expect stock.hold(first_set(stock), "Ada", today)
+  stock.release(1)
+  expect stock.hold(first_set(stock), "Ben", today)
+  stock.release(1)
+  expect stock.hold_of(0)?.customer == "Ben"
+}
+
+test "a set can't be held once a member has been damaged or has tested differently" {
+  var stock = Warehouse([good, good])
+  set = first_set(stock)
+  changed =
+    each(Module { ..good, damage: :cracked }, Module { ..good, reading: none }, record(45.0, 1.5))
+  expect stock.record_test(1, changed.reading, changed.damage)
+  expect not stock.hold(set, "Ada", today)
+}
+
+test "a held module's record can't be changed" {
+  var stock = Warehouse([good, good])
+  expect stock.hold(first_set(stock), "Ada", today)
+  expect not stock.record_test(1, good.reading, :swollen)
+}
+
+test "saved stock reads back, unless it breaks a rule" {
+  var stock = Warehouse([good, good])
+  expect stock.hold(first_set(stock), "Ada", today)
+  saved = json.encode(stock)
+  expect json.try_decode<Warehouse>(saved) == stock
+  expect json.try_decode<Warehouse>(saved.replace(`"size":2`, `"size":3`)) is none
+  expect json.try_decode<Warehouse>(saved.replace(`"shelf"`, `"damage":"swollen","shelf"`)) is none
+}
