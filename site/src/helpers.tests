@@ -1,9 +1,9 @@
 import time { Date }
 import ./modules { AmpHours, Candidate, Capacity, Milliohms, Module, Reading, Resistance }
-import ./pool { Pool }
 import ./sets { Order, SetSize, Spreads }
 
-pub const today = Date { year: 2026, month: 1, day: 1 }
+// This is the day on which a page test's clock starts.
+pub const today = Date { year: 2027, month: 3, day: 1 }
 
 pub fn days_ago(days: Int) -> Date { today.plus_days(-days) else panic("that's a date") }
 

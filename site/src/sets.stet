@@ -20,6 +20,7 @@ pub fn Order.accepts(self, candidate: Candidate) -> Bool {
 pub type MatchedSet { pub readonly order: Order, pub readonly members: List<Candidate> }
   // It has exactly the requested number of modules, and none is counted twice.
   claim @members.size == @order.size
+  // allow(slow-guard): A set has at most 48 members.
   claim every later in 0..@members.size {
     every earlier in 0..later { @members[earlier].id != @members[later].id }
   }
@@ -28,6 +29,7 @@ pub type MatchedSet { pub readonly order: Order, pub readonly members: List<Cand
     member.model == @order.model and member.capacity >= @order.minimum
   }
   // No two of them differ by more than either spread, so its extremes don't.
+  // allow(slow-guard): A set has at most 48 members.
   claim every a in @members {
     every b in @members {
       a.capacity - b.capacity <= @order.spreads.capacity

@@ -15,6 +15,7 @@ pub type Warehouse {
   // A module's id is its position.
   claim every position, module in @modules { module.id == position }
   // No module belongs to two held sets, and no two holds share a number.
+  // allow(slow-guard): The stock is a few hundred modules, and each hold takes at least two.
   claim every later in 0..@holds.size {
     every earlier in 0..later {
       are_apart(@holds[earlier].set, @holds[later].set)

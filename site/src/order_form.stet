@@ -1,0 +1,150 @@
+// Where the clerk enters what the customer wants.
+import ./desk
+import ./modules { Model }
+
+pub view OrderForm() {
+  <section class="card order" aria-label="Order">
+    <fieldset class="models">
+      <legend>"Model"</legend>
+      for model in Model.all { <ModelChoice model={model}/> }
+    </fieldset>
+    <SizeLimit/>
+    <MinimumLimit key={desk.order.model}/>
+    <SpreadLimits/>
+  </section>
+}
+
+view ModelChoice(model: Model) {
+  live count = desk.set_count(model, desk.priority)
+
+  <label class="model">
+    <input
+      type="radio"
+      name="model"
+      checked={desk.order.model == model}
+      on.change={desk.choose_model(model)}
+    />
+    <span class="name">{model.label}</span>
+    <span class="count" class.none={@count == 0}>{@count.with_noun("set", "sets")}</span>
+  </label>
+}
+
+view SizeLimit() {
+  <Limit label="Modules in a set">
+    view field(label) {
+      <input
+        inputmode="decimal"
+        aria-label={label}
+        value={desk.order.size}
+        on.change={desk.set_size(value)}
+      />
+    }
+    view slider(label) {
+      <input
+        type="range"
+        aria-label={label}
+        min="2"
+        max="48"
+        step="1"
+        value={desk.order.size}
+        on.input={desk.set_size(value)}
+      />
+    }
+  </Limit>
+}
+
+view MinimumLimit() {
+  rated = desk.order.model.rated
+  percent = desk.order.minimum.units * 100 / rated.units
+
+  <Limit
+    label="Minimum capacity"
+    unit="Ah"
+    hint="{percent}% of the {rated} Ah that it held when new"
+  >
+    view field(label) {
+      <input
+        inputmode="decimal"
+        aria-label={label}
+        value={desk.order.minimum}
+        on.change={desk.set_minimum(value)}
+      />
+    }
+    view slider(label) {
+      <input
+        type="range"
+        aria-label={label}
+        min="0"
+        max="{rated}"
+        step="0.1"
+        value={desk.order.minimum}
+        on.input={desk.set_minimum(value)}
+      />
+    }
+  </Limit>
+}
+
+view SpreadLimits() {
+  <Limit label="Capacity spread" unit="Ah">
+    view field(label) {
+      <input
+        inputmode="decimal"
+        aria-label={label}
+        value={desk.order.spreads.capacity}
+        on.change={desk.set_capacity_spread(value)}
+      />
+    }
+    view slider(label) {
+      <input
+        type="range"
+        aria-label={label}
+        min="0.1"
+        max="5"
+        step="0.1"
+        value={desk.order.spreads.capacity}
+        on.input={desk.set_capacity_spread(value)}
+      />
+    }
+  </Limit>
+  <Limit
+    label="Resistance spread"
+    unit="mΩ"
+    hint="A spread is the gap allowed between a set's highest reading and its lowest."
+  >
+    view field(label) {
+      <input
+        inputmode="decimal"
+        aria-label={label}
+        value={desk.order.spreads.resistance}
+        on.change={desk.set_resistance_spread(value)}
+      />
+    }
+    view slider(label) {
+      <input
+        type="range"
+        aria-label={label}
+        min="0.01"
+        max="0.5"
+        step="0.01"
+        value={desk.order.spreads.resistance}
+        on.input={desk.set_resistance_spread(value)}
+      />
+    }
+  </Limit>
+}
+
+// A number that can be typed exactly, or slid to watch the results change. The caller draws both
+// inputs, since it's the type of an input's value that decides which entries it takes.
+view Limit(label: Text, field: view(Text), slider: view(Text), unit: Str = "", hint: Str = "") {
+  <div class="limit">
+    <label>
+      <span>{label}</span>
+      <span class="input">
+        field(label)
+        {unit}
+      </span>
+    </label>
+    slider("{label} slider")
+    if not hint.is_empty() { <small class="muted">{hint}</small> }
+  </div>
+}

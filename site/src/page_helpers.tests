@@ -1,0 +1,48 @@
+import json
+import test_tabs { BrowserTab, css, open_blank_tab }
+import ./helpers { record }
+import ./modules { Module }
+import ./warehouse { Warehouse }
+
+// In sets of three, within 1 Ah and 0.1 mΩ, this stock can be worked out by hand.
+pub const small_stock: List<Module> = [
+  // KE-0001 to KE-0003 are tight and new.
+  record(50.0, 1.50, age: 10),
+  record(50.1, 1.53, age: 20),
+  record(50.2, 1.51, age: 60),
+  // KE-0004 to KE-0006 are loose and old.
+  record(45.0, 1.80, age: 300),
+  record(45.5, 1.85, age: 300),
+  record(46.0, 1.82, age: 330),
+  // KE-0007 and KE-0008 are one short, and KE-0009 is just out of their reach.
+  record(54.0, 1.30, age: 5),
+  record(54.2, 1.32, age: 5),
+  record(55.4, 1.31, age: 5),
+  // Each of these would fill that gap, if it weren't damaged, untested or another model.
+  Module { ..record(54.1, 1.31), damage: :swollen },
+  Module { ..record(54.1, 1.31), reading: none },
+  Module { ..record(54.1, 1.31), model: :marlin },
+  // KE-0013 is below the usual minimum of 42 Ah.
+  record(41.0, 2.00),
+]
+
+pub fn enter(tab: BrowserTab, field: Str, text: Str) {
+  tab.type(field, text)
+  tab.press("enter")
+}
+
+pub fn ask_for_threes(tab: BrowserTab) {
+  enter(tab, "Modules in a set", "3")
+  enter(tab, "Capacity spread", "1")
+  enter(tab, "Resistance spread", "0.1")
+}
+
+pub fn open_small_stock() -> BrowserTab {
+  tab = open_blank_tab()
+  tab.store(:local, "warehouse", json.encode(Warehouse(small_stock)))
+  tab.visit("/")
+  ask_for_threes(tab)
+  tab
+}
+
+pub fn headline(tab: BrowserTab) -> Text { tab.texts(css(".headline")).join("") }

@@ -1,0 +1,30 @@
+import ./desk
+import ./order_form { OrderForm }
+import ./set_list { SetList }
+
+pub view SearchScreen() {
+  <div class="bench">
+    <OrderForm/>
+    <div class="middle">
+      <section class="card overview">
+        <Headline/>
+      </section>
+    </div>
+    <div class="ranked"><SetList/></div>
+  </div>
+}
+
+view Headline() {
+  count = desk.plan.sets.size
+  qualifying = desk.pool.candidates.size.with_noun("module qualifies", "modules qualify")
+
+  <hgroup role="status">
+    <h2 class="headline">
+      <strong class.none={count == 0}>{count.with_noun("full set", "full sets")}</strong>
+      " of {desk.order.size} × {desk.order.model.label}"
+    </h2>
+    <p class="tally">
+      "{qualifying}: {count * desk.order.size} in sets, and {desk.plan.spare.candidates.size} left over."
+    </p>
+  </hgroup>
+}
