@@ -1,8 +1,8 @@
-// The modules that a search may draw on, and the best set among them.
+// The modules that a search may draw on.
 import ./modules { Candidate }
 import ./ranking { Priority }
-import ./sets { MatchedSet, Order, is_match }
-import ./windows { Window, window_against }
+import ./sets { MatchedSet, Order }
+import ./windows { Window }
 
 pub type Pool { pub readonly order: Order, pub readonly candidates: List<Candidate> }
   claim @candidates.all_distinct(candidate => candidate.id)
@@ -16,15 +16,12 @@ pub fn Pool.new(order: Order, stock: [Candidate]) -> Pool {
   Pool { order, candidates: stock.filter(candidate => order.accepts(candidate)) }
 }
 
-pub spec fn Pool.has_all(self, group: [Candidate]) -> Bool {
-  every member in group { @candidates.has(member) }
+pub spec fn Pool.can_make(self, set: MatchedSet) -> Bool {
+  set.order == @order and every member in set.members { @candidates.has(member) }
 }
 
-// No choice of modules from the pool would fill its order.
-pub spec fn Pool.is_exhausted(self) -> Bool {
-  every set: MatchedSet {
-    if set.order == @order { not @has_all(set.members) }
-  }
+pub spec fn Pool.has_no_set_in(self, window: Window) -> Bool {
+  every set: MatchedSet { not (@can_make(set) and window.covers_all(set.members)) }
 }
 
 pub fn Pool.without(self, group: [Candidate]) -> Pool {
@@ -44,29 +41,13 @@ pub fn Pool.inside(self, window: Window) -> List<Candidate> {
   @candidates.filter(candidate => window.covers(candidate))
 }
 
-fn Pool.best_inside(self, window: Window, priority: Priority) -> MatchedSet? {
+pub fn Pool.best_inside(self, window: Window, priority: Priority) -> MatchedSet? {
   proved require window.spreads == @order.spreads
-  claim (result is none) == (@inside(window).size < @order.size)
-  claim if result is some(set) { set.order == @order and @has_all(set.members) }
+  claim if result is some(set) { @can_make(set) } else { @has_no_set_in(window) }
 
   var group = @inside(window)
   if group.size < @order.size { return none }
   group.sort_by(candidate => priority.module_cost(window, candidate))
   group.truncate(@order.size)
   MatchedSet(@order, group)
-}
-
-// Slides the window across the pool, and keeps the best set that it sees.
-pub fn Pool.best_set(self, priority: Priority) -> MatchedSet? {
-  claim if result is some(set) { set.order == @order and @has_all(set.members) }
-  claim if result is none { @is_exhausted() }
-
-  var best: MatchedSet? = none, best_cost = 0
-  for window in windows.worth_trying(@candidates, @order.spreads) {
-    set = @best_inside(window, priority) else continue
-    cost = priority.set_cost(window, set.members)
-    if best is none or cost < best_cost { (best, best_cost) = (set, cost) }
-  }
-
-  best
 }

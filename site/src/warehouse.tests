@@ -1,10 +1,9 @@
 import ./helpers { ids, order_of, record, today }
+import ./search { search }
 
 const good = record(50.0, 1.5)
 
-fn first_set(stock: Warehouse) -> MatchedSet {
-  stock.pool(order_of(2)).best_set(:tightest) else panic("there's a set")
-}
+fn first_set(stock: Warehouse) -> MatchedSet { search(stock.pool(order_of(2)), :tightest).sets[0] }
 
 test "damaged, untested, weak and other models' modules stay out of the pool" {
   stock = Warehouse([

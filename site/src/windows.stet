@@ -11,6 +11,10 @@ pub fn Window.covers(self, candidate: Candidate) -> Bool {
     and 0 <= candidate.resistance - @corner.resistance <= @spreads.resistance
 }
 
+pub spec fn Window.covers_all(self, group: [Candidate]) -> Bool {
+  every member in group { @covers(member) }
+}
+
 // The window whose left edge touches one module, and whose bottom edge touches another.
 pub fn window_against(left: Candidate, bottom: Candidate, spreads: Spreads) -> Window {
   Window { corner: Reading { capacity: left.capacity, resistance: bottom.resistance }, spreads }
