@@ -14,6 +14,12 @@ pub data NearMiss { window: Window, members: List<Candidate>, needed: Int }
 // The fullest groups come first, and share no modules. The first is listed however small it is, to
 // show how far off the order is, and the others only if they're at least half full.
 pub fn find(plan: Plan) -> List<NearMiss> {
+  claim every miss in result {
+    miss.members.size + miss.needed == plan.spare.order.size
+      and miss.window.spreads == plan.spare.order.spreads
+      and miss.window.covers_all(miss.members)
+  }
+
   var misses = List<NearMiss>(), spare = plan.spare
   for _ in 0..most_listed {
     window = fullest_window(spare) else break
@@ -28,8 +34,7 @@ pub fn find(plan: Plan) -> List<NearMiss> {
 }
 
 fn fullest_window(pool: Pool) -> Window? {
-  places = windows.worth_trying(pool.candidates, pool.order.spreads)
-  places.max_by(window => pool.candidates.count(candidate => window.covers(candidate)))
+  pool.places().max_by(window => pool.candidates.count(candidate => window.covers(candidate)))
 }
 
 // Wider spreads, and the number of sets that a search finds with them.
@@ -50,7 +55,7 @@ fn NearMiss.spreads_to_fill(self, spare: Pool) -> Spreads? {
   var group = @members
   for _ in 0..@needed {
     others = spare.without(group).candidates
-    nearest = try others.min_by(other => stretch(group + [other], allowed))
+    nearest = try others.min_by(other => stretch(copy group + [other], allowed))
     group.push(nearest)
   }
 

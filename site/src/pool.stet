@@ -37,6 +37,34 @@ pub fn Pool.without(self, group: [Candidate]) -> Pool {
   }
 }
 
+// Every set that the pool can make is inside one of these windows.
+pub fn Pool.places(self) -> List<Window> {
+  claim every window in result { window.spreads == @order.spreads }
+  claim every set: MatchedSet {
+    if @can_make(set) {
+      any window in result { window.covers_all(set.members) }
+    }
+  } by {
+    has_edges(set.members)
+  }
+
+  windows.worth_trying(@candidates, @order.spreads)
+}
+
+// Some module is furthest left, and some module is lowest.
+proof fn has_edges(group: [Candidate]) {
+  require group.size > 0
+  claim any left in group {
+    every member in group { left.capacity <= member.capacity }
+  }
+
+  claim any bottom in group {
+    every member in group { bottom.resistance <= member.resistance }
+  }
+
+  if group.size > 1 { has_edges(group[1..]) }
+}
+
 pub fn Pool.inside(self, window: Window) -> List<Candidate> {
   @candidates.filter(candidate => window.covers(candidate))
 }
@@ -46,8 +74,25 @@ pub fn Pool.best_inside(self, window: Window, priority: Priority) -> MatchedSet?
   claim if result is some(set) { @can_make(set) } else { @has_no_set_in(window) }
 
   var group = @inside(window)
-  if group.size < @order.size { return none }
+  if group.size < @order.size {
+    prove every set: MatchedSet { not (@can_make(set) and window.covers_all(set.members)) } by {
+      fits_inside(self, window, set)
+    }
+
+    return none
+  }
+
   group.sort_by(candidate => priority.module_cost(window, candidate))
   group.truncate(@order.size)
   MatchedSet(@order, group)
+}
+
+// A window that covers a set has at least as many modules as the set does.
+proof fn fits_inside(pool: Pool, window: Window, set: MatchedSet) {
+  spec inside = pool.candidates.filter(candidate => window.covers(candidate))
+  claim if pool.can_make(set) and window.covers_all(set.members) {
+    set.members.size <= inside.size
+  } by {
+    pigeonhole(set.members, member => member, inside)
+  }
 }

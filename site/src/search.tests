@@ -1,5 +1,4 @@
 import ./helpers { Spot, crowd, ids, kestrel, order_of, subsets, tenths_used }
-import ./modules { Candidate }
 import ./sets { Order, Spreads }
 
 fn found(order: Order, stock: [Candidate], priority: Priority) -> List<List<Int>> {

@@ -1,0 +1,67 @@
+// The harms that must never come to a customer, from the test records through to what's offered or
+// held. They're worded without the helpers that the search and the warehouse decide by.
+import ./modules { Module }
+import ./ranking { Priority }
+import ./search { search }
+import ./sets { MatchedSet, Order }
+import ./warehouse { Warehouse }
+
+// Someone who looked up any two of the set's modules in the records would find no fault.
+spec fn passes_inspection(records: [Module], set: MatchedSet, order: Order) -> Bool {
+  set.members.size == order.size and every a in set.members {
+    every b in set.members {
+      records.get(a.id) is some(one)
+        and records.get(b.id) is some(other)
+        and go_together(one, other, order)
+    }
+  }
+}
+
+spec fn go_together(one: Module, other: Module, order: Order) -> Bool {
+  one.model == order.model
+    and one.damage is none
+    and one.reading is some(first)
+    and other.reading is some(second)
+    and first.capacity >= order.minimum
+    and first.capacity - second.capacity <= order.spreads.capacity
+    and first.resistance - second.resistance <= order.spreads.resistance
+}
+
+pub proof fn no_bad_set_is_offered(stock: Warehouse, order: Order, priority: Priority) {
+  claim if stock.pool(order) returns pool {
+    if search(pool, priority) returns plan {
+      every set in plan.sets { passes_inspection(stock.modules, set, order) }
+    }
+  }
+}
+
+pub proof fn no_held_module_is_offered(
+  stock: Warehouse,
+  order: Order,
+  priority: Priority,
+  id: Int,
+) {
+  require any hold in stock.holds {
+    any member in hold.set.members { member.id == id }
+  }
+
+  claim if stock.pool(order) returns pool {
+    if search(pool, priority) returns plan {
+      every set in plan.sets {
+        every member in set.members { member.id != id }
+      }
+    }
+  }
+}
+
+pub proof fn no_bad_set_is_held(stock: Warehouse) {
+  claim every hold in stock.holds { passes_inspection(stock.modules, hold.set, hold.set.order) }
+}
+
+pub proof fn no_module_is_promised_twice(stock: Warehouse) {
+  claim every i, one in stock.holds {
+    every j, other in stock.holds {
+      i == j or one.set.members.all(a => other.set.members.all(b => a.id != b.id))
+    }
+  }
+}
