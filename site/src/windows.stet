@@ -1,10 +1,13 @@
 // A window is the allowed spreads, laid over the stock at one place. Any modules that are inside
 // the same window are alike enough to be sold together.
-import ./modules { Candidate, Reading }
+import ./modules { AmpHours, Candidate, Milliohms, Reading }
 import ./sets { Spreads }
 
 // `corner` has the lowest capacity and the lowest resistance that are inside.
 pub data Window { corner: Reading, spreads: Spreads }
+
+pub fn Window.highest_capacity(self) -> AmpHours { @corner.capacity + @spreads.capacity }
+pub fn Window.highest_resistance(self) -> Milliohms { @corner.resistance + @spreads.resistance }
 
 pub fn Window.covers(self, candidate: Candidate) -> Bool {
   0 <= candidate.capacity - @corner.capacity <= @spreads.capacity
