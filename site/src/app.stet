@@ -1,4 +1,5 @@
 import icons { Icon }
+import widgets/tooltips
 import ./search_screen { SearchScreen }
 
 view Page() {
@@ -8,5 +9,6 @@ view Page() {
       <p class="muted wide-only">"Salvaged battery modules, alike enough to sell together"</p>
     </header>
     <main><SearchScreen/></main>
+    <tooltips.Tooltips/>
   </div>
 }

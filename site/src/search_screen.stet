@@ -1,6 +1,7 @@
 import ./desk
 import ./order_form { OrderForm }
 import ./set_list { SetList }
+import ./stock_map { StockMap }
 
 pub view SearchScreen() {
   <div class="bench">
@@ -8,6 +9,7 @@ pub view SearchScreen() {
     <div class="middle">
       <section class="card overview">
         <Headline/>
+        <StockMap/>
       </section>
     </div>
     <div class="ranked"><SetList/></div>

@@ -4,5 +4,6 @@
 ol { position: relative; display: grid; grid-template-columns: repeat(auto-fill, minmax(17rem, 1fr)); gap: 0.5rem; margin: 0; padding: 0; list-style: none; overflow-y: auto }
 
 .set { display: grid; gap: 0.4rem; margin: 0; padding: 0.7rem 0.8rem }
+.set.lit { border-color: var(--tint) }
 .set header { display: grid; grid-template-columns: auto 1fr auto; align-items: start; gap: 0.65rem }
 .rank { display: grid; place-content: center; width: 1.9rem; height: 1.9rem; margin: 0; border-radius: 50%; background: var(--tint); color: var(--card) }

@@ -1,6 +1,7 @@
 // The sets that the search found, in the order of the chosen ranking.
 import ./desk
 import ./group_parts { SpreadGauges, hue }
+import ./groups
 import ./ranking { Priority }
 import ./sets { MatchedSet }
 import ./store
@@ -41,7 +42,13 @@ view RankingChoice(priority: Priority) {
 }
 
 view SetCard(rank: Int, set: MatchedSet) {
-  <li class="card set tinted" style.--hue={hue(rank)}>
+  <li
+    class="card set tinted"
+    class.lit={groups.is_lit("{rank}")}
+    style.--hue={hue(rank)}
+    on.pointerenter={groups.light("{rank}")}
+    on.pointerleave={groups.dim()}
+  >
     <header>
       <h3 class="rank"><span class="sr-only">"Set "</span>{rank}</h3>
       <div>

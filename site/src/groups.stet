@@ -1,0 +1,35 @@
+// The groups that the map outlines, and the one that the clerk is pointing at.
+import ./desk
+import ./group_parts { hue }
+import ./modules { Candidate }
+import ./sets { extremes }
+import ./windows { Window }
+
+pub data Group {
+  key label: Text,
+  hue: Int,
+  is_full: Bool,
+  members: List<Candidate>,
+  window: Window,
+}
+
+var pointed_at: Text? = none
+
+pub live all = List.filled_by(desk.plan.sets.size, set_group)
+pub live lit = @all.first_where(group => group.label == @pointed_at)
+
+fn set_group(position: Int) -> Group {
+  set = desk.plan.sets[position]
+  window = Window { corner: extremes(set.members).low, spreads: set.order.spreads }
+  Group {
+    label: "{position + 1}",
+    hue: hue(position + 1),
+    is_full: true,
+    members: set.members,
+    window,
+  }
+}
+
+pub fn light(label: Str) { @pointed_at = label }
+pub fn dim() { @pointed_at = none }
+pub fn is_lit(label: Str) -> Bool { @lit?.label == label }

@@ -1,0 +1,168 @@
+// A scatter plot of one model's tested modules, with an outline round each group.
+import ./chart { Chart, Point }
+import ./desk
+import ./groups { Group }
+import ./modules { AmpHours, Milliohms, Module, Reading, serial }
+import ./store
+import ./windows
+
+table Mark | label: Str {
+  in_set   | "In a set"
+  spare    | "Left over"
+  weak     | "Below minimum"
+  held     | "Held"
+  damaged  | "Damaged"
+}
+
+live records = store.stock.modules.filter(module => module.model == desk.order.model)
+live scale = Chart(@records.filter_map(module => module.reading))
+
+pub view StockMap() {
+  <figure>
+    <span class="axis-title up">"Internal resistance, mΩ"</span>
+    <Plot/>
+    <span class="axis-title across">"Capacity, Ah"</span>
+    <Legend/>
+  </figure>
+}
+
+view Plot() {
+  var pointer: Point? = none
+
+  <div
+    class="plot"
+    class.has-lit={groups.lit is not none}
+    on.pointermove={@pointer = Point {
+      x: event.x * 100.0 / event.width,
+      y: event.y * 100.0 / event.height,
+    }}
+    on.pointerleave={@pointer = none}
+  >
+    <Ticks/>
+    <svg role="img" aria-label="Each tested module, by capacity and internal resistance">
+      <rect
+        class="too-weak"
+        width="{@scale.across.percent(desk.order.minimum.units).clamp(0.0, 100.0)}%"
+        height="100%"
+      />
+      <svg viewBox="0 0 100 100" preserveAspectRatio="none">
+        for group in groups.all { <Outline group={group}/> }
+      </svg>
+      for module in @records { <Dot module={module}/> }
+    </svg>
+    if groups.lit is some(group) {
+      <WindowFrame window={group.window} caption=""/>
+    } else if @pointer is some(center)
+        and @scale.window_around(center, desk.order.spreads) is some(window) {
+      <WindowFrame window={window} caption="{desk.pool.inside(window).size} usable here"/>
+    }
+    for group in groups.all { <Flag group={group}/> }
+  </div>
+}
+
+view Ticks() {
+  for units in @scale.across.ticks() {
+    <div class="tick across" aria-hidden="true" style.left="{@scale.across.percent(units)}%">
+      <span>"{AmpHours.units(units)}"</span>
+    </div>
+  }
+  for units in @scale.up.ticks() {
+    <div class="tick up" aria-hidden="true" style.bottom="{@scale.up.percent(units)}%">
+      <span>"{Milliohms.units(units)}"</span>
+    </div>
+  }
+}
+
+view Outline(group: Group) {
+  corners = @scale.outline(group.members).map(corner => "{corner.x},{corner.y}")
+
+  <polygon
+    class="outline tinted"
+    class.short={not group.is_full}
+    class.lit={groups.is_lit(group.label)}
+    style.--hue={group.hue}
+    points={corners.join(" ")}
+  />
+}
+
+view Flag(group: Group) {
+  summit = @scale.summit(group.members)
+
+  <span
+    class="flag tinted"
+    class.short={not group.is_full}
+    class.lit={groups.is_lit(group.label)}
+    aria-hidden="true"
+    style.--hue={group.hue}
+    style.left="{summit.x}%"
+    style.top="{summit.y}%"
+    on.pointerenter={groups.light(group.label)}
+    on.pointerleave={groups.dim()}
+  >
+    {group.label}
+  </span>
+}
+
+view WindowFrame(window: windows.Window, caption: Str) {
+  area = @scale.area(window)
+
+  <div class="clip">
+    <div
+      class="window"
+      style.left="{area.left}%"
+      style.top="{area.top}%"
+      style.width="{area.width}%"
+      style.height="{area.height}%"
+    >
+      if not caption.is_empty() { <span class.below={area.top < 8.0}>{caption}</span> }
+    </div>
+  </div>
+}
+
+fn mark_for(module: Module, reading: Reading, group: Group?) -> Mark {
+  if module.damage is not none { return :damaged }
+  if store.stock.is_held(module.id) { return :held }
+  if reading.capacity < desk.order.minimum { return :weak }
+  if group?.is_full == true { :in_set } else { :spare }
+}
+
+view Dot(module: Module) {
+  live group = groups.all.first_where(it => it.members.any(member => member.id == module.id))
+
+  reading = module.reading else return
+  mark = mark_for(module, reading, @group)
+  point = @scale.point(reading.capacity, reading.resistance)
+
+  <svg
+    class="dot"
+    class.tinted={@group is not none}
+    class.lit={groups.is_lit(@group?.label else "")}
+    style.--hue={@group?.hue else 0}
+    x="{point.x}%"
+    y="{point.y}%"
+    data-tip="{serial(module.model, module.id)} · {reading.capacity} Ah · {reading.resistance} mΩ · {mark.label}"
+  >
+    <Shape mark={mark}/>
+  </svg>
+}
+
+view Shape(mark: Mark) {
+  match mark {
+    :damaged => <path class="damaged" d="M-3 -3L3 3M-3 3L3 -3"/>
+    :held => <rect class="held" x="-3" y="-3" width="6" height="6"/>
+    else => <circle class={mark.name} r="3.3"/>
+  }
+}
+
+view Legend() {
+  <figcaption>
+    for mark in Mark.all {
+      <span>
+        <svg viewBox="-5 -5 10 10" aria-hidden="true"><Shape mark={mark}/></svg>{mark.label}
+      </span>
+    }
+    <span class="untested">
+      "{@records.count(module => module.reading is none)} untested, not shown"
+    </span>
+  </figcaption>
+}

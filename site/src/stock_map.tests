@@ -1,0 +1,49 @@
+import test_tabs { BrowserTab, css }
+import ./page_helpers { open_small_stock }
+
+with test_tabs
+
+fn dot(label: Str) -> Text { css(".dot[data-tip^={label}] > *") }
+
+fn center(tab: BrowserTab, target: Str) -> Point {
+  (box, plot) = (tab.bounding_box(target), tab.bounding_box(css(".plot")))
+  Point { x: box.x + box.width / 2.0 - plot.x, y: box.y + box.height / 2.0 - plot.y }
+}
+
+fn is_near(one: F64, other: F64) -> Bool { (one - other).abs() < 1.5 }
+
+test "each tested module of the model has the mark that fits it" {
+  tab = open_small_stock()
+  expect Mark.all.map(mark => tab.count(css(".dot .{mark.name}"))) == [6, 3, 1, 0, 1]
+  expect tab.texts(css(".untested")) == ["1 untested, not shown"]
+  expect tab.attribute(css("[data-tip^=KE-0010]"), "data-tip")
+    == "KE-0010 · 54.1 Ah · 1.31 mΩ · Damaged"
+}
+
+test "a module is drawn where the axes say that its readings are" {
+  tab = open_small_stock()
+  drawn = center(tab, dot("KE-0001"))
+  expect is_near(drawn.x, center(tab, css(".tick.across", text: "50.0")).x)
+  expect is_near(drawn.y, center(tab, css(".tick.up", text: "1.50")).y)
+  shaded = tab.bounding_box(css(".too-weak")).width
+  expect is_near(shaded, center(tab, css(".tick.across", text: "42.0")).x)
+}
+
+test "pointing at a set lights its modules, inside a window the size of the spreads" {
+  tab = open_small_stock()
+  tab.hover(css(".set:last-child"))
+  expect tab.count(css(".dot.lit")) == 3 and tab.count(css(".lit[data-tip^=KE-0004]")) == 1
+
+  // KE-0005 is half of each spread away from the set's lowest readings.
+  (window, middle) = (center(tab, css(".window")), center(tab, dot("KE-0005")))
+  expect is_near(window.x, middle.x) and is_near(window.y, middle.y)
+  tab.hover(css("h1"))
+  expect tab.count(css(".dot.lit")) == 0 and tab.count(css(".window")) == 0
+}
+
+test "the window follows the pointer, and doesn't count a damaged module" {
+  tab = open_small_stock()
+  damaged = center(tab, dot("KE-0010"))
+  tab.point_at(css(".plot"), damaged.x, damaged.y)
+  expect tab.texts(css(".window")) == ["2 usable here"]
+}
