@@ -4,7 +4,7 @@
 
 :root { --radius: 10px }
 
-body { background: var(--sidebar); font-variant-numeric: tabular-nums }
+html, body { background: var(--sidebar); font-variant-numeric: tabular-nums }
 
 h2 { font-size: 1.05rem }
 h3 { font-size: 0.95rem }

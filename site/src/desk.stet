@@ -1,5 +1,6 @@
 // The order that the clerk is working on, and what the search finds for it.
 import ./modules { AmpHours, Capacity, Model }
+import ./near_misses
 import ./ranking { Priority }
 import ./search { search }
 import ./sets { CapacitySpread, Order, ResistanceSpread, SetSize, Spreads }
@@ -19,6 +20,7 @@ pub var priority = Priority.tightest
 pub live order = order_for(@model)
 pub live pool = store.stock.pool(@order)
 pub live plan = search(@pool, @priority)
+pub live misses = near_misses.find(@plan)
 
 fn order_for(wanted: Model) -> Order {
   usual = AmpHours.units(wanted.rated.units * usual_minimum_percent / 100)

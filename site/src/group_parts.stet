@@ -1,9 +1,11 @@
 // The pieces that sets, near misses and holds are all drawn from.
 import ./sets { MatchedSet, extremes }
 
-// Steps of the golden angle keep neighbors in the ranking far apart in color. They skip the ambers,
-// which belong to near misses.
-pub fn hue(rank: Int) -> Int { 125 + (50 + (rank - 1) * 103) % 270 }
+pub const near_miss_hue = 65
+
+// Neighbors in the ranking are far apart in color. No set is amber or red, which mark near misses
+// and damage.
+pub fn hue(rank: Int) -> Int { 120 + (55 + (rank - 1) * 88) % 233 }
 
 // A little battery for each module, and an empty outline for each that's missing.
 pub view Batteries(filled: Int, missing: Int = 0) {

@@ -1,6 +1,6 @@
 // The groups that the map outlines, and the one that the clerk is pointing at.
 import ./desk
-import ./group_parts { hue }
+import ./group_parts { hue, near_miss_hue }
 import ./modules { Candidate }
 import ./sets { extremes }
 import ./windows { Window }
@@ -15,7 +15,9 @@ pub data Group {
 
 var pointed_at: Text? = none
 
-pub live all = List.filled_by(desk.plan.sets.size, set_group)
+pub live all =
+  List.filled_by(desk.plan.sets.size, set_group) + List.filled_by(desk.misses.size, miss_group)
+
 pub live lit = @all.first_where(group => group.label == @pointed_at)
 
 fn set_group(position: Int) -> Group {
@@ -29,6 +31,20 @@ fn set_group(position: Int) -> Group {
     window,
   }
 }
+
+fn miss_group(position: Int) -> Group {
+  miss = desk.misses[position]
+  Group {
+    label: letter(position),
+    hue: near_miss_hue,
+    is_full: false,
+    members: miss.members,
+    window: miss.window,
+  }
+}
+
+// Sets are numbered, and near misses are lettered.
+pub fn letter(position: Int) -> Text { "{Char(u8(position) + 'A')}" }
 
 pub fn light(label: Str) { @pointed_at = label }
 pub fn dim() { @pointed_at = none }

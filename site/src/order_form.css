@@ -9,7 +9,7 @@
 .count.none { color: var(--muted-foreground); font-weight: 400 }
 
 .limit { display: grid; gap: 0.15rem }
-.limit label { grid-template-columns: 1fr 5.6rem; align-items: center }
+.limit label { display: grid; grid-template-columns: 1fr 6rem; align-items: center }
 .limit .input input { min-width: 0; text-align: end }
 .limit .input:has(:invalid) { outline: 2px solid var(--destructive) }
 .limit [type="range"] { width: 100% }

@@ -141,7 +141,7 @@ view Limit(label: Text, field: view(Text), slider: view(Text), unit: Str = "", h
       <span>{label}</span>
       <span class="input">
         field(label)
-        {unit}
+        if not unit.is_empty() { <span>{unit}</span> }
       </span>
     </label>
     slider("{label} slider")

@@ -1,4 +1,5 @@
 import ./desk
+import ./near_miss_list { NearMissList }
 import ./order_form { OrderForm }
 import ./set_list { SetList }
 import ./stock_map { StockMap }
@@ -11,6 +12,7 @@ pub view SearchScreen() {
         <Headline/>
         <StockMap/>
       </section>
+      <NearMissList/>
     </div>
     <div class="ranked"><SetList/></div>
   </div>

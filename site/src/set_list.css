@@ -5,5 +5,5 @@ ol { position: relative; display: grid; grid-template-columns: repeat(auto-fill,
 
 .set { display: grid; gap: 0.4rem; margin: 0; padding: 0.7rem 0.8rem }
 .set.lit { border-color: var(--tint) }
-.set header { display: grid; grid-template-columns: auto 1fr auto; align-items: start; gap: 0.65rem }
+.set header { display: grid; grid-template-columns: auto 1fr auto; align-items: start; gap: 0.65rem; margin: 0 }
 .rank { display: grid; place-content: center; width: 1.9rem; height: 1.9rem; margin: 0; border-radius: 50%; background: var(--tint); color: var(--card) }

@@ -1,0 +1,36 @@
+import test_tabs { css, open_tab }
+import ./page_helpers { enter, headline, open_small_stock }
+
+with test_tabs
+
+test "a near miss says how many more it needs, and what they have to measure" {
+  tab = open_small_stock()
+  expect tab.texts(css(".miss header > *")) == ["A", "Needs 1 more", "2 of 3"]
+  expect tab.texts(css(".wanted")) == ["Within 54.0–55.0 Ah, 1.30–1.40 mΩ"]
+  enter(tab, "Modules in a set", "5")
+  expect tab.texts(css(".miss h3")) == ["Needs 2 more", "Needs 2 more"]
+  expect tab.count(css(".miss i")) == 10 and tab.count(css(".miss .missing")) == 4
+}
+
+test "accepting a wider spread fills the near miss" {
+  tab = open_small_stock()
+  tab.click("Allow 1.4 Ah → 3 sets")
+  expect headline(tab) == "3 full sets of 3 × Kestrel 60"
+  expect (tab.value("Capacity spread"), tab.value("Resistance spread")) == ("1.4", "0.1")
+  expect tab.count(css(".miss")) == 0
+}
+
+test "each offer on the sample stock gives more sets, and as many as it says, even on a double click" {
+  tab = open_tab("/")
+  offers = tab.texts(css(".miss button"))
+  expect not offers.is_empty()
+  before = tab.count(css(".set"))
+  for position in 1..=3 {
+    button = css(".miss:nth-child({position}) button")
+    offer = tab.texts(button).first() else continue
+    tab.double_click(button)
+    expect tab.count(css(".set")) > before and offer.ends_with("→ {tab.count(css(".set"))} sets")
+    enter(tab, "Capacity spread", "1.2")
+    enter(tab, "Resistance spread", "0.12")
+  }
+}
