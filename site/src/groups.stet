@@ -8,7 +8,8 @@ import ./windows { Window }
 pub data Group {
   key label: Text,
   hue: Int,
-  is_full: Bool,
+  // This is none for a near miss.
+  rank: Int?,
   members: List<Candidate>,
   window: Window,
 }
@@ -26,7 +27,7 @@ fn set_group(position: Int) -> Group {
   Group {
     label: "{position + 1}",
     hue: hue(position + 1),
-    is_full: true,
+    rank: position + 1,
     members: set.members,
     window,
   }
@@ -37,7 +38,7 @@ fn miss_group(position: Int) -> Group {
   Group {
     label: letter(position),
     hue: near_miss_hue,
-    is_full: false,
+    rank: none,
     members: miss.members,
     window: miss.window,
   }

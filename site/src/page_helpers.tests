@@ -46,3 +46,9 @@ pub fn open_small_stock() -> BrowserTab {
 }
 
 pub fn headline(tab: BrowserTab) -> Text { tab.texts(css(".headline")).join("") }
+
+pub fn hold_set(tab: BrowserTab, rank: Int, customer: Str) {
+  tab.click("Hold set {rank}")
+  tab.type("Customer", customer)
+  tab.click("Hold this set")
+}

@@ -1,4 +1,5 @@
 import ./desk
+import ./hold_dialog { HoldDialog }
 import ./near_miss_list { NearMissList }
 import ./order_form { OrderForm }
 import ./set_list { SetList }
@@ -15,6 +16,7 @@ pub view SearchScreen() {
       <NearMissList/>
     </div>
     <div class="ranked"><SetList/></div>
+    <HoldDialog/>
   </div>
 }
 

@@ -2,6 +2,7 @@
 import ./desk
 import ./group_parts { SpreadGauges, hue }
 import ./groups
+import ./hold_dialog
 import ./ranking { Priority }
 import ./sets { MatchedSet }
 import ./store
@@ -57,6 +58,9 @@ view SetCard(rank: Int, set: MatchedSet) {
           "{set.average_age(store.today).with_noun("day", "days")} in stock on average"
         </small>
       </div>
+      <button class="small" aria-label="Hold set {rank}" on.click={hold_dialog.open(rank, set)}>
+        "Hold…"
+      </button>
     </header>
     <SpreadGauges set={set}/>
   </li>

@@ -25,8 +25,8 @@ figure { display: grid; margin: 0; color: var(--muted-foreground); font-size: 0.
 .has-lit :is(.dot, .flag):not(.lit) { opacity: 0.25 }
 .has-lit .outline:not(.lit) { opacity: 0.05 }
 
-.flag { position: absolute; display: grid; place-content: center; width: 18px; height: 18px; translate: -50% -23px; border: 1.5px solid var(--tint); border-radius: 50%; background: var(--tint); color: var(--card); font-size: 11px; font-weight: 700; cursor: default }
-.flag.short { background: var(--card); color: var(--tint) }
+.flag { position: absolute; display: grid; place-content: center; width: 18px; height: 18px; translate: -50% -23px; border: 1.5px solid var(--tint); border-radius: 50%; background: var(--tint); color: var(--card); font-size: 11px; font-weight: 700; cursor: pointer }
+.flag.short { background: var(--card); color: var(--tint); cursor: default }
 
 .clip { overflow: hidden; pointer-events: none; z-index: 1 }
 .window { position: absolute; outline: 1.5px dashed var(--foreground); border-radius: 2px }

@@ -2,6 +2,7 @@
 import ./chart { Chart, Point }
 import ./desk
 import ./groups { Group }
+import ./hold_dialog
 import ./modules { AmpHours, Milliohms, Module, Reading, serial }
 import ./store
 import ./windows
@@ -78,7 +79,7 @@ view Outline(group: Group) {
 
   <polygon
     class="outline tinted"
-    class.short={not group.is_full}
+    class.short={group.rank is none}
     class.lit={groups.is_lit(group.label)}
     style.--hue={group.hue}
     points={corners.join(" ")}
@@ -90,7 +91,7 @@ view Flag(group: Group) {
 
   <span
     class="flag tinted"
-    class.short={not group.is_full}
+    class.short={group.rank is none}
     class.lit={groups.is_lit(group.label)}
     aria-hidden="true"
     style.--hue={group.hue}
@@ -98,6 +99,7 @@ view Flag(group: Group) {
     style.top="{summit.y}%"
     on.pointerenter={groups.light(group.label)}
     on.pointerleave={groups.dim()}
+    on.click={if group.rank is some(rank) { hold_dialog.open(rank, desk.plan.sets[rank - 1]) }}
   >
     {group.label}
   </span>
@@ -123,7 +125,7 @@ fn mark_for(module: Module, reading: Reading, group: Group?) -> Mark {
   if module.damage is not none { return :damaged }
   if store.stock.is_held(module.id) { return :held }
   if reading.capacity < desk.order.minimum { return :weak }
-  if group?.is_full == true { :in_set } else { :spare }
+  if group?.rank is not none { :in_set } else { :spare }
 }
 
 view Dot(module: Module) {

@@ -3,6 +3,7 @@ import locale
 import storage
 import time { Date }
 import ./sample
+import ./sets { MatchedSet }
 
 pub var today = read_date()
 
@@ -10,6 +11,13 @@ var sample_stock = sample.stock(read_date())
 live saved = storage.slot("warehouse", @sample_stock)
 
 pub live stock = @saved.value
+pub live is_unreadable = @saved.is_unreadable
+
+// Returns false if the set is no longer available.
+pub fn hold(set: MatchedSet, customer: Str) -> Bool {
+  since = read_date()
+  @saved.change(it => it.hold(set, customer, since))
+}
 
 fn read_date() -> Date {
   now = Clock.now()

@@ -1,0 +1,59 @@
+// Where the clerk looks a set over, and holds it for a customer.
+import widgets/dialog
+import widgets/toasts
+import ./group_parts { hue }
+import ./groups
+import ./set_details { SetDetails }
+import ./sets { MatchedSet }
+import ./store
+
+// This is a copy, so the set that's held is the one that was shown, even if the results change.
+data Review { rank: Int, set: MatchedSet }
+
+var review: Review? = none
+
+// A customer often takes several sets, so the name is kept for the next one.
+var customer = ""
+
+pub fn open(rank: Int, set: MatchedSet) { @review = Review { rank, set } }
+
+fn close() {
+  @review = none
+  groups.dim()
+}
+
+pub view HoldDialog() {
+  Review { rank, set } = @review else return
+
+  <dialog.Dialog aria-label="Hold set {rank}" class="set-dialog" on.close={close()}>
+    <HoldForm rank={rank} set={set}/>
+  </dialog.Dialog>
+}
+
+view HoldForm(rank: Int, set: MatchedSet) {
+  var is_refused = false
+
+  fn hold() {
+    name = @customer.trim()
+    if name.is_empty() { return }
+    @is_refused = not store.hold(set, name)
+    if @is_refused { return }
+    toasts.show("Held {set.order.size} modules for {name}.", kind: :success)
+    close()
+  }
+
+  <form class="tinted" style.--hue={hue(rank)} on.submit={hold()}>
+    <h2>"Set {rank}: {set.order.size} × {set.order.model.label}"</h2>
+    <SetDetails set={set}/>
+    <label>"Customer" <input autofocus placeholder="Who is it for?" value={edit @customer}/></label>
+    if @is_refused {
+      <p class="alert danger" role="alert">
+        "One of these modules has just been held or retested elsewhere. Cancel, and choose another set."
+      </p>
+    }
+    <footer>
+      <button type="button" on.click={close()}>"Cancel"</button>
+      <button class="primary" disabled={@customer.is_blank()}>"Hold this set"</button>
+    </footer>
+  </form>
+}

@@ -1,0 +1,64 @@
+import test_tabs { css, open_blank_tab, open_tab, role }
+import ./page_helpers { ask_for_threes, enter, headline, hold_set, open_small_stock }
+
+with test_tabs
+
+test "a set's modules are listed before it's held, and canceling holds nothing" {
+  tab = open_small_stock()
+  tab.click(each("Hold set 2", css(".flag", text: "2")))
+  expect tab.texts(css("dialog td:first-child")) == ["KE-0004", "KE-0005", "KE-0006"]
+  expect tab.texts(css("dialog td"))[..5] == ["KE-0004", "A-01", "45.0", "1.80", "2026-05-05"]
+  tab.type("Customer", "Ada")
+  tab.click("Cancel")
+  expect headline(tab) == "2 full sets of 3 × Kestrel 60"
+}
+
+test "a held set's modules leave every other search, even after a reload" {
+  tab = open_small_stock()
+  hold_set(tab, 2, " Ada ")
+  expect tab.is_visible("Held 3 modules for Ada.")
+  expect tab.texts(css(".set .range")) == ["50.0–50.2 Ah", "1.50–1.53 mΩ"]
+  expect tab.count(css(".dot .held")) == 3
+  tab.reload()
+  enter(tab, "Modules in a set", "2")
+  expect tab.texts(css(".tally")) == ["6 modules qualify: 4 in sets, and 2 left over."]
+}
+
+test "a hold needs a customer, and sorting the table doesn't make one" {
+  tab = open_small_stock()
+  tab.click("Hold set 1")
+  enter(tab, "Customer", "  ")
+  expect tab.is_disabled("Hold this set")
+  tab.type("Customer", "Ada")
+  tab.click(role(:button, "mΩ"))
+  expect tab.texts(css("dialog td:first-child")) == ["KE-0001", "KE-0003", "KE-0002"]
+}
+
+test "of two tabs that have the same set open, only the first can hold it" {
+  (first, second) = (open_small_stock(), open_tab("/"))
+  ask_for_threes(second)
+  second.click("Hold set 1")
+  second.type("Customer", "Ben")
+  hold_set(first, 1, "Ada")
+  second.click("Hold this set")
+  expect second.has_text(css("dialog .alert"), "has just been held")
+  second.click("Cancel")
+  expect headline(first) == "1 full set of 3 × Kestrel 60" and headline(second) == headline(first)
+}
+
+test "the count falls by one with each hold, down to none" {
+  tab = open_tab("/")
+  for left in reverse 0..tab.count(css(".set")) {
+    hold_set(tab, left + 1, "Ada")
+    expect tab.count(css(".set")) == left
+  }
+
+  expect headline(tab) == "0 full sets of 12 × Kestrel 60"
+}
+
+test "the clerk is told if what was saved can't be read" {
+  tab = open_blank_tab()
+  tab.store(:local, "warehouse", "nonsense")
+  tab.visit("/")
+  expect tab.has_text(css(".alert"), "couldn't be read")
+}

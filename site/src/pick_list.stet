@@ -1,0 +1,27 @@
+// A set's modules, in the order that someone would fetch them from the shelves.
+import fields
+import time { Date }
+import ./modules { Capacity, Module, Resistance, serial }
+import ./sets { MatchedSet }
+
+pub data Pick {
+  serial: Text,
+  shelf: Text,
+  capacity: Capacity,
+  resistance: Resistance,
+  received: Date,
+}
+
+pub Pick is fields.Fields
+
+pub fn picks(set: MatchedSet, records: [Module]) -> List<Pick> {
+  rows = set.members.map(member => Pick {
+    serial: serial(member.model, member.id),
+    shelf: records[member.id].shelf,
+    capacity: member.capacity,
+    resistance: member.resistance,
+    received: member.received,
+  })
+
+  rows.sorted_by(row => (row.shelf[..], row.serial[..]))
+}
