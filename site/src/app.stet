@@ -1,21 +1,55 @@
 import icons { Icon }
+import widgets/dialog
+import widgets/tabs
 import widgets/toasts
 import widgets/tooltips
+import ./holds_screen { HoldsScreen }
 import ./search_screen { SearchScreen }
 import ./store
+
+// A customer never loses a set to a stray click.
+claim before store.release(_) { dialog.confirm returned true }
+
+type Screen = search | holds
+
+var screen = Screen.search
+
+fn title(shown: Screen) -> Text {
+  match shown {
+    :search => "Search"
+    :holds => "Held ({store.stock.holds.size})"
+  }
+}
 
 view Page() {
   <div class="page">
     <header>
       <h1><Icon name={icons.battery_charging}/>"Matched Sets"</h1>
       <p class="muted wide-only">"Salvaged battery modules, alike enough to sell together"</p>
+      <tabs.Tabs
+        id="screens"
+        aria-label="Screens"
+        items={Screen.all}
+        selected={@screen}
+        on.select={@screen = value}
+      >
+        view label(shown) { {title(shown)} }
+      </tabs.Tabs>
     </header>
     if store.is_unreadable {
       <p class="alert warning" role="alert">
         "What this browser had saved couldn't be read, so this is fresh sample stock with no holds."
       </p>
     }
-    <main><SearchScreen/></main>
+    <main>
+      <tabs.Panel id="screens">
+        match @screen {
+          :search => <SearchScreen/>
+          :holds => <HoldsScreen on.search={@screen = :search}/>
+        }
+      </tabs.Panel>
+    </main>
+    <dialog.ConfirmDialog/>
     <toasts.ToastList/>
     <tooltips.Tooltips/>
   </div>

@@ -1,8 +1,10 @@
 // A set's modules, in the order that someone would fetch them from the shelves.
+import csv
 import fields
 import time { Date }
 import ./modules { Capacity, Module, Resistance, serial }
 import ./sets { MatchedSet }
+import ./warehouse { Hold }
 
 pub data Pick {
   serial: Text,
@@ -24,4 +26,20 @@ pub fn picks(set: MatchedSet, records: [Module]) -> List<Pick> {
   })
 
   rows.sorted_by(row => (row.shelf[..], row.serial[..]))
+}
+
+pub fn as_csv(hold: Hold, records: [Module]) -> Text {
+  var file = csv.Writer.for_people(',')
+  file.write_row(["Customer", "Module", "Shelf", "Capacity (Ah)", "Resistance (milliohms)"])
+  for pick in picks(hold.set, records) {
+    file.write_row([
+      copy hold.customer,
+      pick.serial,
+      pick.shelf,
+      "{pick.capacity}",
+      "{pick.resistance}",
+    ])
+  }
+
+  file.take_text()
 }

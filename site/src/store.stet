@@ -19,6 +19,8 @@ pub fn hold(set: MatchedSet, customer: Str) -> Bool {
   @saved.change(it => it.hold(set, customer, since))
 }
 
+pub fn release(number: Int) { @saved.change(it => it.release(number)) }
+
 fn read_date() -> Date {
   now = Clock.now()
   locale.local_date(now) else time.date(now)

@@ -1,0 +1,100 @@
+// The sets that are held, each of which can be picked from the shelves or released.
+import browser
+import icons { Icon }
+import locale
+import widgets/dialog
+import widgets/toasts
+import ./group_parts { Batteries, SpreadGauges, hue }
+import ./pick_list
+import ./set_details { SetDetails }
+import ./store
+import ./warehouse { Hold }
+
+pub view HoldsScreen(on.search) {
+  holds = store.stock.holds
+
+  <section aria-label="Held sets" tabindex="-1">
+    if holds.is_empty() {
+      <div class="empty">
+        <p>
+          "No sets are held. Holding one for a customer keeps its modules out of every other search."
+        </p>
+        <button class="primary" on.click={on.search()}>"Find a set"</button>
+      </div>
+    } else {
+      <h2>
+        "{holds.size.with_noun("set", "sets")} held, with {holds.sum(hold => hold.set.members.size)} modules in all"
+      </h2>
+    }
+    <ul>
+      for hold in holds.reversed() { <HoldCard hold={hold}/> }
+    </ul>
+  </section>
+}
+
+action release(hold: Hold) {
+  skip if running
+
+  detail =
+    "Its {hold.set.order.size} modules go back into the search, and may be sold to someone else."
+  if await dialog.confirm(
+    "Release the set for {hold.customer}?",
+    detail: detail,
+    accept: "Release the set",
+  ) {
+    store.release(hold.number)
+    toasts.show("{hold.set.order.size} modules are back in the search.")
+  }
+}
+
+view HoldCard(hold: Hold) {
+  var is_open = false
+
+  order = hold.set.order
+
+  <li class="card hold tinted" style.--hue={hue(hold.number)}>
+    <hgroup>
+      <h3>{hold.customer}</h3>
+      <p>"Hold {hold.number} · {order.size} × {order.model.label} · {locale.date(hold.since)}"</p>
+    </hgroup>
+    <Batteries filled={hold.set.members.size}/>
+    <SpreadGauges set={hold.set}/>
+    <div class="row">
+      <button
+        class="small"
+        aria-label="Pick list for hold {hold.number}"
+        on.click={@is_open = true}
+      >
+        <Icon name={icons.clipboard_list}/>"Pick list"
+      </button>
+      <button
+        class="small ghost end"
+        aria-label="Release hold {hold.number}"
+        on.click={release(hold)}
+      >
+        "Release"
+      </button>
+    </div>
+    if @is_open {
+      <PickListDialog hold={hold} on.close={@is_open = false}/>
+    }
+  </li>
+}
+
+view PickListDialog(hold: Hold, on.close) {
+  fn download() {
+    text = pick_list.as_csv(hold, store.stock.modules)
+    Files.download(File([text], "hold-{hold.number}.csv"))
+  }
+
+  <dialog.Dialog aria-label="Pick list" class="set-dialog" on.close={on.close()}>
+    <div class="tinted">
+      <h2>"{hold.set.order.size} × {hold.set.order.model.label} for {hold.customer}"</h2>
+      <SetDetails set={hold.set}/>
+      <footer class="row">
+        <button class="end" on.click={on.close()}>"Close"</button>
+        <button class="primary" autofocus on.click={download()}>"Download CSV"</button>
+      </footer>
+    </div>
+  </dialog.Dialog>
+}

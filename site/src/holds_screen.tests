@@ -1,0 +1,52 @@
+import test_tabs { css }
+import ./page_helpers { enter, headline, hold_set, open_small_stock }
+
+with test_tabs
+
+test "with nothing held, the page leads back to the search" {
+  tab = open_small_stock()
+  tab.click("Held (0)")
+  tab.click("Find a set")
+  expect headline(tab) == "2 full sets of 3 × Kestrel 60"
+}
+
+test "each hold keeps the limits that it was found with, and the newest comes first" {
+  tab = open_small_stock()
+  hold_set(tab, 2, "Ada")
+  enter(tab, "Capacity spread", "0.3")
+  hold_set(tab, 1, "Ben")
+  tab.click("Held (2)")
+  expect tab.is_visible("2 sets held, with 6 modules in all")
+  expect tab.texts(css(".hold h3")) == ["Ben", "Ada"]
+  expect tab.texts(css(".hold p"))[0] == "Hold 2 · 3 × Kestrel 60 · Mar 1, 2027"
+  expect tab.texts(css(".used")) == ["0.2 of 0.3", "0.03 of 0.10", "1.0 of 1.0", "0.05 of 0.10"]
+}
+
+test "releasing asks first, and brings back only that set" {
+  tab = open_small_stock()
+  hold_set(tab, 1, "Ada")
+  hold_set(tab, 1, "Ben")
+  tab.click("Held (2)")
+  tab.click("Release hold 1")
+  tab.click("Cancel")
+  tab.click("Release hold 2")
+  tab.click("Release the set")
+  expect tab.texts(css(".hold h3")) == ["Ada"]
+  tab.click("Search")
+  expect tab.texts(css(".set .range")) == ["45.0–46.0 Ah", "1.80–1.85 mΩ"]
+}
+
+test "the pick list can be downloaded" {
+  tab = open_small_stock()
+  hold_set(tab, 2, "Ada, Ltd")
+  tab.click("Held (1)")
+  tab.click("Pick list for hold 1")
+  tab.click("Download CSV")
+  [file] = tab.downloads() else panic("there's one download")
+  expect file.name == "hold-1.csv"
+  expect file.text().lines()[1..] == [
+    `"Ada, Ltd",KE-0004,A-01,45.0,1.80`,
+    `"Ada, Ltd",KE-0005,A-01,45.5,1.85`,
+    `"Ada, Ltd",KE-0006,A-01,46.0,1.82`,
+  ]
+}
