@@ -4,20 +4,22 @@ import widgets/tabs
 import widgets/toasts
 import widgets/tooltips
 import ./holds_screen { HoldsScreen }
+import ./records_screen { RecordsScreen }
 import ./search_screen { SearchScreen }
 import ./store
 
 // A customer never loses a set to a stray click.
 claim before store.release(_) { dialog.confirm returned true }
 
-type Screen = search | holds
+type Screen = search | holds | records
 
 var screen = Screen.search
 
 fn title(shown: Screen) -> Text {
   match shown {
-    :search => "Search"
+    :search => "Find sets"
     :holds => "Held ({store.stock.holds.size})"
+    :records => "Test records"
   }
 }
 
@@ -46,6 +48,7 @@ view Page() {
         match @screen {
           :search => <SearchScreen/>
           :holds => <HoldsScreen on.search={@screen = :search}/>
+          :records => <RecordsScreen/>
         }
       </tabs.Panel>
     </main>

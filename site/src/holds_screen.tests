@@ -32,7 +32,7 @@ test "releasing asks first, and brings back only that set" {
   tab.click("Release hold 2")
   tab.click("Release the set")
   expect tab.texts(css(".hold h3")) == ["Ada"]
-  tab.click("Search")
+  tab.click("Find sets")
   expect tab.texts(css(".set .range")) == ["45.0–46.0 Ah", "1.80–1.85 mΩ"]
 }
 

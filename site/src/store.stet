@@ -2,6 +2,7 @@
 import locale
 import storage
 import time { Date }
+import ./modules { Damage, Reading }
 import ./sample
 import ./sets { MatchedSet }
 
@@ -20,6 +21,11 @@ pub fn hold(set: MatchedSet, customer: Str) -> Bool {
 }
 
 pub fn release(number: Int) { @saved.change(it => it.release(number)) }
+
+// Returns false if the module is held.
+pub fn record_test(id: Int, reading: Reading?, damage: Damage?) -> Bool {
+  @saved.change(it => it.record_test(id, reading, damage))
+}
 
 fn read_date() -> Date {
   now = Clock.now()

@@ -1,0 +1,57 @@
+// Where the clerk enters a new test of a module, or notes its damage.
+import widgets/dialog
+import widgets/toasts
+import ./modules { Capacity, Damage, Module, Reading, Resistance, serial }
+import ./store
+
+pub view RecordDialog(module: Module, on.close) {
+  var capacity: Capacity? = module.reading?.capacity
+  var resistance: Resistance? = module.reading?.resistance
+  var damage: Damage? = module.damage
+  var as_opened = module
+  var problem = ""
+
+  live name = serial(module.model, module.id)
+  live reading: Reading? = if @capacity is some(capacity) and @resistance is some(resistance) {
+    Reading { capacity, resistance }
+  } else {
+    none
+  }
+
+  fn save() {
+    if (@capacity is none) != (@resistance is none) {
+      @problem = "Enter both readings, or leave both blank if it hasn't been tested."
+    } else if module != @as_opened {
+      // Saving now could wipe out damage that has just been noted in another tab.
+      @problem = "This record has just been changed elsewhere. Cancel, and open it again."
+    } else if not store.record_test(module.id, @reading, @damage) {
+      @problem = "This module has just been held. Release its set before you change its record."
+    } else {
+      toasts.show("Saved the record of {@name}.")
+      on.close()
+    }
+  }
+
+  <dialog.Dialog aria-label="Test record" on.close={on.close()}>
+    <form on.submit={save()}>
+      <hgroup>
+        <h2>{@name}</h2>
+        <p>"{module.model.label}, on shelf {module.shelf}"</p>
+      </hgroup>
+      <label>"Measured capacity, Ah" <input inputmode="decimal" value={edit @capacity}/></label>
+      <label>"Internal resistance, mΩ" <input inputmode="decimal" value={edit @resistance}/></label>
+      <label>
+        "Damage"
+        <select value={edit @damage}>
+          <option value="">"None"</option>
+          for kind in Damage.all { <option value={kind.name}>{kind.label}</option> }
+        </select>
+      </label>
+      if not @problem.is_empty() { <p class="alert danger" role="alert">{@problem}</p> }
+      <footer>
+        <button type="button" on.click={on.close()}>"Cancel"</button>
+        <button class="primary">"Save"</button>
+      </footer>
+    </form>
+  </dialog.Dialog>
+}

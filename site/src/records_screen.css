@@ -1,0 +1,1 @@
+section { padding: 1rem; border: 1px solid var(--border) }

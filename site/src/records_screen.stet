@@ -1,0 +1,95 @@
+// Every module's test record, in one table.
+import fields
+import time { Date }
+import extra/data_table { DataTable, column }
+import ./modules { Capacity, Module, Resistance, serial }
+import ./record_dialog { RecordDialog }
+import ./store
+
+table Status | label: Str  | tone: Literal {
+  available  | "Available" | "success"
+  held       | "Held"      | "hue-1"
+  untested   | "Untested"  | "warning"
+  damaged    | "Damaged"   | "danger"
+}
+
+data Row {
+  id: Int,
+  serial: Text,
+  model: Text,
+  status: Status,
+  note: Text,
+  capacity: Capacity?,
+  resistance: Resistance?,
+  shelf: Text,
+  received: Date,
+}
+
+Row is fields.Fields
+
+fn row_for(module: Module) -> Row {
+  (status, note) = status_and_note(module)
+  Row {
+    id: module.id,
+    serial: serial(module.model, module.id),
+    model: module.model.label,
+    status,
+    note,
+    capacity: module.reading?.capacity,
+    resistance: module.reading?.resistance,
+    shelf: module.shelf,
+    received: module.received,
+  }
+}
+
+fn status_and_note(module: Module) -> (Status, Text) {
+  if module.damage is some(damage) { return (:damaged, damage.label) }
+  if module.reading is none { return (:untested, "") }
+  if store.stock.hold_of(module.id) is some(hold) { return (:held, hold.customer) }
+  (:available, "")
+}
+
+pub view RecordsScreen() {
+  var editing: Int? = none
+
+  live columns = [
+    column("serial", "Module"),
+    column("model", "Model", filter: true),
+    column("status", "Status", options: status_options(), width: 260, also_shows: ["note"]),
+    column("capacity", "Capacity, Ah"),
+    column("resistance", "Resistance, mΩ"),
+    column("shelf", "Shelf"),
+    column("received", "Received"),
+    data_table.actions_column("Edit", width: 80),
+  ]
+  live rows = store.stock.modules.map(module => row_for(module))
+  live table = data_table.table(@rows, row => row.serial, @columns)
+
+  <section class="card stack" aria-label="Test records">
+    <DataTable table={@table} label="Modules">
+      view cell(row, field) {
+        match field {
+          "status" => <span>
+            <span class="badge {row.status.tone}">{row.status.label}</span>" {row.note}"
+          </span>
+          "actions" => <button
+            class="small ghost"
+            aria-label="Edit {row.serial}"
+            disabled={row.status == :held}
+            on.click={@editing = row.id}
+          >
+            "Edit"
+          </button>
+          else => "{@table.cell_text(row, field)}"
+        }
+      }
+    </DataTable>
+    if @editing is some(id) and store.stock.modules.get(id) is some(module) {
+      <RecordDialog key={id} module={module} on.close={@editing = none}/>
+    }
+  </section>
+}
+
+fn status_options() -> List<data_table.FilterOption> {
+  Status.all.map(status => data_table.FilterOption { value: status.name, label: status.label })
+}

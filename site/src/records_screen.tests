@@ -1,0 +1,73 @@
+import test_tabs { BrowserTab, css, open_tab }
+import ./page_helpers { headline, hold_set, open_small_stock }
+
+with test_tabs
+
+fn open_record(tab: BrowserTab, name: Str) {
+  tab.click("Test records")
+  tab.click("Edit {name}")
+}
+
+fn cells(tab: BrowserTab, number: Int) -> List<Text> {
+  tab.texts(css("tbody td:nth-child({number})"))
+}
+
+test "each record shows its readings and its status, and a held one can't be edited" {
+  tab = open_small_stock()
+  hold_set(tab, 1, "Ada")
+  tab.click("Test records")
+  expect cells(tab, 3)[2..4] == ["Held Ada", "Available"]
+  expect cells(tab, 3)[9..11] == ["Damaged Swollen", "Untested"]
+  expect cells(tab, 4)[..2] == ["50.0", "50.1"] and cells(tab, 5)[..2] == ["1.50", "1.53"]
+  expect tab.is_disabled("Edit KE-0003") and tab.is_enabled("Edit KE-0004")
+}
+
+test "testing a module can complete a set, once both readings are in" {
+  tab = open_small_stock()
+  open_record(tab, "KE-0011")
+  tab.type("Measured capacity, Ah", "55.0")
+  tab.click("Save")
+  expect tab.has_text(css("dialog .alert"), "Enter both readings")
+  tab.type("Internal resistance, mΩ", "1.40")
+  tab.click("Save")
+  tab.click("Find sets")
+  expect headline(tab) == "3 full sets of 3 × Kestrel 60"
+}
+
+test "noting damage breaks up a set" {
+  tab = open_small_stock()
+  open_record(tab, "KE-0002")
+  tab.type("Damage", "Cracked case")
+  tab.click("Save")
+  tab.click("Find sets")
+  expect tab.texts(css(".set .range")) == ["45.0–46.0 Ah", "1.80–1.85 mΩ"]
+}
+
+test "readings that make no sense aren't saved as blanks" {
+  tab = open_small_stock()
+  open_record(tab, "KE-0001")
+  tab.type("Measured capacity, Ah", "500")
+  tab.type("Internal resistance, mΩ", "low")
+  tab.click("Save")
+  tab.click("Cancel")
+  expect cells(tab, 4)[0] == "50.0"
+}
+
+test "an open record isn't saved over another tab's hold" {
+  (first, second) = (open_small_stock(), open_tab("/"))
+  open_record(second, "KE-0001")
+  hold_set(first, 1, "Ada")
+  second.click("Save")
+  expect second.has_text(css("dialog .alert"), "has just been held")
+}
+
+test "an open record isn't saved over damage that another tab has noted" {
+  (first, second) = (open_small_stock(), open_tab("/"))
+  open_record(second, "KE-0001")
+  open_record(first, "KE-0001")
+  first.type("Damage", "Swollen")
+  first.click("Save")
+  second.click("Save")
+  expect second.has_text(css("dialog .alert"), "changed elsewhere")
+  expect cells(first, 3)[0] == "Damaged Swollen"
+}
