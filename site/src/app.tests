@@ -1,4 +1,4 @@
-import test_tabs { css, open_tab, wait }
+import test_tabs { css, open_tab, role, wait }
 import ./page_helpers { enter, headline, open_small_stock }
 
 with test_tabs
@@ -76,4 +76,26 @@ test "the widest search of the sample stock, which is the slowest, pairs off nea
   expect tab.count(css(".set")) >= 12
   tab.type("Modules in a set slider", "2")
   expect tab.count(css(".set")) >= 88
+}
+
+test "every screen fits a phone" {
+  set_time_limit(120s)
+  tab = open_tab("/")
+  tab.resize(360, 740)
+  tab.click("Hold set 1")
+  (last_reading, table) = (tab.bounding_box(role(:button, "mΩ")), tab.bounding_box(css(".picks")))
+  expect last_reading.x + last_reading.width <= table.x + table.width
+  enter(tab, "Customer", "Harbor".repeat(12))
+  for name in ["Held (1)", "Test records", "Find sets"] {
+    tab.click(name)
+    expect not tab.overflows_horizontally(css("html"))
+  }
+}
+
+test "clicking and typing at random never breaks the page" {
+  set_time_limit(120s)
+  tab = open_small_stock()
+  tab.run_random_steps(60)
+  tab.reload()
+  expect tab.count(css(".alert")) == 0 and tab.count(css(".headline")) == 1
 }

@@ -1,6 +1,5 @@
 // Where the clerk looks a set over, and holds it for a customer.
 import widgets/dialog
-import widgets/toasts
 import ./group_parts { hue }
 import ./groups
 import ./set_details { SetDetails }
@@ -38,7 +37,7 @@ view HoldForm(rank: Int, set: MatchedSet) {
     if name.is_empty() { return }
     @is_refused = not store.hold(set, name)
     if @is_refused { return }
-    toasts.show("Held {set.order.size} modules for {name}.", kind: :success)
+    store.announce("Held {set.order.size} modules for {name}.")
     close()
   }
 

@@ -62,3 +62,28 @@ test "the clerk is told if what was saved can't be read" {
   tab.visit("/")
   expect tab.has_text(css(".alert"), "couldn't be read")
 }
+
+test "double clicks hold just one set" {
+  tab = open_small_stock()
+  tab.double_click("Hold set 1")
+  tab.type("Customer", "Ada")
+  tab.double_click("Hold this set")
+  expect tab.is_visible("Held (1)")
+}
+
+test "the clerk is told if a hold couldn't be saved" {
+  tab = open_small_stock()
+  tab.set_storage_full(true)
+  hold_set(tab, 1, "Ada")
+  expect tab.screen().contains("Your changes couldn't be saved")
+  expect not tab.is_visible("Held 3 modules for Ada.")
+}
+
+test "every module of the largest set is listed" {
+  tab = open_tab("/")
+  enter(tab, "Modules in a set", "48")
+  enter(tab, "Capacity spread", "5")
+  enter(tab, "Resistance spread", "0.3")
+  tab.click("Hold set 1")
+  expect tab.count(css("dialog td:first-child")) == 48
+}

@@ -3,7 +3,6 @@ import browser
 import icons { Icon }
 import locale
 import widgets/dialog
-import widgets/toasts
 import ./group_parts { Batteries, SpreadGauges, hue }
 import ./pick_list
 import ./set_details { SetDetails }
@@ -43,7 +42,7 @@ action release(hold: Hold) {
     accept: "Release the set",
   ) {
     store.release(hold.number)
-    toasts.show("{hold.set.order.size} modules are back in the search.")
+    store.announce("{hold.set.order.size} modules are back in the search.")
   }
 }
 

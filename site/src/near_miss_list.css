@@ -2,7 +2,7 @@ section { outline: none }
 h2 { margin: 0 0 0.5rem }
 h2 small { margin-inline-start: 0.3rem; font-size: 0.82rem; font-weight: 400 }
 
-ul { display: grid; grid-template-columns: repeat(auto-fit, minmax(11.5rem, 1fr)); gap: 0.5rem; margin: 0; padding: 0; list-style: none }
+ul { display: grid; grid-template-columns: repeat(auto-fill, minmax(max(11.5rem, 30%), 1fr)); gap: 0.5rem; margin: 0; padding: 0; list-style: none }
 
 .miss { display: flex; flex-direction: column; gap: 0.45rem; margin: 0; padding: 0.7rem }
 .miss > * { margin: 0 }

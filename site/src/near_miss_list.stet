@@ -52,7 +52,7 @@ view WidenButton(offer: Widening) {
 
   // Another offer takes this one's place at once, and a double click mustn't accept that too.
   <button class="small" on.click={if event.click_count <= 1 { widen() }}>
-    <span>"Allow {changes(offer)} "</span>
+    <span>"Widen to {changes(offer)} "</span>
     <strong>"→ {offer.set_count.with_noun("set", "sets")}"</strong>
   </button>
 }

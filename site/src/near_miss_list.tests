@@ -14,7 +14,7 @@ test "a near miss says how many more it needs, and what they have to measure" {
 
 test "accepting a wider spread fills the near miss" {
   tab = open_small_stock()
-  tab.click("Allow 1.4 Ah → 3 sets")
+  tab.click("Widen to 1.4 Ah → 3 sets")
   expect headline(tab) == "3 full sets of 3 × Kestrel 60"
   expect (tab.value("Capacity spread"), tab.value("Resistance spread")) == ("1.4", "0.1")
   expect tab.count(css(".miss")) == 0

@@ -9,8 +9,9 @@
 .count.none { color: var(--muted-foreground); font-weight: 400 }
 
 .limit { display: grid; gap: 0.15rem }
-.limit label { display: grid; grid-template-columns: 1fr 6rem; align-items: center }
-.limit .input input { min-width: 0; text-align: end }
+.limit label { display: flex; align-items: center; justify-content: space-between }
+.limit .input { flex: none; width: 6rem }
+.limit .input input { min-width: 0; padding-inline-end: 0.3rem; text-align: end }
 .limit .input:has(:invalid) { outline: 2px solid var(--destructive) }
 .limit [type="range"] { width: 100% }
 

@@ -1,6 +1,5 @@
 // Where the clerk enters a new test of a module, or notes its damage.
 import widgets/dialog
-import widgets/toasts
 import ./modules { Capacity, Damage, Module, Reading, Resistance, serial }
 import ./store
 
@@ -27,7 +26,7 @@ pub view RecordDialog(module: Module, on.close) {
     } else if not store.record_test(module.id, @reading, @damage) {
       @problem = "This module has just been held. Release its set before you change its record."
     } else {
-      toasts.show("Saved the record of {@name}.")
+      store.announce("Saved the record of {@name}.")
       on.close()
     }
   }

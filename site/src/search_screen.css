@@ -1,18 +1,18 @@
-.bench { display: grid; grid-template-columns: minmax(0, 1fr); align-items: start; gap: 1rem }
-.middle { display: grid; grid-template-columns: minmax(0, 1fr); gap: 1rem }
-.overview { display: grid; gap: 0.5rem; padding: 1rem }
-.ranked { display: grid; grid-template-rows: minmax(0, 1fr) }
+.bench { display: grid; grid-template: "map" "order" "sets" "misses" / minmax(0, 1fr); align-items: start; gap: 1rem }
+.asked { grid-area: order }
+.overview { grid-area: map; display: grid; gap: 0.5rem; padding: 1rem }
+.ranked { grid-area: sets; display: grid; grid-template: minmax(0, 1fr) / minmax(0, 1fr) }
+.missed { grid-area: misses }
 
 .headline { font-size: 1.45rem; font-weight: 500 }
 .headline strong { color: var(--primary-text); font-weight: 700 }
 .headline .none { color: var(--warning) }
 
 @media (min-width: 48rem) {
-  .bench { grid-template-columns: 17rem minmax(0, 1fr) }
-  .ranked { grid-column: 2 }
+  .bench { grid-template: "order map" "order sets" "order misses" 1fr / 17rem minmax(0, 1fr) }
 }
 
 @media (min-width: 72rem) {
-  .bench { grid-template-columns: 17rem minmax(0, 1fr) 21rem }
-  .ranked { grid-column: 3; position: sticky; top: 1rem; max-height: calc(100dvh - 5.5rem) }
+  .bench { grid-template: "order map sets" "order misses sets" 1fr / 17rem minmax(0, 1fr) 21rem }
+  .ranked { position: sticky; top: 1rem; max-height: calc(100dvh - 5.5rem) }
 }

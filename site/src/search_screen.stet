@@ -7,15 +7,13 @@ import ./stock_map { StockMap }
 
 pub view SearchScreen() {
   <div class="bench">
-    <OrderForm/>
-    <div class="middle">
-      <section class="card overview">
-        <Headline/>
-        <StockMap/>
-      </section>
-      <NearMissList/>
-    </div>
+    <div class="asked"><OrderForm/></div>
+    <section class="card overview">
+      <Headline/>
+      <StockMap/>
+    </section>
     <div class="ranked"><SetList/></div>
+    <div class="missed"><NearMissList/></div>
     <HoldDialog/>
   </div>
 }

@@ -6,6 +6,9 @@ import ./store
 
 // A set's spreads, and a table of its modules.
 pub view SetDetails(set: MatchedSet) {
+  // The whole set goes on one page.
+  var query = data_table.Query { page_size: set.members.size }
+
   live columns = [
     data_table.column("serial", "Module"),
     data_table.column("shelf", "Shelf"),
@@ -14,7 +17,8 @@ pub view SetDetails(set: MatchedSet) {
     data_table.column("received", "Received"),
   ]
   live rows = picks(set, store.stock.modules)
-  live table = data_table.table(@rows, row => row.serial, @columns, is_paged: false)
+  live table =
+    data_table.table(@rows, row => row.serial, @columns, @query, on.query: @query = value)
 
   <SpreadGauges set={set}/>
   <data_table.Table table={@table} label="Modules in the set" cards={false} class="picks"/>

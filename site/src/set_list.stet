@@ -12,12 +12,23 @@ table title(priority: Priority) -> Str {
   :oldest   => "Oldest first"
 }
 
+table explanation(priority: Priority) -> Str {
+  :tightest => "Each set is the closest match that's left."
+  :oldest   => "Each set clears the oldest stock that's left."
+}
+
 pub view SetList() {
   <section class="results" aria-label="Sets" tabindex="-1">
     <div class="segmented" role="group" aria-label="Ranking">
       for priority in Priority.all { <RankingChoice priority={priority}/> }
     </div>
-    if desk.plan.sets.is_empty() { <p class="empty">{why_none()}</p> }
+    if desk.plan.sets.is_empty() {
+      <p class="empty">{why_none()}</p>
+    } else {
+      <small class="muted">
+        "{explanation(desk.priority)} Bars show how much of each allowed spread it uses."
+      </small>
+    }
     <ol>
       for position, set in desk.plan.sets key position { <SetCard rank={position + 1} set={set}/> }
     </ol>

@@ -20,7 +20,7 @@ figure { display: grid; margin: 0; color: var(--muted-foreground); font-size: 0.
 .in_set { fill: var(--tint, var(--primary-text)) }
 .spare { fill: var(--card); stroke: var(--tint, var(--input)); stroke-width: 1.4; r: 2.8px }
 .weak { fill: var(--input); opacity: 0.5; r: 2.4px }
-.held { fill: var(--foreground) }
+.held { fill: var(--muted-foreground) }
 .damaged { stroke: var(--destructive); stroke-width: 1.6; stroke-linecap: round; pointer-events: bounding-box }
 .has-lit :is(.dot, .flag):not(.lit) { opacity: 0.25 }
 .has-lit .outline:not(.lit) { opacity: 0.05 }

@@ -37,6 +37,7 @@ view Plot() {
       x: event.x * 100.0 / event.width,
       y: event.y * 100.0 / event.height,
     }}
+    on.pointerenter={groups.dim()}
     on.pointerleave={@pointer = none}
   >
     <Ticks/>

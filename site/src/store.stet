@@ -2,6 +2,7 @@
 import locale
 import storage
 import time { Date }
+import widgets/toasts
 import ./modules { Damage, Reading }
 import ./sample
 import ./sets { MatchedSet }
@@ -25,6 +26,11 @@ pub fn release(number: Int) { @saved.change(it => it.release(number)) }
 // Returns false if the module is held.
 pub fn record_test(id: Int, reading: Reading?, damage: Damage?) -> Bool {
   @saved.change(it => it.record_test(id, reading, damage))
+}
+
+// Reports a change, unless it couldn't be saved, in which case the slot shows a notice of its own.
+pub fn announce(change: Str) {
+  if not @saved.has_failed { toasts.show(change, kind: :success) }
 }
 
 fn read_date() -> Date {
