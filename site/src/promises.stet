@@ -54,6 +54,18 @@ pub proof fn no_held_module_is_offered(
   }
 }
 
+pub proof fn no_good_module_is_ignored(stock: Warehouse, order: Order, module: Module) {
+  require stock.modules.has(module) and module.model == order.model and module.damage is none
+  require module.reading is some(reading) and reading.capacity >= order.minimum
+  require every hold in stock.holds {
+    every member in hold.set.members { member.id != module.id }
+  }
+
+  claim if stock.pool(order) returns pool {
+    any candidate in pool.candidates { candidate.id == module.id }
+  }
+}
+
 pub proof fn no_bad_set_is_held(stock: Warehouse) {
   claim every hold in stock.holds { passes_inspection(stock.modules, hold.set, hold.set.order) }
 }

@@ -87,6 +87,7 @@ view Outline(group: Group) {
   />
 }
 
+// A click on a flag is a shortcut. The keyboard reaches the same dialog from the set's card.
 view Flag(group: Group) {
   summit = @scale.summit(group.members)
 
@@ -94,6 +95,7 @@ view Flag(group: Group) {
     class="flag tinted"
     class.short={group.rank is none}
     class.lit={groups.is_lit(group.label)}
+    role="presentation"
     aria-hidden="true"
     style.--hue={group.hue}
     style.left="{summit.x}%"
