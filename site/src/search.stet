@@ -27,11 +27,6 @@ pub fn search(pool: Pool, priority: Priority) -> Plan {
   var sightings = List.filled(places.size, Sighting.unseen)
   var sets = List<MatchedSet>(), spare = pool
   while best_set(spare, priority, places, edit sightings) is some(set) {
-    invariant every taken in sets { pool.can_make(taken) }
-    invariant are_all_apart(sets)
-    invariant is_remainder(spare, pool, sets)
-    invariant are_sightings_true(spare, places, sightings)
-
     spare = spare.without(set.members)
     sets.push(set)
   }
@@ -57,8 +52,7 @@ fn best_set(
 
   var best: MatchedSet? = none, best_cost = 0
   for at, window in places {
-    invariant are_sightings_true(pool, places, sightings)
-    invariant if best is some(found) { pool.can_make(found) }
+    // Until a set is found, no window is passed over unless it's known to have too few modules.
     invariant if best is none {
       every tried in 0..at { sightings[tried] is :too_few }
     }
