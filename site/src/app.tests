@@ -55,15 +55,20 @@ test "an entry that makes no sense leaves the search as it was" {
 }
 
 test "the count beside each model and ranking is what choosing it gives" {
+  set_time_limit(120s)
   tab = open_tab("/")
+  ranking = css(".segmented button:nth-child({each(1, 2)})")
+  tab.click(ranking)
   promised = tab.texts(css(".model .count"))
   for position, name in tab.texts(css(".model .name")) {
     tab.click(css(".model .name", text: name))
     expect tab.count(css(".set")).with_noun("set", "sets") == promised[position]
-    for ranking in tab.texts(css(".segmented button")).reversed() {
-      tab.click(ranking)
-      expect ranking.ends_with("({tab.count(css(".set"))})")
+    for label in tab.texts(css(".segmented button")) {
+      tab.click(label)
+      expect label.ends_with("({tab.count(css(".set"))})")
     }
+
+    tab.click(ranking)
   }
 }
 

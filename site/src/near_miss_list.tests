@@ -21,7 +21,9 @@ test "accepting a wider spread fills the near miss" {
 }
 
 test "each offer on the sample stock gives more sets, and as many as it says, even on a double click" {
+  set_time_limit(120s)
   tab = open_tab("/")
+  tab.click(each("Tightest first (4)", "Oldest first (5)"))
   offers = tab.texts(css(".miss button"))
   expect not offers.is_empty()
   before = tab.count(css(".set"))

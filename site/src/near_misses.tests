@@ -47,3 +47,17 @@ test "nothing is suggested if there are too few modules, or they're too far away
   expect first_widening(order_of(3), pair) is none
   expect first_widening(order_of(3), pair + [kestrel(2, 55.1, 1.5)]) is none
 }
+
+test "nothing is suggested if wider spreads would only regroup the stock" {
+  // At 1.3 Ah the two old modules would go together, and strand the two new ones.
+  stock = [
+    kestrel(0, 50.0, 1.5),
+    kestrel(1, 51.0, 1.5, age: 9),
+    kestrel(2, 52.2, 1.5, age: 9),
+    kestrel(3, 53.5, 1.5),
+  ]
+  pool = Pool(order_of(2), stock)
+  plan = search.search(pool, :oldest)
+  expect find(plan)[0].widening(pool, plan, :oldest) is none
+  expect first_widening(order_of(2), stock)?.set_count == 2
+}

@@ -47,3 +47,11 @@ test "the window follows the pointer, and doesn't count a damaged module" {
   tab.point_at(css(".plot"), damaged.x, damaged.y)
   expect tab.texts(css(".window")) == ["2 usable here"]
 }
+
+test "a module that's right on the minimum isn't marked as below it" {
+  tab = open_small_stock()
+  tab.type("Minimum capacity slider", "45")
+  expect tab.count(css(".dot .weak")) == 1
+  tab.type("Minimum capacity slider", "45.1")
+  expect tab.count(css(".dot .weak")) == 2
+}
