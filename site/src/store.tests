@@ -1,0 +1,158 @@
+// Saved data is the one way round the proofs: they take it on trust that the JSON reader tests each
+// claim of a Warehouse and a MatchedSet, and it has skipped one before without a warning. So each
+// of those claims has a fault here that breaks it and no other. A new claim needs one too.
+import json { Json }
+import test_tabs { css, open_blank_tab }
+import ./helpers { kestrel, record }
+import ./modules { AmpHours, Candidate, Capacity, Milliohms, Model, Resistance }
+import ./warehouse { Warehouse }
+
+// These are written as a Warehouse is, but have none of its rules.
+data Pair is Json { capacity: AmpHours, resistance: Milliohms }
+data SavedOrder is Json { model: Model, size: Int, minimum: AmpHours, spreads: Pair }
+data SavedSet is Json { order: SavedOrder, members: List<Candidate> }
+data SavedHold is Json { number: Int, customer: Text, since: Date, set: SavedSet }
+data Saved is Json { modules: List<SavedModule>, holds: List<SavedHold>, next_number: Int }
+
+data SavedModule is Json {
+  id: Int,
+  model: Model,
+  received: Date,
+  shelf: Text,
+  reading: Pair?,
+  damage: Damage?,
+}
+
+// Three holds of three like modules, and a tenth that's free.
+fn sound_data() -> Saved {
+  modules = List.filled_by(10, id => SavedModule {
+    id,
+    model: :kestrel,
+    received: helpers.today,
+    shelf: "A-01",
+    reading: Pair { capacity: 50.0, resistance: 1.5 },
+    damage: none,
+  })
+
+  spreads = Pair { capacity: 1.0, resistance: 0.2 }
+  holds = List.filled_by(3, position => SavedHold {
+    number: position + 1,
+    customer: "Ada",
+    since: helpers.today,
+    set: SavedSet {
+      order: SavedOrder { model: :kestrel, size: 3, minimum: 42.0, spreads },
+      members: List.filled_by(3, seat => kestrel(3 * position + seat, 50.0, 1.5)),
+    },
+  })
+
+  Saved { modules, holds, next_number: 4 }
+}
+
+// Changes a held module's readings in both its set and its record, so that the two still agree.
+fn Saved.retest(edit self, id: Int, capacity: Capacity, resistance: Resistance) {
+  @modules[id].reading = Pair { capacity, resistance }
+  @holds[id / 3].set.members[id % 3] = kestrel(id, capacity, resistance)
+}
+
+type Fault =
+  | one_too_few
+  | one_too_many
+  | counted_twice
+  | other_model
+  | below_minimum
+  | capacity_too_high
+  | capacity_too_low
+  | resistance_too_high
+  | resistance_too_low
+  | in_next_hold_too
+  | in_previous_hold_too
+  | shared_number
+  | number_not_yet_issued
+  | damaged
+  | untested
+  | record_has_other_model
+  | record_has_other_capacity
+  | record_has_other_resistance
+  | no_such_record
+  | negative_id
+  | record_out_of_place
+  | set_of_one
+  | no_capacity_spread
+  | no_resistance_spread
+  | beyond_the_bench
+
+// Sound data, but for one fault at the held module `id`. Each limit is missed by a single step.
+fn data_with(fault: Fault, id: Int) -> Text {
+  (position, seat) = (id / 3, id % 3)
+  (next, previous) = ((position + 1) % 3, (position + 2) % 3)
+  var it = sound_data()
+  match fault {
+    :one_too_few => _ = it.holds[position].set.members.remove(seat)
+    :one_too_many => it.holds[position].set.members.insert(seat, kestrel(9, 50.0, 1.5))
+    :counted_twice => it.holds[position].set.members[(seat + 1) % 3].id = id
+    :other_model => {
+      it.modules[id].model = :wren
+      it.holds[position].set.members[seat].model = :wren
+    }
+    :below_minimum => {
+      it.holds[position].set.order.minimum = 50.0
+      it.retest(id, 49.9, 1.5)
+    }
+    :capacity_too_high => it.retest(id, 51.1, 1.5)
+    :capacity_too_low => it.retest(id, 48.9, 1.5)
+    :resistance_too_high => it.retest(id, 50.0, 1.71)
+    :resistance_too_low => it.retest(id, 50.0, 1.29)
+    :in_next_hold_too => it.holds[next].set.members[seat].id = id
+    :in_previous_hold_too => it.holds[previous].set.members[(seat + 1) % 3].id = id
+    :shared_number => it.holds[next].number = position + 1
+    :number_not_yet_issued => it.holds[position].number = 4
+    :damaged => it.modules[id].damage = Damage.all[seat]
+    :untested => it.modules[id].reading = none
+    :record_has_other_model => it.modules[id].model = :wren
+    :record_has_other_capacity => it.modules[id].reading = Pair { capacity: 50.1, resistance: 1.5 }
+    :record_has_other_resistance => it.modules[id].reading = Pair {
+      capacity: 50.0,
+      resistance: 1.51,
+    }
+    :no_such_record => it.holds[position].set.members[seat].id = 10
+    :negative_id => it.holds[position].set.members[seat].id = -1
+    :record_out_of_place => it.modules[id].id = 9
+    :set_of_one => {
+      it.holds[position].set.order.size = 1
+      it.holds[position].set.members.truncate(1)
+    }
+    :no_capacity_spread => it.holds[position].set.order.spreads.capacity = 0.0
+    :no_resistance_spread => it.holds[position].set.order.spreads.resistance = 0.0
+    :beyond_the_bench => it.modules[9].reading = Pair { capacity: 200.1, resistance: 1.5 }
+  }
+
+  json.encode(it)
+}
+
+// The held module `id` is right on its set's minimum, and a whole spread from the others both ways.
+fn data_on_the_limits(id: Int) -> Text {
+  var it = sound_data()
+  it.holds[id / 3].set.order.minimum = 49.0
+  it.retest(id, 49.0, 1.7)
+  json.encode(it)
+}
+
+test "saved data that keeps the rules reads back whole, even right on its limits" {
+  text = each(json.encode(sound_data()), data_on_the_limits(each(0..9)))
+  expect json.encode(json.decode<Warehouse>(text)) == text
+}
+
+test "saved data with any one fault is refused, whichever held module it's at" {
+  expect json.try_decode<Warehouse>(data_with(each(Fault.all), each(0..9))) is none
+}
+
+// The tests above run as native code. This one tries the JavaScript reader that the page ships.
+test "the page opens with no holds if its saved data has a fault, and says so" with test_tabs {
+  id = each(0, 8)
+  tab = open_blank_tab()
+  tab.store(:local, "warehouse", data_with(each(Fault.all), id))
+  tab.visit("/")
+  expect tab.has_text(css(".alert"), "fresh sample stock") and tab.is_visible("Held (0)")
+  tab.store(:local, "warehouse", data_on_the_limits(id))
+  expect tab.count(css(".alert")) == 0 and tab.is_visible("Held (3)")
+}
