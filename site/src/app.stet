@@ -40,7 +40,12 @@ view Page() {
     </header>
     if store.is_unreadable {
       <p class="alert warning" role="alert">
-        "What this browser had saved couldn't be read, so this is fresh sample stock with no holds."
+        "What this browser had saved couldn't be read, so "
+        if store.is_sample {
+          "this is fresh sample stock with no holds."
+        } else {
+          "these records and holds are the last that could be read."
+        }
       </p>
     }
     <main>

@@ -15,6 +15,9 @@ live saved = storage.slot("warehouse", @sample_stock)
 pub live stock = @saved.value
 pub live is_unreadable = @saved.is_unreadable
 
+// If the saved data goes bad while the page is open, `stock` stays as it was last read.
+pub live is_sample = @saved.found is none
+
 // Returns false if the set is no longer available.
 pub fn hold(set: MatchedSet, customer: Str) -> Bool {
   since = read_date()

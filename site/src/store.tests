@@ -156,3 +156,18 @@ test "the page opens with no holds if its saved data has a fault, and says so" w
   tab.store(:local, "warehouse", data_on_the_limits(id))
   expect tab.count(css(".alert")) == 0 and tab.is_visible("Held (3)")
 }
+
+test "an open page keeps its holds if another tab saves a fault, and says so" with test_tabs {
+  tab = open_blank_tab()
+  tab.store(:local, "warehouse", json.encode(sound_data()))
+  tab.visit("/")
+  tab.store(:local, "warehouse", data_with(:in_next_hold_too, 0))
+  expect tab.has_text(css(".alert"), "the last that could be read") and tab.is_visible("Held (3)")
+  tab.click("Held (3)")
+  tab.click("Release hold 3")
+  tab.click("Release the set")
+  var expected = sound_data()
+  expected.holds.truncate(2)
+  expect tab.stored(:local, "warehouse") == json.encode(expected)
+  expect tab.count(css(".alert")) == 0
+}
