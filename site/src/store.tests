@@ -2,7 +2,7 @@
 // claim of a Warehouse and a MatchedSet, and it has skipped one before without a warning. So each
 // of those claims has a fault here that breaks it and no other. A new claim needs one too.
 import json { Json }
-import test_tabs { css, open_blank_tab }
+import test_tabs { BrowserTab, css, open_blank_tab }
 import ./helpers { kestrel, record }
 import ./modules { AmpHours, Candidate, Capacity, Milliohms, Model, Resistance }
 import ./warehouse { Warehouse }
@@ -146,21 +146,32 @@ test "saved data with any one fault is refused, whichever held module it's at" {
   expect json.try_decode<Warehouse>(data_with(each(Fault.all), each(0..9))) is none
 }
 
-// The tests above run as native code. This one tries the JavaScript reader that the page ships.
-test "the page opens with no holds if its saved data has a fault, and says so" with test_tabs {
-  id = each(0, 8)
+fn open_with(saved_text: Str) -> BrowserTab {
   tab = open_blank_tab()
-  tab.store(:local, "warehouse", data_with(each(Fault.all), id))
+  tab.store(:local, "warehouse", saved_text)
   tab.visit("/")
+  tab
+}
+
+// The tests above run as native code. This one tries the JavaScript reader that the page ships.
+test "the page refuses each fault too, and takes data that's right on its limits" with test_tabs {
+  id = each(0..9)
+  tab = open_with(json.encode(sound_data()))
+  for fault in Fault.all {
+    tab.store(:local, "warehouse", data_with(fault, id))
+    expect (fault, tab.count(css(".alert"))) == (fault, 1)
+    tab.store(:local, "warehouse", data_on_the_limits(id))
+    expect tab.count(css(".alert")) == 0 and tab.is_visible("Held (3)")
+  }
+}
+
+test "the page opens with no holds if its saved data has a fault, and says so" with test_tabs {
+  tab = open_with(data_with(each(Fault.in_next_hold_too, Fault.capacity_too_high), 0))
   expect tab.has_text(css(".alert"), "fresh sample stock") and tab.is_visible("Held (0)")
-  tab.store(:local, "warehouse", data_on_the_limits(id))
-  expect tab.count(css(".alert")) == 0 and tab.is_visible("Held (3)")
 }
 
 test "an open page keeps its holds if another tab saves a fault, and says so" with test_tabs {
-  tab = open_blank_tab()
-  tab.store(:local, "warehouse", json.encode(sound_data()))
-  tab.visit("/")
+  tab = open_with(json.encode(sound_data()))
   tab.store(:local, "warehouse", data_with(:in_next_hold_too, 0))
   expect tab.has_text(css(".alert"), "the last that could be read") and tab.is_visible("Held (3)")
   tab.click("Held (3)")
