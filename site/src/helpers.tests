@@ -1,3 +1,4 @@
+import random { Rng }
 import time { Date }
 import ./modules { AmpHours, Candidate, Capacity, Milliohms, Module, Reading, Resistance }
 import ./sets { Order, SetSize, Spreads }
@@ -37,6 +38,48 @@ pub fn crowd(spots: [Spot]) -> List<Candidate> {
       age: spot.age,
     )
   })
+}
+
+// A generated stock, at any pair of spreads that the clerk can enter.
+pub data Lot { spreads: Spreads, seed: u32 }
+
+// Its minimum is the lowest capacity in the lot, so a group often sits right on it.
+pub fn Lot.order(self, size: SetSize) -> Order {
+  Order { model: :kestrel, size, minimum: 42.0, spreads: @spreads }
+}
+
+pub fn Lot.stock(self, count: Size) -> List<Candidate> {
+  var rng = random.new(@seed)
+  List.filled_by(count, id => kestrel(
+    id,
+    AmpHours.units(420 + scatter(edit rng, @spreads.capacity.units)),
+    Milliohms.units(150 + scatter(edit rng, @spreads.resistance.units)),
+    age: scatter(edit rng, 100),
+  ))
+}
+
+// A distance of up to two spreads. Most are at a multiple of half a spread or one step past it, so
+// that modules often tie, sit on a limit or just miss it, however wide the spread is.
+fn scatter(edit rng: Rng, spread: Int) -> Int {
+  if rng.chance(0.3) { rng.below(2 * spread + 1) } else { rng.below(5) * spread / 2 + rng.below(2) }
+}
+
+pub fn are_alike(a: Candidate, b: Candidate, spreads: Spreads) -> Bool {
+  (a.capacity - b.capacity).units.abs() <= spreads.capacity.units
+    and (a.resistance - b.resistance).units.abs() <= spreads.resistance.units
+}
+
+// Every way to choose `size` of the candidates so that any two are within the spreads.
+pub fn alike_groups(candidates: [Candidate], spreads: Spreads, size: Int) -> List<List<Candidate>> {
+  if size == 0 { return [[]] }
+  var found = List<List<Candidate>>()
+  for position, last in candidates {
+    earlier = candidates[..position].filter(other => are_alike(other, last, spreads))
+    if earlier.size < size - 1 { continue }
+    found += alike_groups(earlier, spreads, size - 1).map(group => group + [last])
+  }
+
+  found
 }
 
 // Every way to choose some of the candidates, for the slow answers that the search is held to.

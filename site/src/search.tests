@@ -1,5 +1,11 @@
-import ./helpers { Spot, crowd, ids, kestrel, order_of, subsets, tenths_used }
-import ./sets { Order, Spreads }
+import random
+import time
+import ./helpers {
+  Lot, Spot, alike_groups, today, crowd, ids, kestrel, order_of, subsets, tenths_used,
+}
+import ./modules { Model }
+import ./sample
+import ./sets { Order, SetSize, Spreads }
 
 fn found(order: Order, stock: [Candidate], priority: Priority) -> List<List<Int>> {
   search(Pool(order, stock), priority).sets.map(set => ids(set.members))
@@ -68,4 +74,64 @@ test "taking any one set away leaves the others as they were" (spots: [Spot; 10]
   for taken in all {
     expect search(pool.without(taken.members), priority).sets == all.filter(set => set != taken)
   }
+}
+
+// The rankings as README.md words them, in fractions where the search uses whole numbers. Equal
+// fractions give equal floats, so these can be compared exactly. Less is better.
+fn plain_score(group: [Candidate], spreads: Spreads, priority: Priority) -> F64 {
+  match priority {
+    :tightest => max(
+      share(group.map(member => member.capacity.units), spreads.capacity.units),
+      share(group.map(member => member.resistance.units), spreads.resistance.units),
+    )
+    :oldest =>
+      -F64(group.sum(member => time.days_between(member.received, today))) / F64(group.size)
+  }
+}
+
+fn share(readings: [Int], spread: Int) -> F64 {
+  sorted = readings.sorted()
+  F64(sorted[sorted.size - 1] - sorted[0]) / F64(spread)
+}
+
+test "at any spreads, each set is the best of every choice from up to forty modules" (lot: Lot) {
+  (size, count) = each((2, 40), (3, 30), (5, 24))
+  (order, stock, priority) = (lot.order(size), lot.stock(count), each(Priority.all))
+  var choices = alike_groups(stock, lot.spreads, order.size)
+  for set in search(Pool(order, stock), priority).sets {
+    expect choices.has(set.members.sorted_by(member => member.id))
+    expect choices.map(group => plain_score(group, lot.spreads, priority)).min()
+      == plain_score(set.members, lot.spreads, priority)
+    choices.retain(group => not group.any(member => set.members.has(member)))
+  }
+
+  expect choices.is_empty()
+}
+
+test "at any spreads, taking a set from sixty modules leaves the others as they were" (lot: Lot) {
+  (order, priority) = (lot.order(each(2, 3, 5, 12)), each(Priority.all))
+  var pool = Pool(order, lot.stock(60)), rng = random.new(lot.seed)
+  var listed = search(pool, priority).sets
+  for _ in 0..min(listed.size, 3) {
+    taken = listed.remove(rng.below(listed.size))
+    pool = pool.without(taken.members)
+    expect search(pool, priority).sets == listed
+  }
+}
+
+test "on the sample stock, a hold takes just its set off the list, and a release puts it back" {
+  spreads = each(
+    Spreads { capacity: 1.2, resistance: 0.12 },
+    Spreads { capacity: 5.0, resistance: 0.07 },
+    Spreads { capacity: 0.9, resistance: 0.5 },
+  )
+  order = Order { model: each(Model.all), size: each(4, 10), minimum: 0.0, spreads }
+  priority = each(Priority.all)
+  var stock = sample.stock(today)
+  listed = search(stock.pool(order), priority).sets
+  taken = listed[each(0, listed.size - 1)]
+  expect stock.hold(taken, "Ada", today)
+  expect search(stock.pool(order), priority).sets == listed.filter(set => set != taken)
+  stock.release(1)
+  expect search(stock.pool(order), priority).sets == listed
 }
