@@ -12,7 +12,7 @@ A page that searches a recycler's salvaged battery modules for groups that are a
 - **Find sets.** Choose a model, a set size, a minimum capacity and the two spreads. The counts, the map and the list follow as you slide. Point at the map to move the spreads across the stock by hand, or at a set to see where it lies.
 - **Rank them.** *Tightest first* goes by the larger of the shares that a set uses of its two spreads. *Oldest first* goes by its average time in stock.
 - **Hold a set** for a customer, and its modules leave every other search. **Held** has its pick list, and can release it.
-- **Near misses** are up to three of the fullest groups among the leftovers. Each says how many more it needs, and what they'd have to measure. If stretching it to the nearest spare modules would give more sets, one click does that.
+- **Near misses** are up to three of the fullest groups among the leftovers. Each says how many more it needs, and a range in which any would do. A module outside that range may fit too. If stretching it to the nearest spare modules would give more sets, one click does that.
 - **Test records** lists every module. Enter a new test there, or note damage.
 
 ## The rules, which are proved
@@ -38,6 +38,8 @@ The proofs are about calls that return. They don't say that the search ends or n
 ## Decisions and limits
 
 - **The count is of sets that can all be sold at once, and may not be the most possible.** The search takes the best set, then the best of what's left, and so on. Another grouping can fit more in, so each ranking shows its own count, and a wider spread can now and then give fewer.
+- **A near miss's range is enough, but isn't required.** It runs one spread up from the group's lowest readings. Beside 54.0 Ah, 1.30 mΩ and 54.2 Ah, 1.32 mΩ, in threes within 1 Ah and 0.1 mΩ, it's 54.0–55.0 Ah, 1.30–1.40 mΩ, though 53.3 Ah, 1.25 mΩ would fit too. In a wider range, two new modules might not match each other.
+- A module that completes a near miss doesn't always raise the count, since the search may put it in a better set and regroup the rest.
 - Limits are inclusive. Readings are exact to 0.1 Ah and 0.01 mΩ. A set has 2 to 48 modules, and the spreads go up to 5 Ah and 0.5 mΩ.
 - Each model has its own minimum, which starts at 70% of its capacity when new. A reload resets the order.
 - To note damage to a held module, release its set first.

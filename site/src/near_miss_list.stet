@@ -35,8 +35,9 @@ view MissCard(label: Str, miss: NearMiss) {
     </header>
     <Batteries filled={miss.members.size} missing={miss.needed}/>
     <p class="muted wanted">
-      "Within {window.corner.capacity}–{window.highest_capacity()} Ah, "
+      "Any within {window.corner.capacity}–{window.highest_capacity()} Ah, "
       <span>"{window.corner.resistance}–{window.highest_resistance()} mΩ"</span>
+      " will do"
     </p>
     if @widening is some(offer) { <WidenButton offer={offer}/> }
   </li>

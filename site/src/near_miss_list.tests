@@ -3,13 +3,26 @@ import ./page_helpers { enter, headline, open_small_stock }
 
 with test_tabs
 
-test "a near miss says how many more it needs, and what they have to measure" {
+test "a near miss says how many more it needs, and a range in which any will do" {
   tab = open_small_stock()
   expect tab.texts(css(".miss header > *")) == ["A", "Needs 1 more", "2 of 3"]
-  expect tab.texts(css(".wanted")) == ["Within 54.0–55.0 Ah, 1.30–1.40 mΩ"]
+  expect tab.texts(css(".wanted")) == ["Any within 54.0–55.0 Ah, 1.30–1.40 mΩ will do"]
   enter(tab, "Modules in a set", "5")
   expect tab.texts(css(".miss h3")) == ["Needs 2 more", "Needs 2 more"]
   expect tab.count(css(".miss i")) == 10 and tab.count(css(".miss .missing")) == 4
+}
+
+test "a module that tests at any corner of the card's range completes the set" {
+  tab = open_small_stock()
+  enter(tab, "Resistance spread", "0.25")
+  expect tab.texts(css(".wanted")) == ["Any within 54.0–55.0 Ah, 1.30–1.55 mΩ will do"]
+  tab.click("Test records")
+  tab.click("Edit KE-0011")
+  tab.type("Measured capacity, Ah", each("54.0", "55.0"))
+  tab.type("Internal resistance, mΩ", each("1.30", "1.55"))
+  tab.click("Save")
+  tab.click("Find sets")
+  expect headline(tab) == "3 full sets of 3 × Kestrel 60"
 }
 
 test "accepting a wider spread fills the near miss" {
