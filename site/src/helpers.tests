@@ -50,12 +50,15 @@ pub fn Lot.order(self, size: SetSize) -> Order {
 
 pub fn Lot.stock(self, count: Size) -> List<Candidate> {
   var rng = random.new(@seed)
-  List.filled_by(count, id => kestrel(
-    id,
-    AmpHours.units(420 + scatter(edit rng, @spreads.capacity.units)),
-    Milliohms.units(150 + scatter(edit rng, @spreads.resistance.units)),
-    age: scatter(edit rng, 100),
-  ))
+  List.filled_by(
+    count,
+    id => kestrel(
+      id,
+      AmpHours.units(420 + scatter(edit rng, @spreads.capacity.units)),
+      Milliohms.units(150 + scatter(edit rng, @spreads.resistance.units)),
+      age: scatter(edit rng, 100),
+    ),
+  )
 }
 
 // A distance of up to two spreads. Most are at a multiple of half a spread or one step past it, so

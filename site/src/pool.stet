@@ -1,7 +1,7 @@
 // The modules that a search may draw on.
 import ./modules { Candidate }
 import ./ranking { Priority }
-import ./sets { MatchedSet, Order }
+import ./sets { MatchedSet, Order, is_partial_match }
 import ./windows { Window }
 
 pub type Pool { pub readonly order: Order, pub readonly candidates: List<Candidate> }
@@ -18,6 +18,13 @@ pub fn Pool.new(order: Order, stock: [Candidate]) -> Pool {
 
 pub spec fn Pool.can_make(self, set: MatchedSet) -> Bool {
   set.order == @order and every member in set.members { @candidates.has(member) }
+}
+
+// These are modules of the pool that match one another, however many there are.
+pub spec fn Pool.can_group(self, group: [Candidate]) -> Bool {
+  not group.is_empty()
+    and is_partial_match(@order, group)
+    and every member in group { @candidates.has(member) }
 }
 
 pub spec fn Pool.has_no_set_in(self, window: Window) -> Bool {
@@ -48,6 +55,20 @@ pub fn Pool.places(self) -> List<Window> {
     has_edges(set.members)
   }
 
+  claim every group: List<Candidate> {
+    if @can_group(group) {
+      any window in result { window.covers_all(group) }
+    }
+  } by {
+    has_edges(group)
+  }
+
+  claim every window in result {
+    any left in @candidates {
+      window.covers(left) and left.capacity == window.corner.capacity
+    }
+  }
+
   windows.worth_trying(@candidates, @order.spreads)
 }
 
@@ -76,7 +97,7 @@ pub fn Pool.best_inside(self, window: Window, priority: Priority) -> MatchedSet?
   var group = @inside(window)
   if group.size < @order.size {
     prove every set: MatchedSet { not (@can_make(set) and window.covers_all(set.members)) } by {
-      fits_inside(self, window, set)
+      fits_inside(self, window, set.members)
     }
 
     return none
@@ -87,12 +108,10 @@ pub fn Pool.best_inside(self, window: Window, priority: Priority) -> MatchedSet?
   MatchedSet(@order, group)
 }
 
-// A window that covers a set has at least as many modules as the set does.
-proof fn fits_inside(pool: Pool, window: Window, set: MatchedSet) {
+// A window that covers a group has at least as many modules as the group does.
+pub proof fn fits_inside(pool: Pool, window: Window, group: [Candidate]) {
   spec inside = pool.candidates.filter(candidate => window.covers(candidate))
-  claim if pool.can_make(set) and window.covers_all(set.members) {
-    set.members.size <= inside.size
-  } by {
-    pigeonhole(set.members, member => member, inside)
+  claim if pool.can_group(group) and window.covers_all(group) { group.size <= inside.size } by {
+    pigeonhole(group, member => member, inside)
   }
 }

@@ -1,9 +1,10 @@
 // The harms that must never come to a customer, from the test records through to what's offered or
 // held. They're worded without the helpers that the search and the warehouse decide by.
-import ./modules { Module }
+import ./modules { Candidate, Module }
+import ./near_misses { NearMiss }
 import ./ranking { Priority }
-import ./search { search }
-import ./sets { MatchedSet, Order }
+import ./search { Plan, search }
+import ./sets { MatchedSet, Order, is_match }
 import ./warehouse { Warehouse }
 
 // Someone who looked up any two of the set's modules in the records would find no fault.
@@ -74,6 +75,44 @@ pub proof fn no_module_is_promised_twice(stock: Warehouse) {
   claim every i, one in stock.holds {
     every j, other in stock.holds {
       i == j or one.set.members.all(a => other.set.members.all(b => a.id != b.id))
+    }
+  }
+}
+
+// These are as many more modules as a near miss's card asks for, each between the readings on it.
+spec fn answer_the_card(extras: [Candidate], miss: NearMiss, order: Order) -> Bool {
+  window = miss.window
+  extras.size == miss.needed and extras.all_distinct(extra => extra.id) and every extra in extras {
+    extra.model == order.model
+      and window.corner.capacity <= extra.capacity <= window.highest_capacity()
+      and window.corner.resistance <= extra.resistance <= window.highest_resistance()
+      and every member in miss.members { member.id != extra.id }
+  }
+}
+
+pub proof fn no_module_is_sought_in_vain(plan: Plan, extras: [Candidate]) {
+  spec order = plan.spare.order
+  claim if near_misses.find(plan) returns misses {
+    every miss in misses {
+      if answer_the_card(extras, miss, order) { is_match(order, miss.members + extras) }
+    }
+  }
+}
+
+// No card says "Needs 0 more", and none counts a module that couldn't be sold.
+pub proof fn no_near_miss_misleads(stock: Warehouse, order: Order, priority: Priority) {
+  claim if stock.pool(order) returns pool {
+    if search(pool, priority) returns plan {
+      if near_misses.find(plan) returns misses {
+        every miss in misses {
+          miss.needed > 0 and every member in miss.members {
+            stock.modules.get(member.id) is some(record)
+              and go_together(record, record, order)
+              and (every hold in stock.holds { hold.set.members.all(held => held.id != member.id) })
+              and every set in plan.sets { set.members.all(listed => listed.id != member.id) }
+          }
+        }
+      }
     }
   }
 }

@@ -46,8 +46,12 @@ pub fn MatchedSet.new(order: Order, take members: List<Candidate>) -> MatchedSet
 }
 
 pub spec fn is_match(order: Order, group: [Candidate]) -> Bool {
-  group.size == order.size
-    and group.all_distinct(member => member.id)
+  group.size == order.size and is_partial_match(order, group)
+}
+
+// It keeps every rule of a set, except perhaps its size.
+pub spec fn is_partial_match(order: Order, group: [Candidate]) -> Bool {
+  group.all_distinct(member => member.id)
     and (every member in group { order.accepts(member) })
     and every a in group {
       every b in group {

@@ -27,6 +27,12 @@ pub fn window_against(left: Candidate, bottom: Candidate, spreads: Spreads) -> W
 // none on the way. So the search only has to try the places where both edges touch.
 pub fn worth_trying(candidates: [Candidate], spreads: Spreads) -> List<Window> {
   claim every window in result { window.spreads == spreads }
+  claim every window in result {
+    any left in candidates {
+      window.covers(left) and left.capacity == window.corner.capacity
+    }
+  }
+
   claim every left in candidates {
     every bottom in candidates {
       window = window_against(left, bottom, spreads)
