@@ -1,8 +1,8 @@
 // The modules that a search may draw on.
 import ./modules { Candidate }
-import ./ranking { Priority }
+import ./ranking { Priority, cheapest_modules_make_cheapest_set }
 import ./sets { MatchedSet, Order, is_partial_match }
-import ./windows { Window }
+import ./windows { Window, window_of }
 
 pub type Pool { pub readonly order: Order, pub readonly candidates: List<Candidate> }
   claim @candidates.all_distinct(candidate => candidate.id)
@@ -31,6 +31,14 @@ pub spec fn Pool.has_no_set_in(self, window: Window) -> Bool {
   every set: MatchedSet { not (@can_make(set) and window.covers_all(set.members)) }
 }
 
+pub spec fn Pool.has_none_cheaper(self, window: Window, priority: Priority, cost: Int) -> Bool {
+  every set: MatchedSet {
+    if @can_make(set) and window.covers_all(set.members) {
+      cost <= priority.cost_in(window, set.members)
+    }
+  }
+}
+
 pub fn Pool.without(self, group: [Candidate]) -> Pool {
   claim result.order == @order
   claim every candidate: Candidate {
@@ -48,11 +56,7 @@ pub fn Pool.without(self, group: [Candidate]) -> Pool {
 pub fn Pool.places(self) -> List<Window> {
   claim every window in result { window.spreads == @order.spreads }
   claim every set: MatchedSet {
-    if @can_make(set) {
-      any window in result { window.covers_all(set.members) }
-    }
-  } by {
-    has_edges(set.members)
+    if @can_make(set) { result.has(window_of(set)) }
   }
 
   claim every group: List<Candidate> {
@@ -93,6 +97,9 @@ pub fn Pool.inside(self, window: Window) -> List<Candidate> {
 pub fn Pool.best_inside(self, window: Window, priority: Priority) -> MatchedSet? {
   proved require window.spreads == @order.spreads
   claim if result is some(set) { @can_make(set) } else { @has_no_set_in(window) }
+  claim if result is some(set) {
+    @has_none_cheaper(window, priority, priority.cost_in(window, set.members))
+  }
 
   var group = @inside(window)
   if group.size < @order.size {
@@ -105,6 +112,22 @@ pub fn Pool.best_inside(self, window: Window, priority: Priority) -> MatchedSet?
 
   group.sort_by(candidate => priority.module_cost(window, candidate))
   group.truncate(@order.size)
+  prove every a in group {
+    every b in @candidates {
+      if window.covers(b) and not group.has(b) {
+        priority.module_cost(window, a) <= priority.module_cost(window, b)
+      }
+    }
+  }
+
+  prove every set: MatchedSet {
+    if @can_make(set) and window.covers_all(set.members) {
+      priority.cost_in(window, group) <= priority.cost_in(window, set.members)
+    }
+  } by {
+    cheapest_modules_make_cheapest_set(priority, window, group, set.members)
+  }
+
   MatchedSet(@order, group)
 }
 

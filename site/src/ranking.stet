@@ -1,8 +1,25 @@
 // What makes one set better than another.
 import ./modules { Candidate }
-import ./windows { Window }
+import ./sets { MatchedSet, extremes }
+import ./windows { Window, window_of }
 
 pub type Priority = tightest | oldest
+
+// What each ranking means, apart from how the search finds it. Less is better. Tightness is the
+// larger of the shares that a set uses of its two spreads, multiplied by both to keep it whole.
+// Sets for one order are the same size, so the least sum of dates is the greatest average age.
+pub spec fn Priority.score(self, set: MatchedSet) -> Int {
+  opaque
+
+  (span, allowed) = (extremes(set.members), set.order.spreads)
+  match self {
+    :tightest => max(
+      span.capacity_spread().units * allowed.resistance.units,
+      span.resistance_spread().units * allowed.capacity.units,
+    )
+    :oldest => set.members.sum(member => Int(member.received.day_number()))
+  }
+}
 
 // How unwelcome a module is in a set that's picked from this window. Less is better.
 pub fn Priority.module_cost(self, window: Window, candidate: Candidate) -> Int {
@@ -14,6 +31,8 @@ pub fn Priority.module_cost(self, window: Window, candidate: Candidate) -> Int {
 
 // A set is as loose as its furthest module, and as old as all of its modules together.
 pub fn Priority.set_cost(self, window: Window, group: [Candidate]) -> Int {
+  claim result == @cost_in(window, group)
+
   costs = group.map(member => @module_cost(window, member))
   if self == :tightest { costs.max() else 0 } else { costs.sum() }
 }
@@ -24,4 +43,68 @@ fn reach(window: Window, candidate: Candidate) -> Int {
   across = candidate.capacity - window.corner.capacity
   up = candidate.resistance - window.corner.resistance
   max(across.units * window.spreads.resistance.units, up.units * window.spreads.capacity.units)
+}
+
+// This is `set_cost` for proofs, in which a sum can't overflow.
+pub spec fn Priority.cost_in(self, window: Window, group: [Candidate]) -> Int {
+  opaque
+
+  match self {
+    :tightest => group.map(member => @module_cost(window, member)).max() else 0
+    :oldest => group.sum(member => @module_cost(window, member))
+  }
+}
+
+// A set costs its score in its own window, and no less in any other that covers it.
+pub proof fn own_window_is_cheapest(priority: Priority, set: MatchedSet, window: Window) {
+  require window.spreads == set.order.spreads and window.covers_all(set.members)
+  claim priority.cost_in(window, set.members) >= priority.score(set)
+  claim if window == window_of(set) { priority.cost_in(window, set.members) == priority.score(set) }
+}
+
+// A group that passed over no cheaper module costs no more than another of its size.
+pub proof fn cheapest_modules_make_cheapest_set(
+  priority: Priority,
+  window: Window,
+  picked: [Candidate],
+  other: [Candidate],
+) {
+  require picked.size == other.size
+  require picked.all_distinct(member => member.id) and other.all_distinct(member => member.id)
+  require every a in picked {
+    every b in other {
+      picked.has(b) or priority.module_cost(window, a) <= priority.module_cost(window, b)
+    }
+  }
+
+  claim priority.cost_in(window, picked) <= priority.cost_in(window, other)
+
+  pair_off(picked, other, member => priority.module_cost(window, member))
+}
+
+// Each picked module is paired with itself if the other group has it, or else with one passed over.
+proof fn pair_off(picked: [Candidate], other: [Candidate], cost: fn(Candidate) -> Int) {
+  require picked.size == other.size
+  require picked.all_distinct(member => member.id) and other.all_distinct(member => member.id)
+  require every a in picked {
+    every b in other { picked.has(b) or cost(a) <= cost(b) }
+  }
+
+  claim picked.sum(cost) <= other.sum(cost)
+  claim every a in picked {
+    any b in other { cost(a) <= cost(b) }
+  }
+
+  if picked.size > 0 {
+    rest = picked[1..]
+    if other.find(picked[0]) is some(at) {
+      pair_off(rest, other.without(at), cost)
+      sum_without(other, at, cost)
+    } else if other.find_where(member => not rest.has(member)) is some(at) {
+      pair_off(rest, other.without(at), cost)
+      sum_without(other, at, cost)
+    } else {
+      pigeonhole(other, member => member, rest)
+    }
+  }
 }

@@ -1,9 +1,9 @@
 // Shares a pool out into sets that can all be sold at once.
 import ./modules { Candidate }
 import ./pool { Pool }
-import ./ranking { Priority }
+import ./ranking { Priority, own_window_is_cheapest }
 import ./sets { MatchedSet, are_apart }
-import ./windows { Window }
+import ./windows { Window, window_of }
 
 // The sets, with the best first, and the modules that are left over.
 pub data Plan { sets: List<MatchedSet>, spare: Pool }
@@ -23,10 +23,28 @@ pub fn search(pool: Pool, priority: Priority) -> Plan {
   // No sale is overlooked: no choice of the leftover modules would make one more set.
   claim every set: MatchedSet { not result.spare.can_make(set) }
 
+  // Each set is the tightest or oldest that the sets before it have left.
+  claim every position, set in result.sets {
+    is_best_left(set, pool, result.sets[..position], priority)
+  }
+
   places = pool.places()
   var sightings = List.filled(places.size, Sighting.unseen)
   var sets = List<MatchedSet>(), spare = pool
   while best_set(spare, priority, places, edit sightings) is some(set) {
+    invariant is_remainder(spare, pool, sets)
+    invariant are_sightings_true(spare, priority, places, sightings)
+    invariant every position, listed in sets {
+      is_best_left(listed, pool, sets[..position], priority)
+    }
+
+    prove every other: MatchedSet {
+      if spare.can_make(other) { priority.score(set) <= priority.score(other) }
+    } by {
+      own_window_is_cheapest(priority, other, window_of(other))
+    }
+
+    prove is_best_left(set, pool, sets, priority)
     spare = spare.without(set.members)
     sets.push(set)
   }
@@ -43,11 +61,15 @@ fn best_set(
   edit sightings: List<Sighting>,
 ) -> MatchedSet? {
   proved require every window in places { window.spreads == pool.order.spreads }
-  proved require are_sightings_true(pool, places, sightings)
-  claim are_sightings_true(pool, places, sightings)
+  proved require are_sightings_true(pool, priority, places, sightings)
+  claim are_sightings_true(pool, priority, places, sightings)
   claim if result is some(set) { pool.can_make(set) }
   claim if result is none {
     every window in places { pool.has_no_set_in(window) }
+  }
+
+  claim if result is some(set) {
+    every window in places { pool.has_none_cheaper(window, priority, priority.score(set)) }
   }
 
   var best: MatchedSet? = none, best_cost = 0
@@ -55,6 +77,12 @@ fn best_set(
     // Until a set is found, no window is passed over unless it's known to have too few modules.
     invariant if best is none {
       every tried in 0..at { sightings[tried] is :too_few }
+    }
+
+    invariant are_sightings_true(pool, priority, places, sightings)
+    invariant if best is some(leader) {
+      priority.score(leader) <= best_cost
+        and every tried in 0..at { pool.has_none_cheaper(places[tried], priority, best_cost) }
     }
 
     if sightings[at] is :too_few { continue }
@@ -65,6 +93,7 @@ fn best_set(
     }
 
     cost = priority.set_cost(window, set.members)
+    proof own_window_is_cheapest(priority, set, window)
     sightings[at] = :cost(cost)
     if best is none or cost < best_cost { (best, best_cost) = (set, cost) }
   }
@@ -78,6 +107,19 @@ spec fn are_all_apart(sets: [MatchedSet]) -> Bool {
   }
 }
 
+spec fn is_best_left(
+  set: MatchedSet,
+  pool: Pool,
+  earlier: [MatchedSet],
+  priority: Priority,
+) -> Bool {
+  every other: MatchedSet {
+    if pool.can_make(other) and (every taken in earlier { are_apart(taken, other) }) {
+      priority.score(set) <= priority.score(other)
+    }
+  }
+}
+
 spec fn is_remainder(spare: Pool, pool: Pool, sets: [MatchedSet]) -> Bool {
   spare.order == pool.order and every candidate: Candidate {
     spare.candidates.has(candidate)
@@ -85,8 +127,17 @@ spec fn is_remainder(spare: Pool, pool: Pool, sets: [MatchedSet]) -> Bool {
   }
 }
 
-spec fn are_sightings_true(pool: Pool, places: [Window], sightings: [Sighting]) -> Bool {
+spec fn are_sightings_true(
+  pool: Pool,
+  priority: Priority,
+  places: [Window],
+  sightings: [Sighting],
+) -> Bool {
   sightings.size == places.size and every at, window in places {
-    if sightings[at] is :too_few { pool.has_no_set_in(window) }
+    match sightings[at] {
+      :unseen => true
+      :cost(last) => pool.has_none_cheaper(window, priority, last)
+      :too_few => pool.has_no_set_in(window)
+    }
   }
 }

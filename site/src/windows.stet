@@ -1,7 +1,7 @@
 // A window is the allowed spreads, laid over the stock at one place. Any modules that are inside
 // the same window are alike enough to be sold together.
 import ./modules { AmpHours, Candidate, Milliohms, Reading }
-import ./sets { Spreads }
+import ./sets { MatchedSet, Spreads, extremes }
 
 // `corner` has the lowest capacity and the lowest resistance that are inside.
 pub data Window { corner: Reading, spreads: Spreads }
@@ -21,6 +21,13 @@ pub spec fn Window.covers_all(self, group: [Candidate]) -> Bool {
 // The window whose left edge touches one module, and whose bottom edge touches another.
 pub fn window_against(left: Candidate, bottom: Candidate, spreads: Spreads) -> Window {
   Window { corner: Reading { capacity: left.capacity, resistance: bottom.resistance }, spreads }
+}
+
+// A set's own window is the one whose left and bottom edges both touch it.
+pub spec fn window_of(set: MatchedSet) -> Window {
+  claim result.spreads == set.order.spreads and result.covers_all(set.members)
+
+  Window { corner: extremes(set.members).low, spreads: set.order.spreads }
 }
 
 // A window can be slid right and then up until each of those edges touches a module, and it loses
