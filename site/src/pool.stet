@@ -2,14 +2,22 @@
 import ./modules { Candidate }
 import ./ranking { Priority, cheapest_modules_make_cheapest_set }
 import ./sets { MatchedSet, Order, is_partial_match }
-import ./windows { Window, window_of }
+import ./windows { Window, are_in_order, window_of }
 
 pub type Pool { pub readonly order: Order, pub readonly candidates: List<Candidate> }
   claim @candidates.all_distinct(candidate => candidate.id)
+  // A stable sort then settles each tie by id, whichever other modules are there.
+  claim is_in_id_order(@candidates)
   claim every candidate in @candidates { @order.accepts(candidate) }
 
+pub spec fn is_in_id_order(group: [Candidate]) -> Bool {
+  every later in 0..group.size {
+    every earlier in 0..later { group[earlier].id < group[later].id }
+  }
+}
+
 pub fn Pool.new(order: Order, stock: [Candidate]) -> Pool {
-  proved require stock.all_distinct(candidate => candidate.id)
+  proved require is_in_id_order(stock)
   claim result.order == order
   claim result.candidates == stock.filter(candidate => order.accepts(candidate))
 
@@ -35,6 +43,15 @@ pub spec fn Pool.has_none_cheaper(self, window: Window, priority: Priority, cost
   every set: MatchedSet {
     if @can_make(set) and window.covers_all(set.members) {
       cost <= priority.cost_in(window, set.members)
+    }
+  }
+}
+
+// This is the set that the ranking picks from the window, down to its ties.
+pub spec fn Pool.is_first_pick(self, set: MatchedSet, window: Window, priority: Priority) -> Bool {
+  window.covers_all(set.members) and every other: MatchedSet {
+    if @can_make(other) and window.covers_all(other.members) {
+      priority.picks_over(window, set.members, other.members)
     }
   }
 }
@@ -73,6 +90,8 @@ pub fn Pool.places(self) -> List<Window> {
     }
   }
 
+  claim are_in_order(result)
+
   windows.worth_trying(@candidates, @order.spreads)
 }
 
@@ -101,6 +120,8 @@ pub fn Pool.best_inside(self, window: Window, priority: Priority) -> MatchedSet?
     @has_none_cheaper(window, priority, priority.cost_in(window, set.members))
   }
 
+  claim if result is some(set) { @is_first_pick(set, window, priority) }
+
   var group = @inside(window)
   if group.size < @order.size {
     prove every set: MatchedSet { not (@can_make(set) and window.covers_all(set.members)) } by {
@@ -111,12 +132,14 @@ pub fn Pool.best_inside(self, window: Window, priority: Priority) -> MatchedSet?
   }
 
   group.sort_by(candidate => priority.module_cost(window, candidate))
+  prove every later in 0..group.size {
+    every earlier in 0..later { priority.picks_before(window, group[earlier], group[later]) }
+  }
+
   group.truncate(@order.size)
   prove every a in group {
     every b in @candidates {
-      if window.covers(b) and not group.has(b) {
-        priority.module_cost(window, a) <= priority.module_cost(window, b)
-      }
+      if window.covers(b) and not group.has(b) { priority.picks_before(window, a, b) }
     }
   }
 

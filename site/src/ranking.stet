@@ -21,6 +21,34 @@ pub spec fn Priority.score(self, set: MatchedSet) -> Int {
   }
 }
 
+// The ranking with its ties settled. It looks only at the two sets, so the rest of the stock can't
+// sway it.
+pub spec fn Priority.puts_first(self, set: MatchedSet, other: MatchedSet) -> Bool {
+  opaque
+
+  if @score(set) != @score(other) { return @score(set) < @score(other) }
+  if window_of(set) != window_of(other) { return window_of(set).is_tried_before(window_of(other)) }
+  @picks_over(window_of(set), set.members, other.members)
+}
+
+// `picked` is in the order of picking, and any other module of `other` would come after them all.
+pub spec fn Priority.picks_over(
+  self,
+  window: Window,
+  picked: [Candidate],
+  other: [Candidate],
+) -> Bool {
+  every position, member in picked {
+    (every earlier in 0..position { @picks_before(window, picked[earlier], member) })
+      and every rival in other { picked.has(rival) or @picks_before(window, member, rival) }
+  }
+}
+
+pub spec fn Priority.picks_before(self, window: Window, a: Candidate, b: Candidate) -> Bool {
+  (first, second) = (@module_cost(window, a), @module_cost(window, b))
+  first < second or (first == second and a.id < b.id)
+}
+
 // How unwelcome a module is in a set that's picked from this window. Less is better.
 pub fn Priority.module_cost(self, window: Window, candidate: Candidate) -> Int {
   match self {

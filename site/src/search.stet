@@ -3,7 +3,7 @@ import ./modules { Candidate }
 import ./pool { Pool }
 import ./ranking { Priority, own_window_is_cheapest }
 import ./sets { MatchedSet, are_apart }
-import ./windows { Window, window_of }
+import ./windows { Window, are_in_order, window_of }
 
 // The sets, with the best first, and the modules that are left over.
 pub data Plan { sets: List<MatchedSet>, spare: Pool }
@@ -28,6 +28,11 @@ pub fn search(pool: Pool, priority: Priority) -> Plan {
     is_best_left(set, pool, result.sets[..position], priority)
   }
 
+  // Ties are always settled in the same way.
+  claim every position, set in result.sets {
+    is_first_left(set, pool, result.sets[..position], priority)
+  }
+
   places = pool.places()
   var sightings = List.filled(places.size, Sighting.unseen)
   var sets = List<MatchedSet>(), spare = pool
@@ -38,12 +43,17 @@ pub fn search(pool: Pool, priority: Priority) -> Plan {
       is_best_left(listed, pool, sets[..position], priority)
     }
 
-    prove every other: MatchedSet {
-      if spare.can_make(other) { priority.score(set) <= priority.score(other) }
-    } by {
-      own_window_is_cheapest(priority, other, window_of(other))
+    invariant every position, listed in sets {
+      is_first_left(listed, pool, sets[..position], priority)
     }
 
+    prove every other: MatchedSet {
+      if pool.can_make(other) and (every taken in sets { are_apart(taken, other) }) {
+        spare.can_make(other)
+      }
+    }
+
+    prove is_first_left(set, pool, sets, priority)
     prove is_best_left(set, pool, sets, priority)
     spare = spare.without(set.members)
     sets.push(set)
@@ -60,7 +70,7 @@ fn best_set(
   places: [Window],
   edit sightings: List<Sighting>,
 ) -> MatchedSet? {
-  proved require every window in places { window.spreads == pool.order.spreads }
+  proved require are_places_for(pool, places)
   proved require are_sightings_true(pool, priority, places, sightings)
   claim are_sightings_true(pool, priority, places, sightings)
   claim if result is some(set) { pool.can_make(set) }
@@ -69,10 +79,13 @@ fn best_set(
   }
 
   claim if result is some(set) {
-    every window in places { pool.has_none_cheaper(window, priority, priority.score(set)) }
+    every other: MatchedSet {
+      if pool.can_make(other) { priority.puts_first(set, other) }
+    }
   }
 
   var best: MatchedSet? = none, best_cost = 0
+  spec var best_at = 0
   for at, window in places {
     // Until a set is found, no window is passed over unless it's known to have too few modules.
     invariant if best is none {
@@ -81,7 +94,9 @@ fn best_set(
 
     invariant are_sightings_true(pool, priority, places, sightings)
     invariant if best is some(leader) {
-      priority.score(leader) <= best_cost
+      0 <= best_at < at
+        and leads_from(best_at, leader, pool, priority, places)
+        and best_cost == priority.cost_in(places[best_at], leader.members)
         and every tried in 0..at { pool.has_none_cheaper(places[tried], priority, best_cost) }
     }
 
@@ -93,12 +108,21 @@ fn best_set(
     }
 
     cost = priority.set_cost(window, set.members)
-    proof own_window_is_cheapest(priority, set, window)
     sightings[at] = :cost(cost)
-    if best is none or cost < best_cost { (best, best_cost) = (set, cost) }
+    if best is none or cost < best_cost {
+      (best, best_cost) = (set, cost)
+      spec best_at = at
+    }
   }
 
-  best
+  winner = try best
+  prove every other: MatchedSet {
+    if pool.can_make(other) { priority.puts_first(winner, other) }
+  } by {
+    winner_comes_first(best_at, winner, other, pool, priority, places)
+  }
+
+  winner
 }
 
 spec fn are_all_apart(sets: [MatchedSet]) -> Bool {
@@ -116,6 +140,19 @@ spec fn is_best_left(
   every other: MatchedSet {
     if pool.can_make(other) and (every taken in earlier { are_apart(taken, other) }) {
       priority.score(set) <= priority.score(other)
+    }
+  }
+}
+
+spec fn is_first_left(
+  set: MatchedSet,
+  pool: Pool,
+  earlier: [MatchedSet],
+  priority: Priority,
+) -> Bool {
+  every other: MatchedSet {
+    if pool.can_make(other) and (every taken in earlier { are_apart(taken, other) }) {
+      priority.puts_first(set, other)
     }
   }
 }
@@ -139,5 +176,55 @@ spec fn are_sightings_true(
       :cost(last) => pool.has_none_cheaper(window, priority, last)
       :too_few => pool.has_no_set_in(window)
     }
+  }
+}
+
+spec fn are_places_for(pool: Pool, places: [Window]) -> Bool {
+  are_in_order(places)
+    and (every window in places { window.spreads == pool.order.spreads })
+    and every set: MatchedSet {
+      if pool.can_make(set) { places.has(window_of(set)) }
+    }
+}
+
+// The set was picked from the window at this position, and costs less than any in an earlier one.
+spec fn leads_from(
+  at: Int,
+  set: MatchedSet,
+  pool: Pool,
+  priority: Priority,
+  places: [Window],
+) -> Bool {
+  window = places.get(at) else return false
+  pool.can_make(set) and pool.is_first_pick(set, window, priority) and every tried in 0..at {
+    pool.has_none_cheaper(places[tried], priority, priority.cost_in(window, set.members) + 1)
+  }
+}
+
+// The winner was picked from its own window, since that's tried before any other that covers it.
+proof fn winner_comes_first(
+  at: Int,
+  set: MatchedSet,
+  other: MatchedSet,
+  pool: Pool,
+  priority: Priority,
+  places: [Window],
+) {
+  require are_places_for(pool, places) and pool.can_make(other)
+  require leads_from(at, set, pool, priority, places)
+  require every window in places {
+    pool.has_none_cheaper(window, priority, priority.cost_in(places[at], set.members))
+  }
+
+  claim priority.puts_first(set, other)
+
+  own_window_is_cheapest(priority, set, places[at])
+  own_window_is_cheapest(priority, set, window_of(set))
+  own_window_is_cheapest(priority, other, window_of(other))
+  prove every tried in 0..at { places[tried] != window_of(set) }
+  prove places[at] == window_of(set)
+  prove priority.score(set) <= priority.score(other)
+  prove if priority.score(set) == priority.score(other) {
+    every tried in 0..at { places[tried] != window_of(other) }
   }
 }

@@ -30,6 +30,17 @@ pub spec fn window_of(set: MatchedSet) -> Window {
   Window { corner: extremes(set.members).low, spreads: set.order.spreads }
 }
 
+pub spec fn Window.is_tried_before(self, other: Window) -> Bool {
+  @corner.capacity > other.corner.capacity
+    or (@corner.capacity == other.corner.capacity and @corner.resistance > other.corner.resistance)
+}
+
+pub spec fn are_in_order(places: [Window]) -> Bool {
+  every later in 0..places.size {
+    every earlier in 0..later { not places[later].is_tried_before(places[earlier]) }
+  }
+}
+
 // A window can be slid right and then up until each of those edges touches a module, and it loses
 // none on the way. So the search only has to try the places where both edges touch.
 pub fn worth_trying(candidates: [Candidate], spreads: Spreads) -> List<Window> {
@@ -46,6 +57,8 @@ pub fn worth_trying(candidates: [Candidate], spreads: Spreads) -> List<Window> {
       if window.covers(left) and window.covers(bottom) { result.has(window) }
     }
   }
+
+  claim are_in_order(result)
 
   var found = List<Window>()
   for left in candidates {
