@@ -1,10 +1,12 @@
 // The harms that must never come to a customer, from the test records through to what's offered or
 // held. They're worded without the helpers that the search and the warehouse decide by.
+import time { Date }
 import ./modules { Candidate, Module }
 import ./near_misses { NearMiss }
 import ./ranking { Priority }
 import ./search { Plan, search }
-import ./sets { MatchedSet, Order, is_match }
+import ./sets { MatchedSet, Order, are_apart, is_match }
+import ./steady_list { is_best_first, others_stay }
 import ./warehouse { Warehouse }
 
 // Someone who looked up any two of the set's modules in the records would find no fault.
@@ -77,6 +79,38 @@ pub proof fn no_module_is_promised_twice(stock: Warehouse) {
       i == j or one.set.members.all(a => other.set.members.all(b => a.id != b.id))
     }
   }
+}
+
+// Any listed set can be held, and that costs no other set its modules or its turn. Nothing calls
+// this. It's an ordinary function because a lemma can't edit the stock.
+pub fn no_hold_disturbs_another_set(
+  edit stock: Warehouse,
+  order: Order,
+  priority: Priority,
+  position: Int,
+  customer: Str,
+  since: Date,
+) -> ProofOnly<Bool> {
+  claim result
+
+  pool = stock.pool(order)
+  before = search(pool, priority).sets
+  taken = before.get(position) else return proof_only(true)
+  if not stock.hold(taken, customer, since) { return proof_only(false) }
+  smaller = stock.pool(order)
+  after = search(smaller, priority).sets
+  prove every candidate in smaller.candidates {
+    pool.candidates.has(candidate) and not taken.has(candidate.id)
+  }
+
+  prove every candidate in pool.candidates {
+    smaller.candidates.has(candidate) or taken.has(candidate.id)
+  }
+
+  prove is_best_first(before, pool, priority)
+  prove is_best_first(after, smaller, priority)
+  proof others_stay(before, after, position, pool, smaller, priority)
+  proof_only(after == before.without(position))
 }
 
 // These are as many more modules as a near miss's card asks for, each between the readings on it.

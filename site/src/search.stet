@@ -125,7 +125,7 @@ fn best_set(
   winner
 }
 
-spec fn are_all_apart(sets: [MatchedSet]) -> Bool {
+pub spec fn are_all_apart(sets: [MatchedSet]) -> Bool {
   every later in 0..sets.size {
     every earlier in 0..later { are_apart(sets[earlier], sets[later]) }
   }
@@ -144,7 +144,7 @@ spec fn is_best_left(
   }
 }
 
-spec fn is_first_left(
+pub spec fn is_first_left(
   set: MatchedSet,
   pool: Pool,
   earlier: [MatchedSet],

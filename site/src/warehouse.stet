@@ -54,6 +54,11 @@ pub fn Warehouse.pool(self, order: Order) -> Pool {
     is_sound(@modules, candidate) and not @is_held(candidate.id)
   }
 
+  // Each is ranked by the date on its record.
+  claim every candidate in result.candidates {
+    @modules.get(candidate.id)?.received == candidate.received
+  }
+
   // Nothing that could be sold is left out.
   claim every module in @modules {
     if module.candidate() is some(candidate)
