@@ -37,6 +37,9 @@ pub fn find(plan: Plan) -> List<NearMiss> {
     }
   }
 
+  claim terminates
+  claim never panics
+
   var misses = List<NearMiss>(), spare = plan.spare
   for _ in 0..most_listed {
     invariant spare.order == plan.spare.order
@@ -128,6 +131,10 @@ pub data Widening { spreads: Spreads, set_count: Int }
 // Wider spreads can regroup the whole stock, and even lose a set. So the search is run again, and
 // they're suggested only if it finds more.
 pub fn NearMiss.widening(self, pool: Pool, plan: Plan, priority: Priority) -> Widening? {
+  require not @members.is_empty()  // `find` is proved never to give an empty one.
+  claim terminates
+  claim never panics
+
   spreads = try @spreads_to_fill(plan.spare)
   wider = Pool(Order { ..pool.order, spreads }, pool.candidates)
   set_count = search.search(wider, priority).sets.size

@@ -33,10 +33,14 @@ pub fn search(pool: Pool, priority: Priority) -> Plan {
     is_first_left(set, pool, result.sets[..position], priority)
   }
 
+  claim terminates
+  claim never panics
+
   places = pool.places()
   var sightings = List.filled(places.size, Sighting.unseen)
   var sets = List<MatchedSet>(), spare = pool
   while best_set(spare, priority, places, edit sightings) is some(set) {
+    decreases spare.candidates.size
     invariant is_remainder(spare, pool, sets)
     invariant are_sightings_true(spare, priority, places, sightings)
     invariant every position, listed in sets {

@@ -68,6 +68,9 @@ pub fn Warehouse.pool(self, order: Order) -> Pool {
     }
   }
 
+  claim terminates
+  claim never panics
+
   var free = List<Candidate>()
   for module in @modules {
     candidate = module.candidate() else continue
