@@ -108,7 +108,6 @@ pub fn no_hold_disturbs_another_set(
   }
 
   prove is_best_first(before, pool, priority)
-  prove is_best_first(after, smaller, priority)
   proof others_stay(before, after, position, pool, smaller, priority)
   proof_only(after == before.without(position))
 }

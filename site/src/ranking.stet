@@ -127,10 +127,8 @@ proof fn pair_off(picked: [Candidate], other: [Candidate], cost: fn(Candidate) -
     rest = picked[1..]
     if other.find(picked[0]) is some(at) {
       pair_off(rest, other.without(at), cost)
-      sum_without(other, at, cost)
     } else if other.find_where(member => not rest.has(member)) is some(at) {
       pair_off(rest, other.without(at), cost)
-      sum_without(other, at, cost)
     } else {
       pigeonhole(other, member => member, rest)
     }

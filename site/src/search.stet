@@ -205,7 +205,7 @@ spec fn leads_from(
   }
 }
 
-// The winner was picked from its own window, since that's tried before any other that covers it.
+// The set from the first of the cheapest windows comes before any other that the pool can make.
 proof fn winner_comes_first(
   at: Int,
   set: MatchedSet,
@@ -223,10 +223,14 @@ proof fn winner_comes_first(
   claim priority.puts_first(set, other)
 
   own_window_is_cheapest(priority, set, places[at])
-  own_window_is_cheapest(priority, set, window_of(set))
   own_window_is_cheapest(priority, other, window_of(other))
-  prove every tried in 0..at { places[tried] != window_of(set) }
-  prove places[at] == window_of(set)
+
+  // It was picked from its own window, since that's tried before any other that covers it.
+  prove places[at] == window_of(set) by {
+    own_window_is_cheapest(priority, set, window_of(set))
+    prove every tried in 0..at { places[tried] != window_of(set) }
+  }
+
   prove priority.score(set) <= priority.score(other)
   prove if priority.score(set) == priority.score(other) {
     every tried in 0..at { places[tried] != window_of(other) }

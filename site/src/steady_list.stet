@@ -41,12 +41,6 @@ pub proof fn others_stay(
     cases position < taken
   }
 
-  prove every other: MatchedSet {
-    if smaller.can_make(other) {
-      any set in rest { not are_apart(set, other) }
-    }
-  }
-
   lists_agree(after, rest, 0, smaller, priority)
 }
 
