@@ -69,7 +69,7 @@ pub fn Pool.without(self, group: [Candidate]) -> Pool {
   }
 }
 
-// Every set that the pool can make is inside one of these windows.
+// Any modules of the pool that match one another are inside one of these windows.
 pub fn Pool.places(self) -> List<Window> {
   claim every window in result { window.spreads == @order.spreads }
   claim every set: MatchedSet {

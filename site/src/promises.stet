@@ -3,10 +3,10 @@
 import time { Date }
 import ./modules { Candidate, Module }
 import ./near_misses { NearMiss }
+import ./proofs/steady_list { is_best_first, others_stay }
 import ./ranking { Priority }
 import ./search { Plan, search }
 import ./sets { MatchedSet, Order, are_apart, is_match }
-import ./steady_list { is_best_first, others_stay }
 import ./warehouse { Warehouse }
 
 // Someone who looked up any two of the set's modules in the records would find no fault.

@@ -1,11 +1,11 @@
 import random
 import time
 import ./helpers {
-  Lot, Spot, alike_groups, today, crowd, ids, kestrel, order_of, subsets, tenths_used,
+  Lot, Spot, alike_groups, crowd, ids, kestrel, order_of, subsets, tenths_used, today,
 }
 import ./modules { Model }
 import ./sample
-import ./sets { Order, SetSize, Spreads }
+import ./sets { Order, Spreads }
 
 fn found(order: Order, stock: [Candidate], priority: Priority) -> List<List<Int>> {
   search(Pool(order, stock), priority).sets.map(set => ids(set.members))

@@ -1,10 +1,10 @@
 // Why taking one listed set leaves the others as they were: what's left of the list is still best
 // first, and a pool has only one such list. None of this runs.
-import ./pool { Pool }
-import ./ranking { Priority }
-import ./search { are_all_apart, is_first_left }
-import ./sets { MatchedSet, are_apart }
-import ./windows { window_of }
+import ../pool { Pool }
+import ../ranking { Priority }
+import ../search { are_all_apart, is_first_left }
+import ../sets { MatchedSet, are_apart }
+import ../windows { window_of }
 
 pub spec fn is_best_first(sets: [MatchedSet], pool: Pool, priority: Priority) -> Bool {
   are_all_apart(sets)
