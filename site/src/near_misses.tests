@@ -24,6 +24,13 @@ test "the fullest group comes first, and a later one has to be half full" {
   expect find(plan_for(order_of(12), [])).is_empty()
 }
 
+test "three near misses are listed when there are more" {
+  stock = [
+    kestrel(0, 44.0, 1.5), kestrel(1, 46.0, 1.5), kestrel(2, 48.0, 1.5), kestrel(3, 50.0, 1.5),
+  ]
+  expect find(plan_for(order_of(2), stock)).map(miss => miss.needed) == [1, 1, 1]
+}
+
 test "each near miss is as full as any choice of the remaining modules" (spots: [Spot; 9]) {
   order = order_of(each(3, 5, 8))
   plan = plan_for(order, crowd(spots))
