@@ -17,23 +17,34 @@ A page that searches a recycler's salvaged battery modules for groups that are a
 
 ## The rules, which are proved
 
-promises.stet states the main ones against the test records themselves. The others are claims in sets.stet, search.stet and warehouse.stet. All are in site/src.
+promises.stet states the main ones against the test records themselves. The others are claims in sets.stet, search.stet, near_misses.stet and warehouse.stet. All are in site/src, and the longer lemmas are in site/src/proofs.
 
 - Every set that the search returns or the warehouse holds has exactly the requested number of different modules. They're all of the one model, none is below the minimum, and their extremes are within both spreads.
 - No damaged or untested module is in a set.
 - No module belongs to two held sets, and the search never returns a held module. Nor do two of its results share one.
 - Every sound, free module of the model that meets the minimum goes into the search, and no choice of those that it leaves over would make another set.
+- Each listed set is the tightest or oldest of all that could be made without the modules of the sets above it, for any stock, size and spreads.
+- Any listed set can be held. The same search then lists exactly the other sets, in the same order, so the count falls by one.
 - A hold succeeds just when all of its modules are still free and sound, with the readings that they were matched on. Releasing a hold leaves the others alone. A held module's record can't be changed.
+- A near miss makes a valid set with as many more sound modules of the model as it asks for, wherever in its range they lie.
+- A near miss needs at least one more, and counts only sound, free modules that are in no listed set or earlier near miss. No larger group of those match. If any module is left over, there's a near miss.
+- Finding the sets, the near misses and their widenings always ends, and never panics.
 
-The proofs are about calls that return. They don't say that the search ends or never panics.
+## Where the proofs stop
+
+- **Saved data is checked at run time.** The JSON reader tests the claims of Warehouse and MatchedSet on each read, and the proofs rely on that. It skips a claim that calls `all_distinct`, and `stet test` gives no warning, so give any new claim on those types a fault in store.tests.
+- **The page isn't proved,** apart from one claim in app.stet: it releases a set only after the clerk confirms.
+- The rules about holding, releasing and retesting are for calls that return. No proof limits time or memory.
 
 ## What's only tested
 
-- Each set is the tightest or oldest that's left, and each near miss is the fullest. Both are compared with trying every choice from small, generated stocks.
-- Holding any listed set leaves the others as they were, so the count falls by one.
-- A suggested widening gives the number of sets that it promises.
+- Saved data that breaks a rule is refused, and data that's right on a limit is read. store.tests tries 25 faults, one at a time, on both the native reader and the page's. They include a module in two holds, a member that's damaged, untested, of another model or below the minimum, and a set that's one step beyond a spread.
+- Saving, and refusing a hold that another tab has beaten.
+- A suggested widening gives more sets, and as many as it promises.
+- A second and a third near miss are listed if they're at least half full.
 - All that the page does with these rules: passing on what the clerk entered, and the counts, cards, map, tables and CSV.
-- Saving, refusing saved data that breaks a rule, and refusing a hold that another tab has beaten.
+
+The rankings, holds and near misses are tested as well as proved, at generated spreads. The rankings are compared with trying every choice from up to 40 modules, and holds are tried on 60 and on the sample stock.
 
 ## Decisions and limits
 
@@ -43,6 +54,7 @@ The proofs are about calls that return. They don't say that the search ends or n
 - Limits are inclusive. Readings are exact to 0.1 Ah and 0.01 mΩ. A set has 2 to 48 modules, and the spreads go up to 5 Ah and 0.5 mΩ.
 - Each model has its own minimum, which starts at 70% of its capacity when new. A reload resets the order.
 - To note damage to a held module, release its set first.
+- If the saved data can't be read or breaks a rule, the page says so. It opens with fresh sample stock, or if it's already open, keeps what it last read.
 - Tabs share their holds, but a browser has no lock on that storage. If two tabs save within a few milliseconds, one change may be lost.
 
 ## Stet's parts
