@@ -37,9 +37,14 @@ pub fn ask_for_threes(tab: BrowserTab) {
   enter(tab, "Resistance spread", "0.1")
 }
 
+// Saves as another tab would. A tab doesn't hear of that while the browser has it frozen.
+pub fn save_elsewhere(tab: BrowserTab, stock: Warehouse, is_heard: Bool = true) {
+  tab.store(:local, "warehouse", json.encode(stock), is_heard: is_heard)
+}
+
 pub fn open_small_stock() -> BrowserTab {
   tab = open_blank_tab()
-  tab.store(:local, "warehouse", json.encode(Warehouse(small_stock)))
+  save_elsewhere(tab, Warehouse(small_stock))
   tab.visit("/")
   ask_for_threes(tab)
   tab

@@ -1,5 +1,6 @@
 import test_tabs { BrowserTab, css, open_tab }
-import ./page_helpers { headline, hold_set, open_small_stock }
+import ./page_helpers { headline, hold_set, open_small_stock, save_elsewhere, small_stock }
+import ./warehouse { Warehouse }
 
 with test_tabs
 
@@ -70,4 +71,16 @@ test "an open record isn't saved over damage that another tab has noted" {
   second.click("Save")
   expect second.has_text(css("dialog .alert"), "changed elsewhere")
   expect cells(first, 3)[0] == "Damaged Swollen"
+}
+
+test "a record isn't saved over damage that was noted while this tab was frozen" {
+  tab = open_small_stock()
+  open_record(tab, "KE-0001")
+  var records = small_stock
+  records[0].damage = :swollen
+  save_elsewhere(tab, Warehouse(records), is_heard: false)
+  tab.type("Measured capacity, Ah", "50.1")
+  tab.click("Save")
+  expect cells(tab, 3)[0] == "Damaged Swollen"
+  expect tab.has_text(css("dialog .alert"), "changed elsewhere")
 }
