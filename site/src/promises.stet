@@ -1,7 +1,7 @@
 // The harms that must never come to a customer, from the test records through to what's offered or
 // held. They're worded without the helpers that the search and the warehouse decide by.
 import time { Date }
-import ./modules { Candidate, Module }
+import ./modules { Candidate, Damage, Module, Reading }
 import ./near_misses { NearMiss }
 import ./proofs/steady_list { is_best_first, others_stay }
 import ./ranking { Priority }
@@ -110,6 +110,20 @@ pub fn no_hold_disturbs_another_set(
   prove is_best_first(before, pool, priority)
   proof others_stay(before, after, position, pool, smaller, priority)
   proof_only(after == before.without(position))
+}
+
+// However long a form has been open, saving it erases no test or damage that it didn't show.
+pub fn no_unseen_record_is_lost(
+  edit stock: Warehouse,
+  seen: Module,
+  reading: Reading?,
+  damage: Damage?,
+) {
+  claim every record in old stock.modules {
+    record == seen or stock.modules.get(record.id) == record
+  }
+
+  _ = stock.record_test(seen, reading, damage)
 }
 
 // These are as many more modules as a near miss's card asks for, each between the readings on it.

@@ -23,7 +23,7 @@ pub view RecordDialog(module: Module, on.close) {
     } else if module != @as_opened {
       // Saving now could wipe out damage that has just been noted in another tab.
       @problem = "This record has just been changed elsewhere. Cancel, and open it again."
-    } else if not store.record_test(module.id, @reading, @damage) {
+    } else if not store.record_test(@as_opened, @reading, @damage) {
       @problem = "This module has just been held. Release its set before you change its record."
     } else {
       store.announce("Saved the record of {@name}.")

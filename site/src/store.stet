@@ -3,7 +3,7 @@ import locale
 import storage
 import time { Date }
 import widgets/toasts
-import ./modules { Damage, Reading }
+import ./modules { Damage, Module, Reading }
 import ./sample
 import ./sets { MatchedSet }
 
@@ -27,8 +27,8 @@ pub fn hold(set: MatchedSet, customer: Str) -> Bool {
 pub fn release(number: Int) { @saved.change(it => it.release(number)) }
 
 // Returns false if the module is held.
-pub fn record_test(id: Int, reading: Reading?, damage: Damage?) -> Bool {
-  @saved.change(it => it.record_test(id, reading, damage))
+pub fn record_test(seen: Module, reading: Reading?, damage: Damage?) -> Bool {
+  @saved.change(it => it.record_test(seen, reading, damage))
 }
 
 // Reports a change, unless it couldn't be saved, in which case the slot shows a notice of its own.

@@ -109,18 +109,19 @@ pub fn Warehouse.release(edit self, number: Int) {
 }
 
 // Returns false for a held module, whose record is what a customer has been promised.
-pub fn Warehouse.record_test(edit self, id: Int, reading: Reading?, damage: Damage?) -> Bool {
-  claim result == (0 <= id < @modules.size and not old @is_held(id))
+pub fn Warehouse.record_test(edit self, seen: Module, reading: Reading?, damage: Damage?) -> Bool {
+  claim result == (0 <= seen.id < @modules.size and not old @is_held(seen.id))
   claim if result {
-    @modules == (old @modules).with_item_at(id, Module { ..old @modules[id], reading, damage })
+    @modules
+      == (old @modules).with_item_at(seen.id, Module { ..old @modules[seen.id], reading, damage })
   } else {
     @modules == old @modules
   }
 
   claim @holds == old @holds
 
-  if not (0 <= id < @modules.size) or @is_held(id) { return false }
-  @modules[id].reading = reading
-  @modules[id].damage = damage
+  if not (0 <= seen.id < @modules.size) or @is_held(seen.id) { return false }
+  @modules[seen.id].reading = reading
+  @modules[seen.id].damage = damage
   true
 }

@@ -40,14 +40,14 @@ test "a set can't be held once a member has been damaged or has tested different
   set = first_set(stock)
   changed =
     each(Module { ..good, damage: :cracked }, Module { ..good, reading: none }, record(45.0, 1.5))
-  expect stock.record_test(1, changed.reading, changed.damage)
+  expect stock.record_test(Module { ..good, id: 1 }, changed.reading, changed.damage)
   expect not stock.hold(set, "Ada", today)
 }
 
 test "a held module's record can't be changed" {
   var stock = Warehouse([good, good])
   expect stock.hold(first_set(stock), "Ada", today)
-  expect not stock.record_test(1, good.reading, :swollen)
+  expect not stock.record_test(Module { ..good, id: 1 }, good.reading, :swollen)
 }
 
 test "saved stock reads back, unless it breaks a rule" {
