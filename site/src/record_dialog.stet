@@ -20,14 +20,13 @@ pub view RecordDialog(module: Module, on.close) {
   fn save() {
     if (@capacity is none) != (@resistance is none) {
       @problem = "Enter both readings, or leave both blank if it hasn't been tested."
-    } else if module != @as_opened {
-      // Saving now could wipe out damage that has just been noted in another tab.
-      @problem = "This record has just been changed elsewhere. Cancel, and open it again."
-    } else if not store.record_test(@as_opened, @reading, @damage) {
-      @problem = "This module has just been held. Release its set before you change its record."
-    } else {
+    } else if store.record_test(@as_opened, @reading, @damage) {
       store.announce("Saved the record of {@name}.")
       on.close()
+    } else if store.stock.is_held(module.id) {
+      @problem = "This module has just been held. Release its set before you change its record."
+    } else {
+      @problem = "This record has just been changed elsewhere. Cancel, and open it again."
     }
   }
 

@@ -26,7 +26,7 @@ pub fn hold(set: MatchedSet, customer: Str) -> Bool {
 
 pub fn release(number: Int) { @saved.change(it => it.release(number)) }
 
-// Returns false if the module is held.
+// Returns false if the module is held, or its record is no longer `seen`.
 pub fn record_test(seen: Module, reading: Reading?, damage: Damage?) -> Bool {
   @saved.change(it => it.record_test(seen, reading, damage))
 }

@@ -108,19 +108,19 @@ pub fn Warehouse.release(edit self, number: Int) {
   @holds.retain(hold => hold.number != number)
 }
 
-// Returns false for a held module, whose record is what a customer has been promised.
+// `seen` is the record that the clerk began from. Returns false if it has changed since, or if the
+// module is held, since its record is then what a customer has been promised.
 pub fn Warehouse.record_test(edit self, seen: Module, reading: Reading?, damage: Damage?) -> Bool {
-  claim result == (0 <= seen.id < @modules.size and not old @is_held(seen.id))
+  claim result == ((old @modules).has(seen) and not old @is_held(seen.id))
   claim if result {
-    @modules
-      == (old @modules).with_item_at(seen.id, Module { ..old @modules[seen.id], reading, damage })
+    @modules == (old @modules).with_item_at(seen.id, Module { ..seen, reading, damage })
   } else {
     @modules == old @modules
   }
 
   claim @holds == old @holds
 
-  if not (0 <= seen.id < @modules.size) or @is_held(seen.id) { return false }
+  if @modules.get(seen.id) != seen or @is_held(seen.id) { return false }
   @modules[seen.id].reading = reading
   @modules[seen.id].damage = damage
   true
