@@ -1,4 +1,4 @@
-import test_tabs { css }
+import test_tabs { css, open_tab }
 import ./page_helpers { enter, headline, hold_set, open_small_stock }
 
 with test_tabs
@@ -49,4 +49,18 @@ test "the pick list can be downloaded" {
     `"Ada, Ltd",KE-0005,A-01,45.5,1.85`,
     `"Ada, Ltd",KE-0006,A-01,46.0,1.82`,
   ]
+}
+
+test "a yes to releasing one customer's set doesn't release another's that has its number" {
+  first = open_small_stock()
+  hold_set(first, 1, "Ada")
+  first.click("Held (1)")
+  first.click("Release hold 1")
+
+  // Once the saved data is cleared or spoiled, holds are numbered from 1 again.
+  first.store(:local, "warehouse", each(none, some("nonsense")))
+  hold_set(open_tab("/"), 1, "Ben")
+  first.click("Release the set")
+  expect first.texts(css(".hold h3")) == ["Ben"]
+  expect first.is_visible("The set for Ada is no longer held, so nothing was released.")
 }
