@@ -41,7 +41,7 @@ action release(hold: Hold) {
     detail: detail,
     accept: "Release the set",
   ) {
-    store.release(hold.number)
+    store.release(hold)
     store.announce("{hold.set.order.size} modules are back in the search.")
   }
 }

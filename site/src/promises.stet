@@ -7,7 +7,7 @@ import ./proofs/steady_list { is_best_first, others_stay }
 import ./ranking { Priority }
 import ./search { Plan, search }
 import ./sets { MatchedSet, Order, are_apart, is_match }
-import ./warehouse { Warehouse }
+import ./warehouse { Hold, Warehouse }
 
 // Someone who looked up any two of the set's modules in the records would find no fault.
 spec fn passes_inspection(records: [Module], set: MatchedSet, order: Order) -> Bool {
@@ -124,6 +124,13 @@ pub fn no_unseen_record_is_lost(
   }
 
   _ = stock.record_test(seen, reading, damage)
+}
+
+// No customer loses a set that the clerk wasn't asked about, even if the question is out of date.
+pub fn no_unseen_hold_is_lost(edit stock: Warehouse, seen: Hold) {
+  claim every hold in old stock.holds { hold == seen or stock.holds.has(hold) }
+
+  stock.release(seen)
 }
 
 // These are as many more modules as a near miss's card asks for, each between the readings on it.

@@ -6,6 +6,7 @@ import widgets/toasts
 import ./modules { Damage, Module, Reading }
 import ./sample
 import ./sets { MatchedSet }
+import ./warehouse { Hold }
 
 pub var today = read_date()
 
@@ -24,7 +25,7 @@ pub fn hold(set: MatchedSet, customer: Str) -> Bool {
   @saved.change(it => it.hold(set, customer, since))
 }
 
-pub fn release(number: Int) { @saved.change(it => it.release(number)) }
+pub fn release(seen: Hold) { @saved.change(it => it.release(seen)) }
 
 // Returns false if the module is held, or its record is no longer `seen`.
 pub fn record_test(seen: Module, reading: Reading?, damage: Damage?) -> Bool {

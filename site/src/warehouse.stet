@@ -101,11 +101,11 @@ pub fn Warehouse.hold(edit self, set: MatchedSet, customer: Str, since: Date) ->
   true
 }
 
-pub fn Warehouse.release(edit self, number: Int) {
-  claim @holds == (old @holds).filter(hold => hold.number != number)
+pub fn Warehouse.release(edit self, seen: Hold) {
+  claim @holds == (old @holds).filter(hold => hold.number != seen.number)
   claim @modules == old @modules
 
-  @holds.retain(hold => hold.number != number)
+  @holds.retain(hold => hold.number != seen.number)
 }
 
 // `seen` is the record that the clerk began from. Returns false if it has changed since, or if the

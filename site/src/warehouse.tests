@@ -22,16 +22,17 @@ test "a set is held once, and its modules come back when it's released" {
   expect stock.hold(set, "Ada", today)
   expect not stock.hold(set, "Ben", today)
   expect ids(stock.pool(order_of(2)).candidates) == [2]
-  stock.release(1)
+  stock.release(copy stock.holds[0])
   expect ids(stock.pool(order_of(2)).candidates) == [0, 1, 2]
 }
 
 test "releasing a hold twice doesn't release the next customer's" {
   var stock = Warehouse([good, good])
   expect stock.hold(first_set(stock), "Ada", today)
-  stock.release(1)
+  adas = stock.holds[0]
+  stock.release(adas)
   expect stock.hold(first_set(stock), "Ben", today)
-  stock.release(1)
+  stock.release(adas)
   expect stock.hold_of(0)?.customer == "Ben"
 }
 
