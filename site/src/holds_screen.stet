@@ -3,6 +3,7 @@ import browser
 import icons { Icon }
 import locale
 import widgets/dialog
+import widgets/toasts
 import ./group_parts { Batteries, SpreadGauges, hue }
 import ./pick_list
 import ./set_details { SetDetails }
@@ -41,8 +42,14 @@ action release(hold: Hold) {
     detail: detail,
     accept: "Release the set",
   ) {
-    store.release(hold)
-    store.announce("{hold.set.order.size} modules are back in the search.")
+    if store.release(hold) {
+      store.announce("{hold.set.order.size} modules are back in the search.")
+    } else {
+      toasts.show(
+        "The set for {hold.customer} is no longer held, so nothing was released.",
+        kind: :warning,
+      )
+    }
   }
 }
 

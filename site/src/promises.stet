@@ -130,7 +130,7 @@ pub fn no_unseen_record_is_lost(
 pub fn no_unseen_hold_is_lost(edit stock: Warehouse, seen: Hold) {
   claim every hold in old stock.holds { hold == seen or stock.holds.has(hold) }
 
-  stock.release(seen)
+  _ = stock.release(seen)
 }
 
 // These are as many more modules as a near miss's card asks for, each between the readings on it.

@@ -132,6 +132,6 @@ test "on the sample stock, a hold takes just its set off the list, and a release
   taken = listed[each(0, listed.size - 1)]
   expect stock.hold(taken, "Ada", today)
   expect search(stock.pool(order), priority).sets == listed.filter(set => set != taken)
-  stock.release(copy stock.holds[0])
+  expect stock.release(copy stock.holds[0])
   expect search(stock.pool(order), priority).sets == listed
 }

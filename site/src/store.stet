@@ -25,7 +25,8 @@ pub fn hold(set: MatchedSet, customer: Str) -> Bool {
   @saved.change(it => it.hold(set, customer, since))
 }
 
-pub fn release(seen: Hold) { @saved.change(it => it.release(seen)) }
+// Returns false if the set is no longer held.
+pub fn release(seen: Hold) -> Bool { @saved.change(it => it.release(seen)) }
 
 // Returns false if the module is held, or its record is no longer `seen`.
 pub fn record_test(seen: Module, reading: Reading?, damage: Damage?) -> Bool {

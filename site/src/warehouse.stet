@@ -101,11 +101,15 @@ pub fn Warehouse.hold(edit self, set: MatchedSet, customer: Str, since: Date) ->
   true
 }
 
-pub fn Warehouse.release(edit self, seen: Hold) {
-  claim @holds == (old @holds).filter(hold => hold.number != seen.number)
+// Returns false if the hold that the clerk saw has gone, even if another now has its number.
+pub fn Warehouse.release(edit self, seen: Hold) -> Bool {
+  claim result == (old @holds).has(seen)
+  claim @holds == (old @holds).filter(hold => hold != seen)
   claim @modules == old @modules
 
-  @holds.retain(hold => hold.number != seen.number)
+  was_held = @holds.has(seen)
+  @holds.retain(hold => hold != seen)
+  was_held
 }
 
 // `seen` is the record that the clerk began from. Returns false if it has changed since, or if the

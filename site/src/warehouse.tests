@@ -22,7 +22,7 @@ test "a set is held once, and its modules come back when it's released" {
   expect stock.hold(set, "Ada", today)
   expect not stock.hold(set, "Ben", today)
   expect ids(stock.pool(order_of(2)).candidates) == [2]
-  stock.release(copy stock.holds[0])
+  expect stock.release(copy stock.holds[0])
   expect ids(stock.pool(order_of(2)).candidates) == [0, 1, 2]
 }
 
@@ -30,9 +30,9 @@ test "releasing a hold twice doesn't release the next customer's" {
   var stock = Warehouse([good, good])
   expect stock.hold(first_set(stock), "Ada", today)
   adas = stock.holds[0]
-  stock.release(adas)
+  expect stock.release(adas)
   expect stock.hold(first_set(stock), "Ben", today)
-  stock.release(adas)
+  expect not stock.release(adas)
   expect stock.hold_of(0)?.customer == "Ben"
 }
 
