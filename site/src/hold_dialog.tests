@@ -87,3 +87,19 @@ test "every module of the largest set is listed" {
   tab.click("Hold set 1")
   expect tab.count(css("dialog td:first-child")) == 48
 }
+
+test "a save that fails doesn't leave a set held for two customers" {
+  first = open_small_stock()
+  first.set_storage_full(true)
+  hold_set(first, 1, "Ada")
+  first.press("escape")
+  first.set_storage_full(false)
+
+  second = open_tab("/")
+  ask_for_threes(second)
+  hold_set(second, 1, "Ben")
+  for tab in [first, second] {
+    tab.click("Held (1)")
+    expect tab.texts(css(".hold h3")) == ["Ben"]
+  }
+}
