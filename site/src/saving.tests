@@ -1,0 +1,72 @@
+// The claims are about one Warehouse. These tests see that the browser has just one, whichever
+// change the clerk makes and whatever happens to its storage.
+import test_tabs { BrowserTab, css, open_tab }
+import ./page_helpers { ask_for_threes, hold_set, open_small_stock }
+
+with test_tabs
+
+type Change = hold | release | retest | note_damage
+
+fn make(tab: BrowserTab, change: Change) {
+  match change {
+    :hold => {
+      tab.click("Find sets")
+      hold_set(tab, 1, "Ben")
+    }
+    :release => {
+      show_holds(tab)
+      tab.click("Release hold 1")
+      tab.click("Release the set")
+    }
+    :retest => edit_record(tab, "Measured capacity, Ah", "53.9")
+    :note_damage => edit_record(tab, "Damage", "Swollen")
+  }
+}
+
+fn show_holds(tab: BrowserTab) { tab.click(css("[role=tab]", showing: "Held")) }
+
+fn edit_record(tab: BrowserTab, field: Str, entry: Str) {
+  tab.click("Test records")
+  tab.click(css("tbody tr:nth-child(7) button"))
+  tab.type(field, entry)
+  tab.click("Save")
+}
+
+fn holds_and_records(tab: BrowserTab) -> List<Text> {
+  show_holds(tab)
+  holds = tab.texts(css(".hold"))
+  tab.click("Test records")
+  holds + tab.texts(css("tbody tr"))
+}
+
+fn open_with_a_hold() -> BrowserTab {
+  tab = open_small_stock()
+  hold_set(tab, 1, "Ada")
+  tab
+}
+
+test "a change that can't be saved is made in no tab, and the tabs stay in step" {
+  (first, second) = (open_with_a_hold(), open_tab("/"))
+  ask_for_threes(second)
+  before = holds_and_records(first)
+  change = each(Change.all)
+  first.set_storage_full(true)
+  make(first, change)
+  expect first.screen().contains("couldn't be saved")
+  first.press("escape")
+  expect holds_and_records(first) == before and holds_and_records(second) == before
+
+  first.set_storage_full(false)
+  make(each(first, second), change)
+  expect holds_and_records(first) != before
+  expect holds_and_records(first) == holds_and_records(second)
+}
+
+test "nor is it made on a first visit, when there's nothing saved to go back to" {
+  tab = open_tab("/")
+  before = holds_and_records(tab)
+  tab.set_storage_full(true)
+  make(tab, each(Change.hold, Change.note_damage))
+  tab.press("escape")
+  expect holds_and_records(tab) == before
+}
