@@ -1,5 +1,6 @@
 // Where the clerk looks a set over, and holds it for a customer.
 import widgets/dialog
+import widgets/toasts
 import ./group_parts { hue }
 import ./groups
 import ./set_details { SetDetails }
@@ -30,26 +31,26 @@ pub view HoldDialog() {
 }
 
 view HoldForm(rank: Int, set: MatchedSet) {
-  var is_refused = false
+  var problem = ""
 
   fn hold() {
     name = @customer.trim()
     if name.is_empty() { return }
-    @is_refused = not store.hold(set, name)
-    if @is_refused { return }
-    store.announce("Held {set.order.size} modules for {name}.")
-    close()
+    match store.hold(set, name) {
+      :saved => {
+        toasts.show("Held {set.order.size} modules for {name}.", kind: :success)
+        close()
+      }
+      :refused => @problem = "One of these modules has just been held or retested elsewhere. Cancel, and choose another set."
+      :unsaved => @problem = store.why_unsaved
+    }
   }
 
   <form class="tinted" style.--hue={hue(rank)} on.submit={hold()}>
     <h2>"Set {rank}: {set.order.size} × {set.order.model.label}"</h2>
     <SetDetails set={set}/>
     <label>"Customer" <input autofocus placeholder="Who is it for?" value={edit @customer}/></label>
-    if @is_refused {
-      <p class="alert danger" role="alert">
-        "One of these modules has just been held or retested elsewhere. Cancel, and choose another set."
-      </p>
-    }
+    if not @problem.is_empty() { <p class="alert danger" role="alert">{@problem}</p> }
     <footer>
       <button type="button" on.click={close()}>"Cancel"</button>
       <button class="primary" disabled={@customer.is_blank()}>"Hold this set"</button>

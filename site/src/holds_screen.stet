@@ -42,13 +42,13 @@ action release(hold: Hold) {
     detail: detail,
     accept: "Release the set",
   ) {
-    if store.release(hold) {
-      store.announce("{hold.set.order.size} modules are back in the search.")
-    } else {
-      toasts.show(
+    match store.release(hold) {
+      :saved => toasts.show("{hold.set.order.size} modules are back in the search.", kind: :success)
+      :refused => toasts.show(
         "The set for {hold.customer} is no longer held, so nothing was released.",
         kind: :warning,
       )
+      :unsaved => toasts.show(store.why_unsaved, kind: :error)
     }
   }
 }

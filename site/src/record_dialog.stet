@@ -1,5 +1,6 @@
 // Where the clerk enters a new test of a module, or notes its damage.
 import widgets/dialog
+import widgets/toasts
 import ./modules { Capacity, Damage, Module, Reading, Resistance, serial }
 import ./store
 
@@ -20,13 +21,16 @@ pub view RecordDialog(module: Module, on.close) {
   fn save() {
     if (@capacity is none) != (@resistance is none) {
       @problem = "Enter both readings, or leave both blank if it hasn't been tested."
-    } else if store.record_test(@as_opened, @reading, @damage) {
-      store.announce("Saved the record of {@name}.")
-      on.close()
-    } else if store.stock.is_held(module.id) {
-      @problem = "This module has just been held. Release its set before you change its record."
-    } else {
-      @problem = "This record has just been changed elsewhere. Cancel, and open it again."
+      return
+    }
+
+    match store.record_test(@as_opened, @reading, @damage) {
+      :saved => {
+        toasts.show("Saved the record of {@name}.", kind: :success)
+        on.close()
+      }
+      :refused => @problem = why_refused(module.id)
+      :unsaved => @problem = store.why_unsaved
     }
   }
 
@@ -52,4 +56,12 @@ pub view RecordDialog(module: Module, on.close) {
       </footer>
     </form>
   </dialog.Dialog>
+}
+
+fn why_refused(id: Int) -> Text {
+  if store.stock.is_held(id) {
+    "This module has just been held. Release its set before you change its record."
+  } else {
+    "This record has just been changed elsewhere. Cancel, and open it again."
+  }
 }

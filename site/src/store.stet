@@ -1,17 +1,19 @@
 // The warehouse as this browser has saved it, which all of its tabs share.
+import json
 import locale
 import storage
 import time { Date }
-import widgets/toasts
 import ./modules { Damage, Module, Reading }
 import ./sample
 import ./sets { MatchedSet }
-import ./warehouse { Hold }
+import ./warehouse { Hold, Warehouse }
+
+const stock_key = "warehouse"
 
 pub var today = read_date()
 
 var sample_stock = sample.stock(read_date())
-live saved = storage.slot("warehouse", @sample_stock)
+live saved = storage.slot(stock_key, @sample_stock)
 
 pub live stock = @saved.value
 pub live is_unreadable = @saved.is_unreadable
@@ -19,23 +21,37 @@ pub live is_unreadable = @saved.is_unreadable
 // If the saved data goes bad while the page is open, `stock` stays as it was last read.
 pub live is_sample = @saved.found is none
 
-// Returns false if the set is no longer available.
-pub fn hold(set: MatchedSet, customer: Str) -> Bool {
+// A change is refused if the warehouse's rules don't allow it, as when another tab got there first.
+// It's unsaved if the browser wouldn't store it. Either way, nothing has changed.
+pub type Outcome = saved | refused | unsaved
+
+pub const why_unsaved = "Your changes couldn't be saved, so none were made. This browser's storage may be full or blocked."
+
+pub fn hold(set: MatchedSet, customer: Str) -> Outcome {
   since = read_date()
-  @saved.change(it => it.hold(set, customer, since))
+  change(it => it.hold(set, customer, since))
 }
 
-// Returns false if the set is no longer held.
-pub fn release(seen: Hold) -> Bool { @saved.change(it => it.release(seen)) }
+pub fn release(seen: Hold) -> Outcome { change(it => it.release(seen)) }
 
-// Returns false if the module is held, or its record is no longer `seen`.
-pub fn record_test(seen: Module, reading: Reading?, damage: Damage?) -> Bool {
-  @saved.change(it => it.record_test(seen, reading, damage))
+pub fn record_test(seen: Module, reading: Reading?, damage: Damage?) -> Outcome {
+  change(it => it.record_test(seen, reading, damage))
 }
 
-// Reports a change, unless it couldn't be saved, in which case the slot shows a notice of its own.
-pub fn announce(change: Str) {
-  if not @saved.has_failed { toasts.show(change, kind: :success) }
+// The slot is only read. If its own save fails, it shows the change anyway and stops following the
+// other tabs, which could then hold the same modules.
+fn change(make_change: pure fn(edit Warehouse) -> Bool) -> Outcome {
+  text = Storage.get(:local, stock_key)
+  @saved.read_again()
+  var changed = copy @stock
+  if not make_change(edit changed) { return :refused }
+
+  // Text that's spoiled, or that has a later version's fields, is put aside before it's replaced.
+  is_understood = text is none or text == json.encode(@stock)
+  if not is_understood and not Storage.set(:local, "{stock_key}.unread", text) { return :unsaved }
+  if not Storage.set_if_unchanged(:local, stock_key, text, json.encode(changed)) { return :unsaved }
+  @saved.read_again()
+  :saved
 }
 
 fn read_date() -> Date {

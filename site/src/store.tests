@@ -182,3 +182,17 @@ test "an open page keeps its holds if another tab saves a fault, and says so" wi
   expect tab.stored(:local, "warehouse") == json.encode(expected)
   expect tab.count(css(".alert")) == 0
 }
+
+test "saved text that's spoiled, or from a later version, is put aside" with test_tabs {
+  sound = json.encode(sound_data())
+  text = each("nonsense", sound.replace(`"next_number"`, `"invoices":[7],"next_number"`))
+  tab = open_with(sound)
+  tab.store(:local, "warehouse", text)
+  tab.click("Held (3)")
+  for number in 1..=2 {
+    tab.click("Release hold {number}")
+    tab.click("Release the set")
+  }
+
+  expect tab.is_visible("Held (1)") and tab.stored(:local, "warehouse.unread") == text
+}
