@@ -70,3 +70,14 @@ test "nor is it made on a first visit, when there's nothing saved to go back to"
   tab.press("escape")
   expect holds_and_records(tab) == before
 }
+
+// A test can't kill the browser, so this undoes what a kill can: the latest writes to :local.
+test "every change outlasts a browser that's killed" {
+  tab = open_with_a_hold()
+  on_disk = tab.stored(:local, "warehouse")
+  make(tab, each(Change.all))
+  after = holds_and_records(tab)
+  tab.store(:local, "warehouse", on_disk, is_heard: false)
+  tab.reload()
+  expect holds_and_records(tab) == after
+}
