@@ -58,7 +58,7 @@ test "a yes to releasing one customer's set doesn't release another's that has i
   first.click("Release hold 1")
 
   // Once the saved data is cleared or spoiled, holds are numbered from 1 again.
-  first.store(:local, "warehouse", each(none, some("nonsense")))
+  first.store(:unsent, "warehouse", each(none, some("nonsense")))
   hold_set(open_tab("/"), 1, "Ben")
   first.click("Release the set")
   expect first.texts(css(".hold h3")) == ["Ben"]

@@ -1,5 +1,5 @@
 import json
-import test_tabs { BrowserTab, css, open_blank_tab }
+import test_tabs { BrowserTab, css, open_tab }
 import ./helpers { record }
 import ./modules { Module }
 import ./warehouse { Warehouse }
@@ -39,13 +39,12 @@ pub fn ask_for_threes(tab: BrowserTab) {
 
 // Saves as another tab would. A tab doesn't hear of that while the browser has it frozen.
 pub fn save_elsewhere(tab: BrowserTab, stock: Warehouse, is_heard: Bool = true) {
-  tab.store(:local, "warehouse", json.encode(stock), is_heard: is_heard)
+  tab.store(:unsent, "warehouse", json.encode(stock), is_heard: is_heard)
 }
 
 pub fn open_small_stock() -> BrowserTab {
-  tab = open_blank_tab()
+  tab = open_tab("/")
   save_elsewhere(tab, Warehouse(small_stock))
-  tab.visit("/")
   ask_for_threes(tab)
   tab
 }

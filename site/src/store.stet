@@ -1,6 +1,7 @@
 // The warehouse as this browser has saved it, which all of its tabs share.
 import json
 import locale
+import page
 import storage
 import time { Date }
 import ./modules { Damage, Module, Reading }
@@ -8,18 +9,23 @@ import ./sample
 import ./sets { MatchedSet }
 import ./warehouse { Hold, Warehouse }
 
+// Unlike :local, this area keeps its latest writes when the browser is killed.
+const area: page.StorageArea = :unsent
 const stock_key = "warehouse"
 
 pub var today = read_date()
 
 var sample_stock = sample.stock(read_date())
-live saved = storage.slot(stock_key, @sample_stock)
+
+// Earlier versions saved in :local. What they left there stands until the first change.
+live earlier = storage.slot(stock_key, @sample_stock)
+live saved = storage.slot(stock_key, @earlier.value, area: area)
 
 pub live stock = @saved.value
-pub live is_unreadable = @saved.is_unreadable
+pub live is_unreadable = @saved.is_unreadable or (@saved.found is none and @earlier.is_unreadable)
 
 // If the saved data goes bad while the page is open, `stock` stays as it was last read.
-pub live is_sample = @saved.found is none
+pub live is_sample = @saved.found is none and @earlier.found is none
 
 // A change is refused if the warehouse's rules don't allow it, as when another tab got there first.
 // It's unsaved if the browser wouldn't store it. Either way, nothing has changed.
@@ -41,15 +47,15 @@ pub fn record_test(seen: Module, reading: Reading?, damage: Damage?) -> Outcome 
 // The slot is only read. If its own save fails, it shows the change anyway and stops following the
 // other tabs, which could then hold the same modules.
 fn change(make_change: pure fn(edit Warehouse) -> Bool) -> Outcome {
-  text = Storage.get(:local, stock_key)
+  text = Storage.get(area, stock_key)
   @saved.read_again()
   var changed = copy @stock
   if not make_change(edit changed) { return :refused }
 
   // Text that's spoiled, or that has a later version's fields, is put aside before it's replaced.
   is_understood = text is none or text == json.encode(@stock)
-  if not is_understood and not Storage.set(:local, "{stock_key}.unread", text) { return :unsaved }
-  if not Storage.set_if_unchanged(:local, stock_key, text, json.encode(changed)) { return :unsaved }
+  if not is_understood and not Storage.set(area, "{stock_key}.unread", text) { return :unsaved }
+  if not Storage.set_if_unchanged(area, stock_key, text, json.encode(changed)) { return :unsaved }
   @saved.read_again()
   :saved
 }

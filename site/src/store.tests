@@ -2,7 +2,7 @@
 // claim of a Warehouse and a MatchedSet, and it has skipped one before without a warning. So each
 // of those claims has a fault here that breaks it and no other. A new claim needs one too.
 import json { Json }
-import test_tabs { BrowserTab, css, open_blank_tab }
+import test_tabs { BrowserTab, css, open_blank_tab, open_tab }
 import ./helpers { kestrel, record }
 import ./modules { AmpHours, Candidate, Capacity, Milliohms, Model, Resistance }
 import ./warehouse { Warehouse }
@@ -147,9 +147,9 @@ test "saved data with any one fault is refused, whichever held module it's at" {
 }
 
 fn open_with(saved_text: Str) -> BrowserTab {
-  tab = open_blank_tab()
-  tab.store(:local, "warehouse", saved_text)
-  tab.visit("/")
+  tab = open_tab("/")
+  tab.store(:unsent, "warehouse", saved_text)
+  tab.reload()
   tab
 }
 
@@ -158,9 +158,9 @@ test "the page refuses each fault too, and takes data that's right on its limits
   id = each(0..9)
   tab = open_with(json.encode(sound_data()))
   for fault in Fault.all {
-    tab.store(:local, "warehouse", data_with(fault, id))
+    tab.store(:unsent, "warehouse", data_with(fault, id))
     expect (fault, tab.count(css(".alert"))) == (fault, 1)
-    tab.store(:local, "warehouse", data_on_the_limits(id))
+    tab.store(:unsent, "warehouse", data_on_the_limits(id))
     expect tab.count(css(".alert")) == 0 and tab.is_visible("Held (3)")
   }
 }
@@ -172,14 +172,14 @@ test "the page opens with no holds if its saved data has a fault, and says so" w
 
 test "an open page keeps its holds if another tab saves a fault, and says so" with test_tabs {
   tab = open_with(json.encode(sound_data()))
-  tab.store(:local, "warehouse", data_with(:in_next_hold_too, 0))
+  tab.store(:unsent, "warehouse", data_with(:in_next_hold_too, 0))
   expect tab.has_text(css(".alert"), "the last that could be read") and tab.is_visible("Held (3)")
   tab.click("Held (3)")
   tab.click("Release hold 3")
   tab.click("Release the set")
   var expected = sound_data()
   expected.holds.truncate(2)
-  expect tab.stored(:local, "warehouse") == json.encode(expected)
+  expect tab.stored(:unsent, "warehouse") == json.encode(expected)
   expect tab.count(css(".alert")) == 0
 }
 
@@ -187,12 +187,23 @@ test "saved text that's spoiled, or from a later version, is put aside" with tes
   sound = json.encode(sound_data())
   text = each("nonsense", sound.replace(`"next_number"`, `"invoices":[7],"next_number"`))
   tab = open_with(sound)
-  tab.store(:local, "warehouse", text)
+  tab.store(:unsent, "warehouse", text)
   tab.click("Held (3)")
   for number in 1..=2 {
     tab.click("Release hold {number}")
     tab.click("Release the set")
   }
 
-  expect tab.is_visible("Held (1)") and tab.stored(:local, "warehouse.unread") == text
+  expect tab.is_visible("Held (1)") and tab.stored(:unsent, "warehouse.unread") == text
+}
+
+test "what an earlier version saved is taken over" with test_tabs {
+  tab = open_blank_tab()
+  tab.store(:local, "warehouse", json.encode(sound_data()))
+  tab.visit("/")
+  tab.click("Held (3)")
+  tab.click("Release hold 3")
+  tab.click("Release the set")
+  tab.reload()
+  expect tab.is_visible("Held (2)") and tab.count(css(".alert")) == 0
 }
