@@ -1,6 +1,6 @@
 // The claims are about one Warehouse. These tests see that the browser has just one, whichever
 // change the clerk makes and whatever happens to its storage.
-import test_tabs { BrowserTab, css, open_tab }
+import test_tabs { BrowserTab, css, open_tab, wait }
 import ./page_helpers { ask_for_threes, hold_set, open_small_stock }
 
 with test_tabs
@@ -80,4 +80,12 @@ test "every change outlasts a browser that's killed" {
   tab.store(:local, "warehouse", on_disk, is_heard: false)
   tab.reload()
   expect holds_and_records(tab) == after
+}
+
+test "the sample stock gets older between visits" {
+  tab = open_tab("/")
+  expect tab.texts(css(".age"))[0] == "379 days in stock on average"
+  tab.close()
+  wait(48h)
+  expect open_tab("/").texts(css(".age"))[0] == "381 days in stock on average"
 }
