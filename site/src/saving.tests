@@ -89,3 +89,11 @@ test "the sample stock gets older between visits" {
   wait(48h)
   expect open_tab("/").texts(css(".age"))[0] == "381 days in stock on average"
 }
+
+test "a tab that's opened a day later has the same records, whatever had been saved" {
+  first = open_tab("/")
+  first.store(:unsent, "warehouse", each(none, some("nonsense")))
+  if each(false, true) { make(first, :hold) }
+  wait(25h)
+  expect holds_and_records(open_tab("/")) == holds_and_records(first)
+}
