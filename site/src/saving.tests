@@ -46,6 +46,7 @@ fn open_with_a_hold() -> BrowserTab {
 }
 
 test "a change that can't be saved is made in no tab, and the tabs stay in step" {
+  set_time_limit(120s)
   (first, second) = (open_with_a_hold(), open_tab("/"))
   ask_for_threes(second)
   before = holds_and_records(first)

@@ -15,7 +15,9 @@ const stock_key = "warehouse"
 
 pub var today = read_date()
 
-var sample_stock = sample.stock(read_date())
+// The sample stock isn't saved until it changes, so it's dated from the first visit.
+live first_visit = storage.slot("first visit", @today, area: area, shows_notice: false)
+live sample_stock = sample.stock(@first_visit.value)
 
 // Earlier versions saved in :local. What they left there stands until the first change.
 live earlier = storage.slot(stock_key, @sample_stock)
@@ -63,6 +65,10 @@ fn change(make_change: pure fn(edit Warehouse) -> Bool) -> Outcome {
 fn read_date() -> Date {
   now = Clock.now()
   locale.local_date(now) else time.date(now)
+}
+
+task note_first_visit {
+  if @first_visit.found is none { @first_visit.set(@today) }
 }
 
 // The page may be left open on a desk for days.
