@@ -84,3 +84,14 @@ test "a record isn't saved over damage that was noted while this tab was frozen"
   expect cells(tab, 3)[0] == "Damaged Swollen"
   expect tab.has_text(css("dialog .alert"), "changed elsewhere")
 }
+
+test "a stray click beside the form doesn't throw away the damage that was entered" {
+  tab = open_small_stock()
+  open_record(tab, "KE-0001")
+  tab.type("Damage", "Swollen")
+  tab.point_at(css("dialog"), -20.0, 20.0)
+  tab.pointer_down()
+  tab.pointer_up()
+  tab.click("Save")
+  expect cells(tab, 3)[0] == "Damaged Swollen"
+}
