@@ -34,7 +34,8 @@ pub view RecordDialog(module: Module, on.close) {
     }
   }
 
-  <dialog.Dialog aria-label="Test record" on.close={on.close()}>
+  // This kind of dialog ignores a click outside it, which would lose the entries.
+  <dialog.AlertDialog aria-label="Test record" on.close={on.close()}>
     <form on.submit={save()}>
       <hgroup>
         <h2>{@name}</h2>
@@ -55,7 +56,7 @@ pub view RecordDialog(module: Module, on.close) {
         <button class="primary">"Save"</button>
       </footer>
     </form>
-  </dialog.Dialog>
+  </dialog.AlertDialog>
 }
 
 fn why_refused(id: Int) -> Text {
