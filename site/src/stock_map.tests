@@ -1,4 +1,4 @@
-import test_tabs { BrowserTab, css }
+import test_tabs { BrowserTab, css, wait }
 import ./page_helpers { open_small_stock }
 
 with test_tabs
@@ -54,4 +54,44 @@ test "a module that's right on the minimum isn't marked as below it" {
   expect tab.count(css(".dot .weak")) == 1
   tab.type("Minimum capacity slider", "45.1")
   expect tab.count(css(".dot .weak")) == 2
+}
+
+// What `target` shows at each stop of the Tab key, from the order form to the end of the page.
+fn seen_by_tabbing(tab: BrowserTab, target: Str) -> List<Text> {
+  var seen = List<Text>()
+  tab.focus("Resistance spread slider")
+  for _ in 0..7 {
+    tab.press("tab")
+    wait(1s)
+    seen += tab.texts(css(target)).filter(text => not seen.has(text))
+  }
+
+  seen
+}
+
+test "the keyboard lights each set and near miss on the map" {
+  tab = open_small_stock()
+  expect seen_by_tabbing(tab, ".flag.lit") == ["1", "2", "A"]
+  tab.focus("Capacity spread")
+  expect tab.count(css(".lit")) == 0
+}
+
+test "the keyboard can find out which modules are in a near miss" {
+  expect seen_by_tabbing(open_small_stock(), ".serials") == ["KE-0007, KE-0008"]
+}
+
+test "the arrow keys slide the window, as far as the map's edges" {
+  tab = open_small_stock()
+  tab.press_in("Resistance spread slider", "tab")
+
+  // Its corner stops at 56.1 Ah and 1.25 mΩ. It then goes back to 54.1 Ah, and on to 54.0.
+  for (arrow, presses) in [("right", 12), ("down", 12), ("left", 2)] {
+    for _ in 0..presses { tab.press("shift+{arrow}") }
+  }
+
+  expect tab.texts(css(".window")) == ["1 usable here"]
+  tab.press("left")
+  expect tab.texts(css(".window")) == ["2 usable here"]
+  tab.press("tab")
+  expect tab.count(css(".window")) == 0
 }
