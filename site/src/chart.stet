@@ -59,6 +59,16 @@ pub fn Chart.window_around(self, center: Point, spreads: Spreads) -> Window? {
   Window { corner, spreads }
 }
 
+// Moves a window's corner by so many units, but not off the map or beyond what the bench can read.
+pub fn Chart.slide(self, corner: Reading, across: Int, up: Int) -> Reading {
+  left = AmpHours.units((corner.capacity.units + across).clamp(@across.low, @across.high))
+  bottom = Milliohms.units((corner.resistance.units + up).clamp(@up.low, @up.high))
+  Reading {
+    capacity: Capacity.of(left) else corner.capacity,
+    resistance: Resistance.of(bottom) else corner.resistance,
+  }
+}
+
 // The corners of a rubber band that's stretched round a group.
 pub fn Chart.outline(self, group: [Candidate]) -> List<Point> {
   sorted = group.sorted_by(member => (member.capacity.units, member.resistance.units))

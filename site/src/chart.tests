@@ -19,6 +19,13 @@ test "a window is centered on the pointer, with resistance rising upward" {
   expect square.area(window) == Area { left: 25.0, top: 10.0, width: 10.0, height: 20.0 }
 }
 
+test "a window slides no further than the map or the bench goes" {
+  middle = Reading { capacity: 50.0, resistance: 1.5 }
+  expect square.slide(middle, -99, 99) == Reading { capacity: 45.0, resistance: 2.0 }
+  dead = Reading { capacity: 0.0, resistance: 20.0 }
+  expect Chart([dead]).slide(dead, -1, 1) == dead
+}
+
 test "an outline leaves out the modules that are inside it or along its sides" {
   group = [
     kestrel(0, 46.0, 1.1), kestrel(1, 50.0, 1.1), kestrel(2, 46.0, 1.5), kestrel(3, 47.0, 1.2),

@@ -9,6 +9,7 @@ ul { display: grid; grid-template-columns: repeat(auto-fill, minmax(max(11.5rem,
 .miss.lit { border-color: var(--tint) }
 header { display: flex; flex-wrap: wrap; align-items: center; gap: 0.1rem 0.45rem }
 h3 { flex: 1; margin: 0; white-space: nowrap }
+header small { text-decoration: underline dotted }
 .letter { display: grid; place-content: center; width: 1.4rem; height: 1.4rem; border: 1.5px solid; border-radius: 50%; color: var(--tint); font-size: 0.75rem; font-weight: 700 }
 
 .wanted { font-size: 0.78rem }

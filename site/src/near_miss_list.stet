@@ -1,7 +1,9 @@
 // The groups that fall short, and what each would need.
+import widgets/tooltips
 import ./desk
 import ./group_parts { Batteries, near_miss_hue }
 import ./groups
+import ./modules { serial }
 import ./near_misses { NearMiss, Widening }
 
 pub view NearMissList() {
@@ -20,6 +22,7 @@ view MissCard(label: Str, miss: NearMiss) {
   live widening = miss.widening(desk.pool, desk.plan, desk.priority)
 
   window = miss.window
+  serials = miss.members.map(member => serial(member.model, member.id))
 
   <li
     class="card miss tinted"
@@ -27,11 +30,18 @@ view MissCard(label: Str, miss: NearMiss) {
     style.--hue={near_miss_hue}
     on.pointerenter={groups.light(label)}
     on.pointerleave={groups.dim()}
+    on.keyup={if event.key == "Tab" { groups.light(label) }}
+    on.focusout={groups.dim()}
   >
     <header>
       <span class="letter">{label}</span>
       <h3>"Needs {miss.needed} more"</h3>
-      <small class="muted">"{miss.members.size} of {desk.order.size}"</small>
+      <tooltips.HoverCard popup_label="Modules in near miss {label}">
+        view label() {
+          <small class="muted" tabindex="0">"{miss.members.size} of {desk.order.size}"</small>
+        }
+        <span class="serials">{serials.join(", ")}</span>
+      </tooltips.HoverCard>
     </header>
     <Batteries filled={miss.members.size} missing={miss.needed}/>
     <p class="muted wanted">

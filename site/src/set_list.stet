@@ -53,6 +53,7 @@ view RankingChoice(priority: Priority) {
   </button>
 }
 
+// It's lit by Tab, and not by the focus, which also comes back here after each hold.
 view SetCard(rank: Int, set: MatchedSet) {
   <li
     class="card set tinted"
@@ -60,6 +61,8 @@ view SetCard(rank: Int, set: MatchedSet) {
     style.--hue={hue(rank)}
     on.pointerenter={groups.light("{rank}")}
     on.pointerleave={groups.dim()}
+    on.keyup={if event.key == "Tab" { groups.light("{rank}") }}
+    on.focusout={groups.dim()}
   >
     <header>
       <h3 class="rank"><span class="sr-only">"Set "</span>{rank}</h3>

@@ -2,6 +2,7 @@ figure { display: grid; margin: 0; color: var(--muted-foreground); font-size: 0.
 .axis-title.across { text-align: end }
 
 .plot { position: relative; height: clamp(19rem, 100dvh - 27.5rem, 42rem); margin: 0.4rem 0 1.3rem 2.1rem; border-radius: 4px; outline: 1px solid var(--border); cursor: crosshair; touch-action: pan-y pinch-zoom; user-select: none }
+.plot:focus-visible { outline: 2px solid var(--primary-text) }
 .plot > svg, .clip { position: absolute; inset: 0; width: 100%; height: 100% }
 
 .tick, .tick span { position: absolute }

@@ -28,17 +28,44 @@ pub view StockMap() {
 }
 
 view Plot() {
-  var pointer: Point? = none
+  // The clerk has slid the spreads here, with the pointer or the arrow keys.
+  var corner: Reading? = none
+
+  fn center_on(point: Point) {
+    @corner = @scale.window_around(point, desk.order.spreads)?.corner
+  }
+
+  fn slide(across: Int, up: Int) {
+    groups.dim()
+    if @corner is none { center_on(Point { x: 50.0, y: 50.0 }) }
+    if @corner is some(from) { @corner = @scale.slide(from, across, up) }
+  }
 
   <div
     class="plot"
     class.has-lit={groups.lit is not none}
-    on.pointermove={@pointer = Point {
+    role="group"
+    aria-label="Map. The arrow keys slide the spreads, and go further with Shift."
+    tabindex="0"
+    on.pointermove={center_on(Point {
       x: event.x * 100.0 / event.width,
       y: event.y * 100.0 / event.height,
-    }}
+    })}
     on.pointerenter={groups.dim()}
-    on.pointerleave={@pointer = none}
+    on.pointerleave={@corner = none}
+    on.keydown={
+      step = if event.shift { 10 } else { 1 }
+      if event.alt or event.ctrl or event.meta { return }
+      match event.key {
+        "ArrowLeft" => slide(-step, 0)
+        "ArrowRight" => slide(step, 0)
+        "ArrowUp" => slide(0, step)
+        "ArrowDown" => slide(0, -step)
+        else => return
+      }
+      event.prevent_default()
+    }
+    on.blur={@corner = none}
   >
     <Ticks/>
     <svg role="img" aria-label="Each tested module, by capacity and internal resistance">
@@ -54,8 +81,8 @@ view Plot() {
     </svg>
     if groups.lit is some(group) {
       <WindowFrame window={group.window} caption=""/>
-    } else if @pointer is some(center)
-        and @scale.window_around(center, desk.order.spreads) is some(window) {
+    } else if @corner is some(corner) {
+      window = windows.Window { corner, spreads: desk.order.spreads }
       <WindowFrame window={window} caption="{desk.pool.inside(window).size} usable here"/>
     }
     for group in groups.all { <Flag group={group}/> }
