@@ -7,9 +7,10 @@ import ./holds_screen { HoldsScreen }
 import ./records_screen { RecordsScreen }
 import ./search_screen { SearchScreen }
 import ./store
+import ./warehouse { Warehouse }
 
 // A customer never loses a set to a stray click.
-claim before store.release(_) { dialog.confirm returned true }
+claim before Warehouse.release(_, _) { dialog.confirm returned true }
 
 type Screen = search | holds | records
 

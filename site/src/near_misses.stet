@@ -132,6 +132,12 @@ pub data Widening { spreads: Spreads, set_count: Int }
 // they're suggested only if it finds more.
 pub fn NearMiss.widening(self, pool: Pool, plan: Plan, priority: Priority) -> Widening? {
   require not @members.is_empty()  // `find` is proved never to give an empty one.
+  claim if result is some(offer) {
+    offer.set_count > plan.sets.size
+      and offer.spreads.capacity >= plan.spare.order.spreads.capacity
+      and offer.spreads.resistance >= plan.spare.order.spreads.resistance
+  }
+
   claim terminates
   claim never panics
 

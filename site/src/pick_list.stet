@@ -17,6 +17,16 @@ pub data Pick {
 pub Pick is fields.Fields
 
 pub fn picks(set: MatchedSet, records: [Module]) -> List<Pick> {
+  // What's fetched is the set that was matched: each of its modules, from the shelf on its record.
+  claim result.size == set.members.size and every member in set.members {
+    any pick in result {
+      pick.serial == serial(member.model, member.id)
+        and pick.shelf == records[member.id].shelf
+        and pick.capacity == member.capacity
+        and pick.resistance == member.resistance
+    }
+  }
+
   rows = set.members.map(member => Pick {
     serial: serial(member.model, member.id),
     shelf: records[member.id].shelf,

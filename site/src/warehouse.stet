@@ -105,7 +105,7 @@ pub fn Warehouse.hold(edit self, set: MatchedSet, customer: Str, since: Date) ->
 pub fn Warehouse.release(edit self, seen: Hold) -> Bool {
   claim result == (old @holds).has(seen)
   claim @holds == (old @holds).filter(hold => hold != seen)
-  claim @modules == old @modules
+  claim @modules == old @modules and @next_number == old @next_number
 
   was_held = @holds.has(seen)
   @holds.retain(hold => hold != seen)
@@ -122,7 +122,7 @@ pub fn Warehouse.record_test(edit self, seen: Module, reading: Reading?, damage:
     @modules == old @modules
   }
 
-  claim @holds == old @holds
+  claim @holds == old @holds and @next_number == old @next_number
 
   if @modules.get(seen.id) != seen or @is_held(seen.id) { return false }
   @modules[seen.id].reading = reading
