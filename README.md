@@ -7,15 +7,13 @@ A page that searches a recycler's salvaged battery modules for groups that are a
     stet test           # runs the tests, some of them in Chromium
     stet release        # writes the site to site/dist
 
-## Questions for the owner
+## What must always hold
 
-Each of these can do harm that no claim rules out, so settle them before a release.
+Besides the rules in SPEC.md:
 
-1. **Should the count be the most sets that the stock could make?** Today it's how many the ranking makes. The first screen says 4 sets of Kestrels, *Oldest first* makes 5, and another grouping makes 6. A wider spread can even give fewer: Marlins fall from 7 sets to 6 between 2.2 and 2.3 Ah. The alternative is a third ranking, "Most sets", whose sets would be looser and whose search would be slower.
-2. **Should the page stop if its saved data can't be read?** Today it warns, and opens with fresh sample stock, so modules that were held or marked as damaged are offered again. The next change ends the warning, and puts the old text aside as `warehouse.unread`. The alternative is to refuse changes until the clerk chooses to start over.
-3. **Should damage be recordable on a held module?** Today the clerk has to release its set first, and until then it stays on the pick list. The alternative is one step that does both.
-4. **Will two tabs ever save at the same instant?** If two hold a set within a few milliseconds, both confirm it and only one hold is kept. One clerk can't click that fast. The alternative is to keep the stock in IndexedDB behind a Web Lock, which needs https.
-5. **Should a reload keep the order?** Today it resets the model, size, minimums, spreads and ranking, so a clerk who doesn't notice could hold a set to the wrong limits.
+- Saved stock that can't be read is never replaced without the clerk's yes.
+- No held set has a damaged module, even for a moment.
+- A customer loses a set only after a yes to a question that names them.
 
 ## Using it
 
@@ -23,7 +21,8 @@ Each of these can do harm that no claim rules out, so settle them before a relea
 - **Rank them.** *Tightest first* goes by the larger of the shares that a set uses of its two spreads. *Oldest first* goes by its average time in stock.
 - **Hold a set** for a customer, and its modules leave every other search. **Held** has its pick list, and can release it.
 - **Near misses** are up to three of the fullest groups among the leftovers. Each says how many more it needs, and a range in which any would do. A module outside that range may fit too. If stretching it to the nearest spare modules would give more sets, one click does that. Point at its count, or tab to it, to see its modules.
-- **Test records** lists every module. Enter a new test there, or note damage.
+- **Test records** lists every module. Enter a new test there, or note damage. A held module's readings are locked. Noting damage on one asks first, and then releases its whole set in the same change.
+- **A reload keeps the order:** the model, size, each model's minimum, both spreads and the ranking. Each tab has its own, and a fresh tab starts with the usual ones.
 
 ## The rules, which are proved
 
@@ -63,11 +62,13 @@ The rankings, holds and near misses are tested as well as proved, at generated s
 
 ## Decisions and limits
 
-- **The count is of sets that can all be sold at once, and may not be the most possible.** The search takes the best set, then the best of what's left, and so on. Another grouping can fit more in, so each ranking shows its own count.
+- **Each ranking's count is the number of sets that it makes, which may not be the most possible.** They can all be sold at once. The search takes the best set, then the best of what's left, and so on. Another grouping can fit more in, and a wider spread can even give fewer.
+- **If two tabs save within a fraction of a second, one change may be lost,** though both were confirmed. The page is for one clerk in one browser.
 - **A near miss's range is enough, but isn't required.** It runs one spread up from the group's lowest readings. Beside 54.0 Ah, 1.30 mΩ and 54.2 Ah, 1.32 mΩ, in threes within 1 Ah and 0.1 mΩ, it's 54.0–55.0 Ah, 1.30–1.40 mΩ, though 53.3 Ah, 1.25 mΩ would fit too. In a wider range, two new modules might not match each other.
 - A module that completes a near miss doesn't always raise the count, since the search may put it in a better set and regroup the rest.
 - Limits are inclusive. Readings are exact to 0.1 Ah and 0.01 mΩ. A set has 2 to 48 modules, and the spreads go up to 5 Ah and 0.5 mΩ.
 - Each model has its own minimum, which starts at 70% of its capacity when new.
+- A kept order that can't be read, or is out of range, gives way to the usual one. The order can be changed when the storage is full or blocked, but a reload then brings back the last that was kept.
 - The sample stock is dated from the first visit.
 - A change that the browser can't save isn't made, and the page says so. With no storage at all, the page can only search.
 - Changes outlast a killed browser. The latest come back a moment after the page reopens.
