@@ -5,6 +5,7 @@ import json { Json }
 import test_tabs { BrowserTab, css, open_blank_tab, open_tab }
 import ./helpers { kestrel, record }
 import ./modules { AmpHours, Candidate, Capacity, Milliohms, Model, Resistance }
+import ./page_helpers { hold_set }
 import ./warehouse { Warehouse }
 
 // These are written as a Warehouse is, but have none of its rules.
@@ -206,4 +207,14 @@ test "what an earlier version saved is taken over" with test_tabs {
   tab.click("Release the set")
   tab.reload()
   expect tab.is_visible("Held (2)") and tab.count(css(".alert")) == 0
+}
+
+test "a held set isn't held again after the saved stock goes bad" with test_tabs {
+  tab = open_tab("/")
+  hold_set(tab, 1, "Ada")
+  tab.store(:unsent, "warehouse", "nonsense")
+  tab.reload()
+  hold_set(tab, 1, "Ben")
+  expect tab.stored(:unsent, "warehouse") == "nonsense" and tab.is_visible("Held (0)")
+  expect tab.has_text(css("dialog .alert"), "the saved stock can't be read")
 }
