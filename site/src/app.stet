@@ -1,4 +1,5 @@
 import icons { Icon }
+import json
 import widgets/dialog
 import widgets/tabs
 import widgets/toasts
@@ -11,6 +12,17 @@ import ./warehouse { Warehouse }
 
 // A customer never loses a set to a stray click.
 claim before Warehouse.release(_, _) { dialog.confirm returned true }
+
+const carry_on_question = "Carry on from the stock on show?"
+
+// Saved stock that can't be read is never replaced without a yes to that question.
+claim before store.save(replaced, _) {
+  if replaced is some(text) and json.try_decode<Warehouse>(text) is none {
+    dialog.confirm(title: carry_on_question) returned true
+  }
+}
+
+claim never uses Storage.set except [store.save, store.note_first_visit]
 
 type Screen = search | holds | records
 

@@ -1,7 +1,9 @@
 // The claims are about one Warehouse. These tests see that the browser has just one, whichever
 // change the clerk makes and whatever happens to its storage.
+import json
 import test_tabs { BrowserTab, css, open_tab, wait }
-import ./page_helpers { ask_for_threes, hold_set, open_small_stock }
+import ./page_helpers { ask_for_threes, hold_set, open_small_stock, small_stock }
+import ./warehouse { Warehouse }
 
 with test_tabs
 
@@ -70,6 +72,27 @@ test "nor is it made on a first visit, when there's nothing saved to go back to"
   make(tab, each(Change.hold, Change.note_damage))
   tab.press("escape")
   expect holds_and_records(tab) == before
+}
+
+// How a tab comes to have saved stock that it can't read.
+type Discovery = hears_of_it | was_frozen | reloads
+
+test "no change is made while the saved stock can't be read, however the tab finds that out" {
+  set_time_limit(120s)
+  tab = open_with_a_hold()
+  (change, discovery) = (each(Change.all), each(Discovery.all))
+
+  // After a reload there's no hold on show to release.
+  if change == :release and discovery == :reloads { return }
+  cut_short = json.encode(Warehouse(small_stock))[..200]
+  spoiled = ["", "null", "\{}", cut_short][(Int(change) + Int(discovery)) % 4]
+  tab.store(:unsent, "warehouse", spoiled, is_heard: discovery == :hears_of_it)
+  if discovery == :reloads { tab.reload() }
+  make(tab, change)
+  expect tab.stored(:unsent, "warehouse") == spoiled
+  expect tab.stored(:unsent, "warehouse.unread") is none
+  expect tab.screen().contains("the saved stock can't be read")
+  expect tab.has_text(css(".alert.warning"), "couldn't be read")
 }
 
 // A test can't kill the browser, so this undoes what a kill can: the latest writes to :local.

@@ -46,14 +46,17 @@ pub fn record_test(seen: Module, reading: Reading?, damage: Damage?) -> Outcome 
   change(it => it.record_test(seen, reading, damage))
 }
 
-// The slot is only read. If its own save fails, it shows the change anyway and stops following the
-// other tabs, which could then hold the same modules.
 fn change(make_change: pure fn(edit Warehouse) -> Bool) -> Outcome {
   text = Storage.get(area, stock_key)
   @saved.read_again()
   var changed = copy @stock
   if not make_change(edit changed) { return :refused }
+  save(text, changed)
+}
 
+// The slot is only read. If its own save fails, it shows the change anyway and stops following the
+// other tabs, which could then hold the same modules.
+fn save(text: Text?, changed: Warehouse) -> Outcome {
   // Text that's spoiled, or that has a later version's fields, is put aside before it's replaced.
   is_understood = text is none or text == json.encode(@stock)
   if not is_understood and not Storage.set(area, "{stock_key}.unread", text) { return :unsaved }
