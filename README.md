@@ -72,7 +72,7 @@ The rankings, holds and near misses are tested as well as proved, at generated s
 - The sample stock is dated from the first visit.
 - A change that the browser can't save isn't made, and the page says so. With no storage at all, the page can only search.
 - Changes outlast a killed browser. The latest come back a moment after the page reopens.
-- If the saved data goes bad while the page is open, the page says so, and keeps what it last read.
+- While the saved stock can't be read, the page warns, and refuses every hold, release and record change. It can still search the stock on show, which is the last that this tab could read, or else the sample. Carrying on from that stock takes a yes, and puts the unreadable text aside as `warehouse.unread`, in place of any earlier one. That question can't name the customers whose holds may be lost.
 - The stock is saved in Stet's `:unsent` area. While there's none there that can be read, the page uses any that an earlier version left in `:local`. It never writes that copy, so an earlier version doesn't see later holds.
 
 ## Stet's parts

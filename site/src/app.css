@@ -4,5 +4,4 @@ header { display: flex; flex-wrap: wrap; align-items: center; gap: 0.25rem 1rem;
 h1 { display: flex; align-items: center; gap: 0.5rem; margin: 0; font-size: 1.25rem }
 h1 :global(svg) { width: 1.6rem; height: 1.6rem; color: var(--primary-text) }
 header p { flex: 1; margin: 0 }
-.alert { margin: 0 0 1rem }
 main > :global([role="tabpanel"]) { margin: 0; padding: 0 }

@@ -8,14 +8,13 @@ import ./holds_screen { HoldsScreen }
 import ./records_screen { RecordsScreen }
 import ./search_screen { SearchScreen }
 import ./store
+import ./unreadable_warning { UnreadableWarning, carry_on_question }
 import ./warehouse { Warehouse }
 
 // A customer never loses a set to a stray click.
 claim before Warehouse.release(_, _) { dialog.confirm returned true }
 
-const carry_on_question = "Carry on from the stock on show?"
-
-// Saved stock that can't be read is never replaced without a yes to that question.
+// Saved stock that can't be read is never replaced without a yes to carrying on without it.
 claim before store.save(replaced, _) {
   if replaced is some(text) and json.try_decode<Warehouse>(text) is none {
     dialog.confirm(title: carry_on_question) returned true
@@ -51,16 +50,7 @@ view Page() {
         view label(shown) { {title(shown)} }
       </tabs.Tabs>
     </header>
-    if store.is_unreadable {
-      <p class="alert warning" role="alert">
-        "What this browser had saved couldn't be read, so "
-        if store.is_sample {
-          "this is fresh sample stock with no holds."
-        } else {
-          "these records and holds are the last that could be read."
-        }
-      </p>
-    }
+    if store.is_unreadable { <UnreadableWarning/> }
     <main>
       <tabs.Panel id="screens">
         match @screen {

@@ -43,6 +43,7 @@ view HoldForm(rank: Int, set: MatchedSet) {
       }
       :refused => @problem = "One of these modules has just been held or retested elsewhere. Cancel, and choose another set."
       :unsaved => @problem = store.why_unsaved
+      :unreadable => @problem = store.why_unreadable
     }
   }
 

@@ -49,6 +49,7 @@ action release(hold: Hold) {
         kind: :warning,
       )
       :unsaved => toasts.show(store.why_unsaved, kind: :error)
+      :unreadable => toasts.show(store.why_unreadable, kind: :error)
     }
   }
 }

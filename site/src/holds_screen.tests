@@ -1,5 +1,5 @@
 import test_tabs { css, open_tab }
-import ./page_helpers { enter, headline, hold_set, open_small_stock }
+import ./page_helpers { agree_to_carry_on, enter, headline, hold_set, open_small_stock }
 
 with test_tabs
 
@@ -58,8 +58,11 @@ test "a yes to releasing one customer's set doesn't release another's that has i
   first.click("Release hold 1")
 
   // Once the saved data is cleared or spoiled, holds are numbered from 1 again.
-  first.store(:unsent, "warehouse", each(none, some("nonsense")))
-  hold_set(open_tab("/"), 1, "Ben")
+  left = each(none, some("nonsense"))
+  first.store(:unsent, "warehouse", left)
+  second = open_tab("/")
+  if left is not none { agree_to_carry_on(second) }
+  hold_set(second, 1, "Ben")
   first.click("Release the set")
   expect first.texts(css(".hold h3")) == ["Ben"]
   expect first.is_visible("The set for Ada is no longer held, so nothing was released.")

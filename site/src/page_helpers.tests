@@ -56,3 +56,9 @@ pub fn hold_set(tab: BrowserTab, rank: Int, customer: Str) {
   tab.type("Customer", customer)
   tab.click("Hold this set")
 }
+
+// Says yes to carrying on without the saved stock that can't be read.
+pub fn agree_to_carry_on(tab: BrowserTab) {
+  tab.click("Carry on from this stock…")
+  tab.click("Carry on")
+}

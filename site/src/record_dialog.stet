@@ -31,6 +31,7 @@ pub view RecordDialog(module: Module, on.close) {
       }
       :refused => @problem = why_refused(module.id)
       :unsaved => @problem = store.why_unsaved
+      :unreadable => @problem = store.why_unreadable
     }
   }
 

@@ -2,7 +2,7 @@
 // change the clerk makes and whatever happens to its storage.
 import json
 import test_tabs { BrowserTab, css, open_tab, wait }
-import ./page_helpers { ask_for_threes, hold_set, open_small_stock, small_stock }
+import ./page_helpers { ask_for_threes, agree_to_carry_on, hold_set, open_small_stock, small_stock }
 import ./warehouse { Warehouse }
 
 with test_tabs
@@ -116,8 +116,13 @@ test "the sample stock gets older between visits" {
 
 test "a tab that's opened a day later has the same records, whatever had been saved" {
   first = open_tab("/")
-  first.store(:unsent, "warehouse", each(none, some("nonsense")))
-  if each(false, true) { make(first, :hold) }
+  left = each(none, some("nonsense"))
+  first.store(:unsent, "warehouse", left)
+  if each(false, true) {
+    if left is not none { agree_to_carry_on(first) }
+    make(first, :hold)
+  }
+
   wait(25h)
   expect holds_and_records(open_tab("/")) == holds_and_records(first)
 }

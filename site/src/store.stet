@@ -12,6 +12,7 @@ import ./warehouse { Hold, Warehouse }
 // Unlike :local, this area keeps its latest writes when the browser is killed.
 const area: page.StorageArea = :unsent
 const stock_key = "warehouse"
+const aside_key = "warehouse.unread"
 
 pub var today = read_date()
 
@@ -30,10 +31,12 @@ pub live is_unreadable = @saved.is_unreadable or (@saved.found is none and @earl
 pub live is_sample = @saved.found is none and @earlier.found is none
 
 // A change is refused if the warehouse's rules don't allow it, as when another tab got there first.
-// It's unsaved if the browser wouldn't store it. Either way, nothing has changed.
-pub type Outcome = saved | refused | unsaved
+// It's unsaved if the browser wouldn't store it, and isn't tried while the saved stock is
+// unreadable. In each case, nothing has changed.
+pub type Outcome = saved | refused | unsaved | unreadable
 
 pub const why_unsaved = "Your changes couldn't be saved, so none were made. This browser's storage may be full or blocked."
+pub const why_unreadable = "Nothing can be changed while the saved stock can't be read. See the warning at the top of the page."
 
 pub fn hold(set: MatchedSet, customer: Str) -> Outcome {
   since = read_date()
@@ -46,12 +49,34 @@ pub fn record_test(seen: Module, reading: Reading?, damage: Damage?) -> Outcome 
   change(it => it.record_test(seen, reading, damage))
 }
 
+// Saves the stock on show in place of what can't be read. It's refused if there's no longer any
+// need, as when another tab has carried on first.
+pub fn carry_on() -> Outcome {
+  text = read_again()
+  if can_read(text) { return :refused }
+  save(text, @stock)
+}
+
 fn change(make_change: pure fn(edit Warehouse) -> Bool) -> Outcome {
-  text = Storage.get(area, stock_key)
-  @saved.read_again()
+  text = read_again()
+  if not can_read(text) { return :unreadable }
   var changed = copy @stock
   if not make_change(edit changed) { return :refused }
   save(text, changed)
+}
+
+// Catches up with any writes that this tab didn't hear, and returns the text that's saved.
+fn read_again() -> Text? {
+  text = Storage.get(area, stock_key)
+  @earlier.read_again()
+  @saved.read_again()
+  text
+}
+
+// This goes by the very text that a save would replace, which the slot may not have seen.
+fn can_read(saved_text: Text?) -> Bool {
+  text = saved_text else return not @earlier.is_unreadable
+  json.try_decode<Warehouse>(text) is not none
 }
 
 // The slot is only read. If its own save fails, it shows the change anyway and stops following the
@@ -59,8 +84,13 @@ fn change(make_change: pure fn(edit Warehouse) -> Bool) -> Outcome {
 fn save(text: Text?, changed: Warehouse) -> Outcome {
   // Text that's spoiled, or that has a later version's fields, is put aside before it's replaced.
   is_understood = text is none or text == json.encode(@stock)
-  if not is_understood and not Storage.set(area, "{stock_key}.unread", text) { return :unsaved }
-  if not Storage.set_if_unchanged(area, stock_key, text, json.encode(changed)) { return :unsaved }
+  was_aside = Storage.get(area, aside_key)
+  if not is_understood and not Storage.set(area, aside_key, text) { return :unsaved }
+  if not Storage.set_if_unchanged(area, stock_key, text, json.encode(changed)) {
+    if not is_understood { _ = Storage.set(area, aside_key, was_aside) }
+    return :unsaved
+  }
+
   @saved.read_again()
   :saved
 }

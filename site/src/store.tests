@@ -5,7 +5,7 @@ import json { Json }
 import test_tabs { BrowserTab, css, open_blank_tab, open_tab }
 import ./helpers { kestrel, record }
 import ./modules { AmpHours, Candidate, Capacity, Milliohms, Model, Resistance }
-import ./page_helpers { hold_set }
+import ./page_helpers { agree_to_carry_on, hold_set }
 import ./warehouse { Warehouse }
 
 // These are written as a Warehouse is, but have none of its rules.
@@ -175,6 +175,7 @@ test "an open page keeps its holds if another tab saves a fault, and says so" wi
   tab = open_with(json.encode(sound_data()))
   tab.store(:unsent, "warehouse", data_with(:in_next_hold_too, 0))
   expect tab.has_text(css(".alert"), "the last that could be read") and tab.is_visible("Held (3)")
+  agree_to_carry_on(tab)
   tab.click("Held (3)")
   tab.click("Release hold 3")
   tab.click("Release the set")
@@ -189,6 +190,7 @@ test "saved text that's spoiled, or from a later version, is put aside" with tes
   text = each("nonsense", sound.replace(`"next_number"`, `"invoices":[7],"next_number"`))
   tab = open_with(sound)
   tab.store(:unsent, "warehouse", text)
+  if text == "nonsense" { agree_to_carry_on(tab) }
   tab.click("Held (3)")
   for number in 1..=2 {
     tab.click("Release hold {number}")
