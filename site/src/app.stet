@@ -11,8 +11,10 @@ import ./store
 import ./unreadable_warning { UnreadableWarning, carry_on_question }
 import ./warehouse { Warehouse }
 
-// A customer never loses a set to a stray click.
-claim before Warehouse.release(_, _) { dialog.confirm returned true }
+// A customer loses a set only after a yes to a question that names them.
+claim before Warehouse.release(_, hold) {
+  any dialog.confirm(question) returned true { question.ends_with(" set for {hold.customer}?") }
+}
 
 // Saved stock that can't be read is never replaced without a yes to carrying on without it.
 claim before store.save(replaced, _) {

@@ -22,14 +22,16 @@ test "each hold keeps the limits that it was found with, and the newest comes fi
   expect tab.texts(css(".used")) == ["0.2 of 0.3", "0.03 of 0.10", "1.0 of 1.0", "0.05 of 0.10"]
 }
 
-test "releasing asks first, and brings back only that set" {
+test "releasing asks about that set's customer first, and brings back only that set" {
   tab = open_small_stock()
   hold_set(tab, 1, "Ada")
   hold_set(tab, 1, "Ben")
   tab.click("Held (2)")
   tab.click("Release hold 1")
+  expect tab.texts(css("dialog h2")) == ["Release the set for Ada?"]
   tab.click("Cancel")
   tab.click("Release hold 2")
+  expect tab.texts(css("dialog h2")) == ["Release the set for Ben?"]
   tab.click("Release the set")
   expect tab.texts(css(".hold h3")) == ["Ada"]
   tab.click("Find sets")
