@@ -95,3 +95,20 @@ test "a stray click beside the form doesn't throw away the damage that was enter
   tab.click("Save")
   expect cells(tab, 3)[0] == "Damaged Swollen"
 }
+
+test "a refused reading says what's allowed" {
+  tab = open_small_stock()
+  open_record(tab, "KE-0001")
+  for (capacity, resistance, advice) in [
+    ("200.1", "1.5", "Capacity: Enter 0 to 200 Ah."),
+    ("50.05", "1.5", "Capacity: Enter 0 to 200 Ah, in steps of 0.1 Ah."),
+    ("50", "0", "Resistance: Enter 0.01 to 20 mΩ."),
+    ("", "low", "Resistance: Enter 0.01 to 20 mΩ."),
+    ("50", "1.505", "Resistance: Enter 0.01 to 20 mΩ, in steps of 0.01 mΩ."),
+  ] {
+    tab.type("Measured capacity, Ah", capacity)
+    tab.type("Internal resistance, mΩ", resistance)
+    tab.click("Save")
+    expect tab.texts(css("dialog .alert")) == [advice]
+  }
+}
