@@ -67,6 +67,7 @@ The rankings, holds and near misses are tested as well as proved, at generated s
 - **A near miss's range is enough, but isn't required.** It runs one spread up from the group's lowest readings. Beside 54.0 Ah, 1.30 mΩ and 54.2 Ah, 1.32 mΩ, in threes within 1 Ah and 0.1 mΩ, it's 54.0–55.0 Ah, 1.30–1.40 mΩ, though 53.3 Ah, 1.25 mΩ would fit too. In a wider range, two new modules might not match each other.
 - A module that completes a near miss doesn't always raise the count, since the search may put it in a better set and regroup the rest.
 - Limits are inclusive. Readings are exact to 0.1 Ah and 0.01 mΩ. A set has 2 to 48 modules, and the spreads go up to 5 Ah and 0.5 mΩ.
+- A limit or a reading that's refused gives its range, and its step if the entry is too fine. The search keeps the last good limit. A comma is taken for a decimal point, unless three digits follow it.
 - Each model has its own minimum, which starts at 70% of its capacity when new.
 - A kept order that can't be read, or is out of range, gives way to the usual one. The order can be changed when the storage is full or blocked, but a reload then brings back the last that was kept.
 - The sample stock is dated from the first visit.

@@ -12,7 +12,7 @@
 .limit label { display: flex; align-items: center; justify-content: space-between }
 .limit .input { flex: none; width: 6rem }
 .limit .input input { min-width: 0; padding-inline-end: 0.3rem; text-align: end }
-.limit .input:has(:invalid) { outline: 2px solid var(--destructive) }
+.limit .input:has([aria-invalid="true"]) { outline: 2px solid var(--destructive) }
 .limit [type="range"] { width: 100% }
 
 small { display: block; line-height: 1.35 }

@@ -1,6 +1,7 @@
 // Where the clerk enters what the customer wants.
 import ./desk
-import ./modules { Model }
+import ./entries { Scale }
+import ./modules { AmpHours, Milliohms, Model }
 
 pub view OrderForm() {
   <section class="card order" aria-label="Order">
@@ -30,15 +31,12 @@ view ModelChoice(model: Model) {
 }
 
 view SizeLimit() {
-  <Limit label="Modules in a set">
-    view field(label) {
-      <input
-        inputmode="decimal"
-        aria-label={label}
-        value={desk.order.size}
-        on.change={desk.set_size(value)}
-      />
-    }
+  <Limit
+    label="Modules in a set"
+    scale={:size}
+    shown="{desk.order.size}"
+    on.enter={desk.set_size(value)}
+  >
     view slider(label) {
       <input
         type="range"
@@ -59,17 +57,12 @@ view MinimumLimit() {
 
   <Limit
     label="Minimum capacity"
+    scale={:capacity}
+    shown="{desk.order.minimum}"
+    on.enter={desk.set_minimum(AmpHours.units(value))}
     unit="Ah"
     hint="{percent}% of the {rated} Ah that it held when new"
   >
-    view field(label) {
-      <input
-        inputmode="decimal"
-        aria-label={label}
-        value={desk.order.minimum}
-        on.change={desk.set_minimum(value)}
-      />
-    }
     view slider(label) {
       <input
         type="range"
@@ -85,15 +78,13 @@ view MinimumLimit() {
 }
 
 view SpreadLimits() {
-  <Limit label="Capacity spread" unit="Ah">
-    view field(label) {
-      <input
-        inputmode="decimal"
-        aria-label={label}
-        value={desk.order.spreads.capacity}
-        on.change={desk.set_capacity_spread(value)}
-      />
-    }
+  <Limit
+    label="Capacity spread"
+    scale={:capacity_spread}
+    shown="{desk.order.spreads.capacity}"
+    on.enter={desk.set_capacity_spread(AmpHours.units(value))}
+    unit="Ah"
+  >
     view slider(label) {
       <input
         type="range"
@@ -108,17 +99,12 @@ view SpreadLimits() {
   </Limit>
   <Limit
     label="Resistance spread"
+    scale={:resistance_spread}
+    shown="{desk.order.spreads.resistance}"
+    on.enter={desk.set_resistance_spread(Milliohms.units(value))}
     unit="mΩ"
     hint="A spread is the gap allowed between a set's highest reading and its lowest."
   >
-    view field(label) {
-      <input
-        inputmode="decimal"
-        aria-label={label}
-        value={desk.order.spreads.resistance}
-        on.change={desk.set_resistance_spread(value)}
-      />
-    }
     view slider(label) {
       <input
         type="range"
@@ -133,18 +119,54 @@ view SpreadLimits() {
   </Limit>
 }
 
-// A number that can be typed exactly, or slid to watch the results change. The caller draws both
-// inputs, since it's the type of an input's value that decides which entries it takes.
-view Limit(label: Text, field: view(Text), slider: view(Text), unit: Str = "", hint: Str = "") {
+// A number that can be typed exactly, or slid to watch the results change. The caller draws the
+// slider, since it's the type of an input's value that decides which entries it takes. `on.enter`
+// is sent what was typed, in the scale's steps.
+view Limit(
+  label: Text,
+  scale: Scale,
+  shown: Text,
+  on.enter: Int,
+  slider: view(Text),
+  unit: Str = "",
+  hint: Str = "",
+) {
+  var entry = shown
+  var advice = ""
+
+  fn enter() {
+    if scale.steps(@entry) is some(steps) {
+      @advice = ""
+      on.enter(steps)
+    } else {
+      @advice = scale.advice(@entry)
+    }
+  }
+
+  task follow_value {
+    restart on shown
+
+    @advice = ""
+    if scale.steps(@entry) != scale.steps(shown) { @entry = shown }
+  }
+
   <div class="limit">
     <label>
       <span>{label}</span>
       <span class="input">
-        field(label)
+        <input
+          inputmode="decimal"
+          aria-label={label}
+          aria-invalid={not @advice.is_empty() and scale.steps(@entry) is none}
+          value={edit @entry}
+          on.change={enter()}
+          on.blur={if scale.steps(@entry) is none { @entry = shown }}
+        />
         if not unit.is_empty() { <span>{unit}</span> }
       </span>
     </label>
     slider("{label} slider")
+    if not @advice.is_empty() { <small class="field-error" role="alert">{@advice}</small> }
     if not hint.is_empty() { <small class="muted">{hint}</small> }
   </div>
 }

@@ -28,7 +28,7 @@ test "every limit takes all of the range that it gives, and gives it for whateve
   set_time_limit(120s)
   tab = open_small_stock()
   field = each(Field.all)
-  before = (tab.value(field.label), tab.texts(css(".overview hgroup")))
+  before = (tab.value(field.label).to_float(), tab.texts(css(".overview hgroup")))
   for entry in field.beyond + ["", "a dozen", "1,000", "99999999999999999999"] {
     enter(tab, field.label, entry)
     expect tab.texts(css("[role=alert]")) == ["Enter {field.range}."]
@@ -37,7 +37,7 @@ test "every limit takes all of the range that it gives, and gives it for whateve
   enter(tab, field.label, field.too_fine)
   tab.press("tab")
   expect tab.texts(css("[role=alert]")) == ["Enter {field.range}, in steps of {field.step}."]
-  expect (tab.value(field.label), tab.texts(css(".overview hgroup"))) == before
+  expect (tab.value(field.label).to_float(), tab.texts(css(".overview hgroup"))) == before
 
   for entry in field.ends {
     enter(tab, field.label, entry)

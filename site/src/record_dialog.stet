@@ -1,30 +1,26 @@
 // Where the clerk enters a new test of a module, or notes its damage.
 import widgets/dialog
 import widgets/toasts
-import ./modules { Capacity, Damage, Module, Reading, Resistance, serial }
+import ./entries { Scale }
+import ./modules { AmpHours, Damage, Milliohms, Module, Reading, serial }
 import ./store
 
 pub view RecordDialog(module: Module, on.close) {
-  var capacity: Capacity? = module.reading?.capacity
-  var resistance: Resistance? = module.reading?.resistance
+  var capacity = module.reading.map(reading => "{reading.capacity}") else ""
+  var resistance = module.reading.map(reading => "{reading.resistance}") else ""
   var damage: Damage? = module.damage
   var as_opened = module
   var problem = ""
 
   live name = serial(module.model, module.id)
-  live reading: Reading? = if @capacity is some(capacity) and @resistance is some(resistance) {
-    Reading { capacity, resistance }
-  } else {
-    none
-  }
 
   fn save() {
-    if (@capacity is none) != (@resistance is none) {
-      @problem = "Enter both readings, or leave both blank if it hasn't been tested."
+    reading = read_entries(@capacity, @resistance) catch bad {
+      @problem = bad.advice
       return
     }
 
-    match store.record_test(@as_opened, @reading, @damage) {
+    match store.record_test(@as_opened, reading, @damage) {
       :saved => {
         toasts.show("Saved the record of {@name}.", kind: :success)
         on.close()
@@ -58,6 +54,23 @@ pub view RecordDialog(module: Module, on.close) {
       </footer>
     </form>
   </dialog.AlertDialog>
+}
+
+data BadEntry { advice: Text }
+
+// Both are left blank for a module that hasn't been tested.
+fn read_entries(capacity: Str, resistance: Str) -> Reading? {
+  match (read_entry("Capacity", :capacity, capacity), read_entry("Resistance", :resistance, resistance)) {
+    (some(tenths), some(hundredths)) => Reading { capacity: AmpHours.units(tenths), resistance: Milliohms.units(hundredths) }
+    (none, none) => none
+    else => fail BadEntry { advice: "Enter both readings, or leave both blank if it hasn't been tested." }
+  }
+}
+
+fn read_entry(name: Str, scale: Scale, entry: Str) -> Int? {
+  if entry.is_blank() { return none }
+  steps = scale.steps(entry) else fail BadEntry { advice: "{name}: {scale.advice(entry)}" }
+  steps
 }
 
 fn why_refused(id: Int) -> Text {
