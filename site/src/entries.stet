@@ -6,12 +6,12 @@ import ./sets { CapacitySpread, ResistanceSpread, SetSize }
 
 type Number = Decimal(2)
 
-pub table Scale | low: Number | high: Number | step: Number | unit: Str | step_unit: Str {
-  size | 2 | 48 | 1 | "modules" | "module"
-  capacity | 0 | 200 | 0.1 | "Ah" | "Ah"
-  resistance | 0.01 | 20 | 0.01 | "mΩ" | "mΩ"
-  capacity_spread | 0.1 | 5 | 0.1 | "Ah" | "Ah"
-  resistance_spread | 0.01 | 0.5 | 0.01 | "mΩ" | "mΩ"
+pub table Scale     | low: Number | high: Number | step: Number | unit: Str | step_unit: Str {
+  size              | 2           | 48           | 1            | "modules" | "module"
+  capacity          | 0           | 200          | 0.1          | "Ah"      | "Ah"
+  resistance        | 0.01        | 20           | 0.01         | "mΩ"      | "mΩ"
+  capacity_spread   | 0.1         | 5            | 0.1          | "Ah"      | "Ah"
+  resistance_spread | 0.01        | 0.5          | 0.01         | "mΩ"      | "mΩ"
 }
 
 fn Scale.has(self, steps: Int) -> Bool {
@@ -24,7 +24,8 @@ claim every steps: i32 {
     and Scale.capacity.has(steps) == (Capacity.of(AmpHours.units(steps)) is not none)
     and Scale.resistance.has(steps) == (Resistance.of(Milliohms.units(steps)) is not none)
     and Scale.capacity_spread.has(steps) == (CapacitySpread.of(AmpHours.units(steps)) is not none)
-    and Scale.resistance_spread.has(steps) == (ResistanceSpread.of(Milliohms.units(steps)) is not none)
+    and Scale.resistance_spread.has(steps)
+      == (ResistanceSpread.of(Milliohms.units(steps)) is not none)
 }
 
 // The entry as a number of steps from zero, or none if it isn't on the scale.

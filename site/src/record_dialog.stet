@@ -60,10 +60,18 @@ data BadEntry { advice: Text }
 
 // Both are left blank for a module that hasn't been tested.
 fn read_entries(capacity: Str, resistance: Str) -> Reading? {
-  match (read_entry("Capacity", :capacity, capacity), read_entry("Resistance", :resistance, resistance)) {
-    (some(tenths), some(hundredths)) => Reading { capacity: AmpHours.units(tenths), resistance: Milliohms.units(hundredths) }
+  match (
+    read_entry("Capacity", :capacity, capacity),
+    read_entry("Resistance", :resistance, resistance),
+  ) {
+    (some(tenths), some(hundredths)) => Reading {
+      capacity: AmpHours.units(tenths),
+      resistance: Milliohms.units(hundredths),
+    }
     (none, none) => none
-    else => fail BadEntry { advice: "Enter both readings, or leave both blank if it hasn't been tested." }
+    else => fail BadEntry {
+      advice: "Enter both readings, or leave both blank if it hasn't been tested.",
+    }
   }
 }
 

@@ -1,5 +1,5 @@
-import test_tabs { BrowserTab, css, wait }
-import ./page_helpers { open_small_stock }
+import test_tabs { BrowserTab, css, open_tab, wait }
+import ./page_helpers { enter, headline, open_small_stock }
 
 with test_tabs
 
@@ -94,4 +94,34 @@ test "the arrow keys slide the window, as far as the map's edges" {
   expect tab.texts(css(".window")) == ["2 usable here"]
   tab.press("tab")
   expect tab.count(css(".window")) == 0
+}
+
+// The labels of each two flags that the browser has drawn over one another.
+fn overlapping_flags(tab: BrowserTab) -> List<(Text, Text)> {
+  (labels, boxes) = (tab.texts(css(".flag")), tab.bounding_boxes(css(".flag")))
+  var found = List<(Text, Text)>()
+  for later, a in boxes {
+    for earlier, b in boxes[..later] {
+      if a.x < b.x + b.width
+          and b.x < a.x + a.width
+          and a.y < b.y + b.height
+          and b.y < a.y + a.height {
+        found.push((labels[earlier], labels[later]))
+      }
+    }
+  }
+
+  found
+}
+
+test "the flags of 74 pairs don't overlap, on a desk or a phone, and a lit set shows its own" {
+  set_time_limit(120s)
+  tab = open_tab("/")
+  (width, height) = each((1280, 800), (360, 740))
+  tab.resize(width, height)
+  enter(tab, "Modules in a set", "2")
+  expect headline(tab) == "74 full sets of 2 × Kestrel 60"
+  expect overlapping_flags(tab).is_empty() and tab.texts(css(".flag")).has("1")
+  tab.hover(css(".set:last-child"))
+  expect overlapping_flags(tab).is_empty() and tab.texts(css(".flag.lit")) == ["74"]
 }
