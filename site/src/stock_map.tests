@@ -125,3 +125,27 @@ test "the flags of 74 pairs don't overlap, on a desk or a phone, and a lit set s
   tab.hover(css(".set:last-child"))
   expect overlapping_flags(tab).is_empty() and tab.texts(css(".flag.lit")) == ["74"]
 }
+
+test "no flags overlap, whatever the order, the window's size or the group that's lit" {
+  set_time_limit(120s)
+  tab = open_tab("/")
+  (model, size) = each(("Kestrel 60", "3"), ("Marlin 75", "2"), ("Oryx 94", "6"), ("Wren 50", "4"))
+  tab.click(css(".model .name", text: model))
+  enter(tab, "Modules in a set", size)
+  for (width, height) in [(1920, 1200), (320, 600), (800, 900), (1160, 600)] {
+    tab.resize(width, height)
+    tab.hover(css("h1"))
+    expect overlapping_flags(tab).is_empty() and tab.texts(css(".flag")).has("1")
+    for (card, label) in [
+      (".set:last-child", "{tab.count(css(".set"))}"),
+      (".miss:first-child", "A"),
+    ] {
+      tab.hover(css(card))
+      expect overlapping_flags(tab).is_empty() and tab.texts(css(".flag.lit")) == [label]
+    }
+  }
+}
+
+test "a flag that has room isn't left out" {
+  expect open_tab("/").texts(css(".flag")) == ["1", "2", "3", "4", "A", "B", "C"]
+}
