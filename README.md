@@ -68,6 +68,7 @@ The rankings, holds and near misses are tested as well as proved, at generated s
 - A module that completes a near miss doesn't always raise the count, since the search may put it in a better set and regroup the rest.
 - Limits are inclusive. Readings are exact to 0.1 Ah and 0.01 mΩ. A set has 2 to 48 modules, and the spreads go up to 5 Ah and 0.5 mΩ.
 - A limit or a reading that's refused gives its range, and its step if the entry is too fine. The search keeps the last good limit. A comma is taken for a decimal point, unless three digits follow it.
+- No flag on the map overlaps another. Where there isn't room, a lit group's flag comes first, then the sets' by rank, and then the near misses'. A flag may still cover a module.
 - Each model has its own minimum, which starts at 70% of its capacity when new.
 - A kept order that can't be read, or is out of range, gives way to the usual one. The order can be changed when the storage is full or blocked, but a reload then brings back the last that was kept.
 - The sample stock is dated from the first visit.

@@ -3,7 +3,7 @@ figure { display: grid; margin: 0; color: var(--muted-foreground); font-size: 0.
 
 .plot { position: relative; height: clamp(19rem, 100dvh - 27.5rem, 42rem); margin: 0.4rem 0 1.3rem 2.1rem; border-radius: 4px; outline: 1px solid var(--border); cursor: crosshair; touch-action: pan-y pinch-zoom; user-select: none }
 .plot:focus-visible { outline: 2px solid var(--primary-text) }
-.plot > svg, .clip { position: absolute; inset: 0; width: 100%; height: 100% }
+.plot > svg, .clip, .flags { position: absolute; inset: 0; width: 100%; height: 100% }
 
 .tick, .tick span { position: absolute }
 .tick { background: color-mix(in oklab, var(--border) 60%, transparent) }
@@ -26,7 +26,8 @@ figure { display: grid; margin: 0; color: var(--muted-foreground); font-size: 0.
 .has-lit :is(.dot, .flag):not(.lit) { opacity: 0.25 }
 .has-lit .outline:not(.lit) { opacity: 0.05 }
 
-.flag { position: absolute; display: grid; place-content: center; width: 18px; height: 18px; translate: -50% -23px; border: 1.5px solid var(--tint); border-radius: 50%; background: var(--tint); color: var(--card); font-size: 11px; font-weight: 700; cursor: pointer }
+.flags { pointer-events: none }
+.flag { position: absolute; display: grid; place-content: center; width: var(--flag-size); height: var(--flag-size); translate: -50% -23px; border: 1.5px solid var(--tint); border-radius: 50%; background: var(--tint); color: var(--card); font-size: 11px; font-weight: 700; cursor: pointer; pointer-events: auto }
 .flag.short { background: var(--card); color: var(--tint); cursor: default }
 
 .clip { overflow: hidden; pointer-events: none; z-index: 1 }

@@ -1,6 +1,8 @@
 // A scatter plot of one model's tested modules, with an outline round each group.
+import browser
 import ./chart { Chart, Point }
 import ./desk
+import ./flags { Spot, flag_size }
 import ./groups { Group }
 import ./hold_dialog
 import ./modules { AmpHours, Milliohms, Module, Reading, serial }
@@ -85,7 +87,7 @@ view Plot() {
       window = windows.Window { corner, spreads: desk.order.spreads }
       <WindowFrame window={window} caption="{desk.pool.inside(window).size} usable here"/>
     }
-    for group in groups.all { <Flag group={group}/> }
+    <Flags/>
   </div>
 }
 
@@ -112,6 +114,42 @@ view Outline(group: Group) {
     style.--hue={group.hue}
     points={corners.join(" ")}
   />
+}
+
+// A flag keeps its size however the map is stretched, so it takes a measurement to see which fit.
+view Flags() {
+  var width = 0.0
+  var height = 0.0
+
+  live spots = groups.all.map(group => {
+    summit = @scale.summit(group.members)
+    Spot { x: pixels(summit.x, @width), y: pixels(summit.y, @height) }
+  })
+
+  live drawn = flags.that_fit(@spots, groups.all.find_where(group => groups.is_lit(group.label)))
+
+  fn measure(element: HTMLElement) {
+    box = element.get_bounding_client_rect()
+    @width = box.width
+    @height = box.height
+  }
+
+  <div
+    class="flags"
+    style.--flag-size="{flag_size}px"
+    on.mount={
+      measure(element)
+      ResizeObserver(_ => measure(element)).observe(element)
+    }
+  >
+    for position, group in groups.all {
+      if @drawn.has(position) { <Flag group={group}/> }
+    }
+  </div>
+}
+
+fn pixels(percent: F64, length: F64) -> Int {
+  (percent / 100.0 * length).round().to_int() else panic("a group is on the map")
 }
 
 // A click on a flag is a shortcut. The keyboard reaches the same dialog from the set's card.
