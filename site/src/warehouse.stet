@@ -129,3 +129,24 @@ pub fn Warehouse.record_test(edit self, seen: Module, reading: Reading?, damage:
   @modules[seen.id].damage = damage
   true
 }
+
+// Whether this is still the module's record, and that is still the hold that it's in.
+pub fn Warehouse.is_held_as_seen(self, seen: Module, hold: Hold) -> Bool {
+  @modules.get(seen.id) == seen and @holds.has(hold) and hold.set.has(seen.id)
+}
+
+// Notes damage on a held module and releases its set: both, or neither. Returns false if the record
+// or the hold that the clerk saw has changed since.
+pub fn Warehouse.record_held_damage(edit self, seen: Module, hold: Hold, damage: Damage) -> Bool {
+  claim result == ((old @modules).has(seen) and (old @holds).has(hold) and hold.set.has(seen.id))
+  claim if result {
+    @modules == (old @modules).with_item_at(seen.id, Module { ..seen, damage })
+      and @holds == (old @holds).filter(other => other != hold)
+  } else {
+    @modules == old @modules and @holds == old @holds
+  }
+
+  claim @next_number == old @next_number
+
+  @is_held_as_seen(seen, hold) and @release(hold) and @record_test(seen, seen.reading, damage)
+}

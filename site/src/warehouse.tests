@@ -59,3 +59,17 @@ test "saved stock reads back, unless it breaks a rule" {
   expect json.try_decode<Warehouse>(saved.replace(`"size":2`, `"size":3`)) is none
   expect json.try_decode<Warehouse>(saved.replace(`"shelf"`, `"damage":"swollen","shelf"`)) is none
 }
+
+test "damage on a held module releases its set, but not if the clerk saw another record or hold" {
+  var stock = Warehouse([good, good, good, good])
+  expect stock.hold(first_set(stock), "Ada", today) and stock.hold(first_set(stock), "Ben", today)
+  before = stock
+  [adas, bens] = before.holds else panic("there are two holds")
+  seen = before.modules[adas.set.members[0].id]
+  expect not stock.record_held_damage(seen, bens, :swollen)
+  expect not stock.record_held_damage(seen, Hold { ..adas, customer: "Cy" }, :swollen)
+  expect not stock.record_held_damage(Module { ..seen, reading: none }, adas, :swollen)
+  expect stock == before
+  expect stock.record_held_damage(seen, adas, :swollen)
+  expect stock.holds == [bens] and stock.modules[seen.id] == Module { ..seen, damage: :swollen }
+}
