@@ -3,16 +3,19 @@ import widgets/dialog
 import widgets/toasts
 import ./entries { Scale }
 import ./modules { AmpHours, Damage, Milliohms, Module, Reading, serial }
-import ./store
+import ./store { Outcome }
+import ./warehouse { Hold }
 
 pub view RecordDialog(module: Module, on.close) {
   var capacity = module.reading.map(reading => "{reading.capacity}") else ""
   var resistance = module.reading.map(reading => "{reading.resistance}") else ""
   var damage: Damage? = module.damage
   var as_opened = module
+  var hold_as_opened = store.stock.hold_of(module.id)
   var problem = ""
 
   live name = serial(module.model, module.id)
+  live is_locked = @hold_as_opened is not none
 
   fn save() {
     reading = read_entries(@capacity, @resistance) catch bad {
@@ -20,26 +23,56 @@ pub view RecordDialog(module: Module, on.close) {
       return
     }
 
-    match store.record_test(@as_opened, reading, @damage) {
-      :saved => {
-        toasts.show("Saved the record of {@name}.", kind: :success)
-        on.close()
-      }
-      :refused => @problem = why_refused(module.id)
+    if report(store.record_test(@as_opened, reading, @damage)) { on.close() }
+  }
+
+  action save_held(hold: Hold) {
+    skip if running
+
+    if store.check_held(@as_opened, hold) is some(refusal) {
+      _ = report(refusal)
+      return
+    }
+
+    noted = @damage else {
+      on.close()
+      return
+    }
+
+    if await dialog.confirm(
+      "Note damage on {@name}, and release the set for {hold.customer}?",
+      detail: "The whole set will be released. The rest of it goes back into the search, and may be sold to someone else.",
+      accept: "Note it and release the set",
+      is_destructive: true,
+    ) {
+      if report(store.record_held_damage(@as_opened, hold, noted)) { await on.close() }
+    }
+  }
+
+  // Tells the clerk how it went, and returns whether the record was saved.
+  fn report(outcome: Outcome) -> Bool {
+    match outcome {
+      :saved => toasts.show("Saved the record of {@name}.", kind: :success)
+      :refused => @problem = why_refused(module.id, @is_locked)
       :unsaved => @problem = store.why_unsaved
       :unreadable => @problem = store.why_unreadable
     }
+
+    outcome == :saved
   }
 
   // This kind of dialog ignores a click outside it, which would lose the entries.
   <dialog.AlertDialog aria-label="Test record" on.close={on.close()}>
-    <form on.submit={save()}>
+    <form on.submit={if @hold_as_opened is some(hold) { save_held(hold) } else { save() }}>
       <hgroup>
         <h2>{@name}</h2>
         <p>"{module.model.label}, on shelf {module.shelf}"</p>
       </hgroup>
-      <label>"Measured capacity, Ah" <input inputmode="decimal" value={edit @capacity}/></label>
-      <label>"Internal resistance, mΩ" <input inputmode="decimal" value={edit @resistance}/></label>
+      if @hold_as_opened is some(hold) {
+        <p class="muted">"It's held for {hold.customer}, so its readings are locked."</p>
+      }
+      <label>"Measured capacity, Ah" <input inputmode="decimal" disabled={@is_locked} value={edit @capacity}/></label>
+      <label>"Internal resistance, mΩ" <input inputmode="decimal" disabled={@is_locked} value={edit @resistance}/></label>
       <label>
         "Damage"
         <select value={edit @damage}>
@@ -81,9 +114,11 @@ fn read_entry(name: Str, scale: Scale, entry: Str) -> Int? {
   steps
 }
 
-fn why_refused(id: Int) -> Text {
-  if store.stock.is_held(id) {
-    "This module has just been held. Release its set before you change its record."
+fn why_refused(id: Int, was_held: Bool) -> Text {
+  if was_held {
+    "This record or its hold has just been changed elsewhere, so nothing was done. Cancel, and open it again."
+  } else if store.stock.is_held(id) {
+    "This module has just been held, so nothing was done. Cancel, and open it again."
   } else {
     "This record has just been changed elsewhere. Cancel, and open it again."
   }

@@ -75,7 +75,6 @@ pub view RecordsScreen() {
           "actions" => <button
             class="small ghost"
             aria-label="Edit {row.serial}"
-            disabled={row.status == :held}
             on.click={@editing = row.id}
           >
             "Edit"

@@ -7,7 +7,7 @@ import ./warehouse { Warehouse }
 
 with test_tabs
 
-type Change = hold | release | retest | note_damage
+type Change = hold | release | retest | note_damage | damage_a_held_module
 
 fn make(tab: BrowserTab, change: Change) {
   match change {
@@ -22,14 +22,18 @@ fn make(tab: BrowserTab, change: Change) {
     }
     :retest => edit_record(tab, "Measured capacity, Ah", "53.9")
     :note_damage => edit_record(tab, "Damage", "Swollen")
+    :damage_a_held_module => {
+      edit_record(tab, "Damage", "Swollen", row: 2)
+      if tab.count(css(".confirm")) == 1 { tab.click("Note it and release the set") }
+    }
   }
 }
 
 fn show_holds(tab: BrowserTab) { tab.click(css("[role=tab]", showing: "Held")) }
 
-fn edit_record(tab: BrowserTab, field: Str, entry: Str) {
+fn edit_record(tab: BrowserTab, field: Str, entry: Str, row: Int = 7) {
   tab.click("Test records")
-  tab.click(css("tbody tr:nth-child(7) button"))
+  tab.click(css("tbody tr:nth-child({row}) button"))
   tab.type(field, entry)
   tab.click("Save")
 }

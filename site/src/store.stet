@@ -49,6 +49,16 @@ pub fn record_test(seen: Module, reading: Reading?, damage: Damage?) -> Outcome 
   change(it => it.record_test(seen, reading, damage))
 }
 
+pub fn record_held_damage(seen: Module, held: Hold, damage: Damage) -> Outcome {
+  change(it => it.record_held_damage(seen, held, damage))
+}
+
+// Why that would be turned down, if it would be, so that the clerk isn't asked in vain.
+pub fn check_held(seen: Module, held: Hold) -> Outcome? {
+  if not can_read(read_again()) { return :unreadable }
+  if @stock.is_held_as_seen(seen, held) { none } else { :refused }
+}
+
 // Saves the stock on show in place of what can't be read. It's refused if there's no longer any
 // need, as when another tab has carried on first.
 pub fn carry_on() -> Outcome {
