@@ -4,6 +4,7 @@ import widgets/dialog
 import widgets/tabs
 import widgets/toasts
 import widgets/tooltips
+import ./desk
 import ./holds_screen { HoldsScreen }
 import ./records_screen { RecordsScreen }
 import ./search_screen { SearchScreen }
@@ -23,7 +24,7 @@ claim before store.save(replaced, _) {
   }
 }
 
-claim never uses Storage.set except [store.save, store.note_first_visit]
+claim never uses Storage.set except [store.save, store.note_first_visit, desk.choose]
 
 type Screen = search | holds | records
 
