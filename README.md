@@ -4,7 +4,7 @@ A page that searches a recycler's salvaged battery modules for groups that are a
 
     stet run --watch    # serves the page, and needs Node 22.15 or later
     stet prove          # proves the claims
-    stet test           # runs the tests, some of them in Chromium
+    stet test           # runs the tests, those of the page in Chromium
     stet release        # writes the site to site/dist
 
 ## What must always hold
@@ -26,7 +26,7 @@ Besides the rules in SPEC.md:
 
 ## The rules, which are proved
 
-promises.stet states the main ones against the test records themselves. The others are claims in sets.stet, search.stet, near_misses.stet, pick_list.stet and warehouse.stet. All are in site/src, and the longer lemmas are in site/src/proofs.
+promises.stet states the main ones against the test records themselves. The others are claims in sets.stet, search.stet, near_misses.stet, pick_list.stet, warehouse.stet, entries.stet, flags.stet and app.stet. All are in site/src, and the longer lemmas are in site/src/proofs.
 
 - Every set that the search returns or the warehouse holds has exactly the requested number of different modules. They're all of the one model, none is below the minimum, and their extremes are within both spreads.
 - No damaged or untested module is in a set.
@@ -34,8 +34,13 @@ promises.stet states the main ones against the test records themselves. The othe
 - Every sound, free module of the model that meets the minimum goes into the search, and no choice of those that it leaves over would make another set.
 - Each listed set is the tightest or oldest of all that could be made without the modules of the sets above it, for any stock, size and spreads.
 - Any listed set can be held. The same search then lists exactly the other sets, in the same order, so the count falls by one.
-- A hold succeeds just when all of its modules are still free and sound, with the readings that they were matched on. A held module's record can't be changed.
+- A hold succeeds just when all of its modules are still free and sound, with the readings that they were matched on. A held module can't be retested.
 - A release takes just the hold that the clerk saw, and a retest replaces just the record that they saw. If that has changed since, nothing is done.
+- Noting damage on a held module records it and releases that hold, or does neither if the record or the hold has changed since the clerk saw it. No other record or hold changes.
+- The page releases a set only after a yes to a question that ends with its customer's name.
+- The page saves over stock that can't be read only after a yes to "Carry on from the stock on show?"
+- A typed limit or reading is taken only if it's in the range that an order or a record allows.
+- Of the flags that are chosen for the map, no two overlap, and the lit group's is one. Any other is left out only for one that's in its way, and is lit or ranked higher. Measuring the map and drawing them there is only tested.
 - A pick list has a row for each module of its set, with that module's shelf and readings, and no other rows.
 - A suggested widening narrows neither spread, and promises more sets than are listed.
 - A near miss makes a valid set with as many more sound modules of the model as it asks for, wherever in its range they lie.
@@ -45,7 +50,7 @@ promises.stet states the main ones against the test records themselves. The othe
 ## Where the proofs stop
 
 - **Saved data is checked at run time.** The JSON reader tests the claims of Warehouse and MatchedSet on each read, and the proofs rely on that. It skips a claim that calls `all_distinct`, and `stet test` gives no warning, so give any new claim on those types a fault in store.tests.
-- **The page isn't proved,** apart from one claim in app.stet: it releases a set only after the clerk confirms. That claim doesn't say which set they were asked about.
+- **The page isn't proved,** apart from the two rules about a yes. They leave out the rest of each question's wording, and unreadable stock that an earlier version left. They also take on trust that the order and the date of the first visit are saved under keys of their own.
 - **The rules are about one copy of the stock.** That every tab changes the newest copy, and shows only what's saved, is only tested.
 - The rules about holding, releasing and retesting are for calls that return. No proof limits time or memory.
 
@@ -53,6 +58,8 @@ promises.stet states the main ones against the test records themselves. The othe
 
 - Saved data that breaks a rule is refused, and data that's right on a limit is read. store.tests tries 25 faults, one at a time, on both the native reader and the page's. They include a module in two holds, a member that's damaged, untested, of another model or below the minimum, and a set that's one step beyond a spread.
 - Saving, including from two tabs, from a tab that was frozen, and with the storage full. The test of a killed browser only imitates one.
+- That a change is refused with its reason while the saved stock can't be read, and that carrying on keeps the stock on show and puts the old text aside.
+- Keeping the order, and the message for a refused entry. Changing the order with the storage blocked was tried by hand.
 - A suggested widening gives as many sets as it promises.
 - How a module's serial number is written.
 - A second and a third near miss are listed if they're at least half full.
