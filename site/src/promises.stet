@@ -136,9 +136,9 @@ pub fn no_unseen_hold_is_lost(edit stock: Warehouse, seen: Hold) {
 // Damage costs no other customer their set, and nobody loses one unless the damage goes on record.
 pub fn no_set_is_lost_needlessly(edit stock: Warehouse, seen: Module, asked: Hold, damage: Damage) {
   claim every hold in old stock.holds {
-    stock.holds.has(hold) or (hold == asked and any member in hold.set.members {
-      stock.modules.get(member.id)?.damage == damage
-    })
+    stock.holds.has(hold)
+      or (hold == asked
+        and any member in hold.set.members { stock.modules.get(member.id)?.damage == damage })
   }
 
   _ = stock.record_held_damage(seen, asked, damage)

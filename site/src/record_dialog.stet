@@ -71,8 +71,14 @@ pub view RecordDialog(module: Module, on.close) {
       if @hold_as_opened is some(hold) {
         <p class="muted">"It's held for {hold.customer}, so its readings are locked."</p>
       }
-      <label>"Measured capacity, Ah" <input inputmode="decimal" disabled={@is_locked} value={edit @capacity}/></label>
-      <label>"Internal resistance, mΩ" <input inputmode="decimal" disabled={@is_locked} value={edit @resistance}/></label>
+      <label>
+        "Measured capacity, Ah"
+        <input inputmode="decimal" disabled={@is_locked} value={edit @capacity}/>
+      </label>
+      <label>
+        "Internal resistance, mΩ"
+        <input inputmode="decimal" disabled={@is_locked} value={edit @resistance}/>
+      </label>
       <label>
         "Damage"
         <select value={edit @damage}>
