@@ -14,15 +14,37 @@ Besides the rules in SPEC.md:
 - Saved stock that can't be read is never replaced without the clerk's yes.
 - No held set has a damaged module, even for a moment.
 - A customer loses a set only after a yes to a question that names them.
+- A sold module is never offered, held, changed or sold again.
+- No two records share a serial, ignoring case.
+- A delivery is booked whole or not at all. Unless it removes the made-up stock, it changes no earlier record, hold or sale.
 
 ## Using it
 
 - **Find sets.** Choose a model, a set size, a minimum capacity and the two spreads. The counts, the map and the list follow as you slide. Point at the map to move the spreads across the stock by hand, or at a set to see where it lies. From the keyboard, tab to the map and use the arrow keys, with Shift for longer steps, or tab to a set.
 - **Rank them.** *Tightest first* goes by the larger of the shares that a set uses of its two spreads. *Oldest first* goes by its average time in stock.
-- **Hold a set** for a customer, and its modules leave every other search. **Held** has its pick list, and can release it.
+- **Hold a set** for a customer, and its modules leave every other search. **Held** has its pick list, and can release or sell it.
+- **Selling** asks first, and can't be undone. The sale keeps the hold's number, and its modules leave the searches, the near misses and the map. **Sold** lists the sales, last sold first, each with the pick list and CSV that its hold had.
 - **Near misses** are up to three of the fullest groups among the leftovers. Each says how many more it needs, and a range in which any would do. A module outside that range may fit too. If stretching it to the nearest spare modules would give more sets, one click does that. Point at its count, or tab to it, to see its modules.
-- **Test records** lists every module. Enter a new test there, or note damage. A held module's readings are locked. Noting damage on one asks first, and then releases its whole set in the same change.
+- **Test records** lists every module. Enter a new test there, or note damage. A held module's readings are locked. Noting damage on one asks first, and then releases its whole set in the same change. A sold module's record can't be edited.
+- **Book a delivery** on Test records, from a CSV file or its pasted text, as below.
 - **A reload keeps the order:** the model, size, each model's minimum, both spreads and the ranking. Each tab has its own, and a fresh tab starts with the usual ones.
+
+## Deliveries
+
+The first row has the headings, in any order and case, and the form has a template. Cells are separated by commas, semicolons or tabs, and may be quoted. Other columns, blank rows and spaces around a cell are ignored.
+
+| Heading | What's allowed |
+|-|-|
+| Module | The serial on its label: 1 to 20 of A–Z, a–z, digits and hyphens, not starting with a hyphen. Ignoring case, it differs from every earlier row's and every record's, sold or not. It's shown as written. |
+| Model | Kestrel 60, Marlin 75, Oryx 94 or Wren 50, in any case, with or without the number. |
+| Shelf | Anything but a blank. |
+| Capacity, Resistance | As on the record form. Both are blank if it's untested. |
+| Damage (optional) | Blank, Swollen, Cracked case or Corroded terminals, in any case. |
+| Received (optional) | YYYY-MM-DD, from 2000 to today. Blank means today. |
+
+- The preview counts the modules, and lists each bad row by its line. Booking checks again, against the newest stock, and adds every row or none. A refusal keeps what was entered.
+- **A delivery can't leave more than 500 unsold, undamaged modules of a model,** since searches slow down beyond that. Held and untested ones count. A delivery with no modules is refused too.
+- **The first delivery has to keep or remove the made-up stock.** Removing drops its records and sales in the same change as the booking, and frees their serials. It's refused while any set is held. No later delivery offers this.
 
 ## The rules, which are proved
 
