@@ -64,6 +64,10 @@ pub proof fn no_good_module_is_ignored(stock: Warehouse, order: Order, module: M
     every member in hold.set.members { member.id != module.id }
   }
 
+  require every sale in stock.sales {
+    every member in sale.hold.set.members { member.id != module.id }
+  }
+
   claim if stock.pool(order) returns pool {
     any candidate in pool.candidates { candidate.id == module.id }
   }

@@ -93,7 +93,7 @@ fn can_read(saved_text: Text?) -> Bool {
 // other tabs, which could then hold the same modules.
 fn save(text: Text?, changed: Warehouse) -> Outcome {
   // Text that's spoiled, or that has a later version's fields, is put aside before it's replaced.
-  is_understood = text is none or text == json.encode(@stock)
+  is_understood = text.map(it => @stock.is_written_as(it)) else true
   was_aside = Storage.get(area, aside_key)
   if not is_understood and not Storage.set(area, aside_key, text) { return :unsaved }
   if not Storage.set_if_unchanged(area, stock_key, text, json.encode(changed)) {

@@ -1,6 +1,6 @@
 // Saved data is the one way round the proofs: they take it on trust that the JSON reader tests each
-// claim of a Warehouse and a MatchedSet, and it has skipped one before without a warning. So each
-// of those claims has a fault here that breaks it and no other. A new claim needs one too.
+// claim of a MatchedSet, and it has skipped one before without a warning. So each claim of a set or
+// a Warehouse has a fault here that breaks it and no other. A new claim needs one too.
 import json { Json }
 import test_tabs { BrowserTab, css, open_blank_tab, open_tab }
 import ./helpers { kestrel, record }
@@ -13,7 +13,15 @@ data Pair is Json { capacity: AmpHours, resistance: Milliohms }
 data SavedOrder is Json { model: Model, size: Int, minimum: AmpHours, spreads: Pair }
 data SavedSet is Json { order: SavedOrder, members: List<Candidate> }
 data SavedHold is Json { number: Int, customer: Text, since: Date, set: SavedSet }
-data Saved is Json { modules: List<SavedModule>, holds: List<SavedHold>, next_number: Int }
+data SavedSale is Json { hold: SavedHold, date: Date }
+
+data Saved is Json {
+  stet_version: Int?,
+  modules: List<SavedModule>,
+  holds: List<SavedHold>,
+  sales: List<SavedSale>?,
+  next_number: Int,
+}
 
 data SavedModule is Json {
   id: Int,
@@ -46,7 +54,23 @@ fn sound_data() -> Saved {
     },
   })
 
-  Saved { modules, holds, next_number: 4 }
+  Saved { stet_version: 2, modules, holds, sales: some([]), next_number: 4 }
+}
+
+// The three sets may have been saved before there were sales, or some may have been sold since.
+type Age = version_1 | sold(Int)
+
+const ages: List<Age> = [:version_1, :sold(0), :sold(1), :sold(2), :sold(3)]
+
+fn Saved.written(self, age: Age) -> Text {
+  json.encode(match age {
+    :version_1 => Saved { ..self, stet_version: none, sales: none }
+    :sold(count) => Saved {
+      ..self,
+      holds: @holds[count..],
+      sales: @holds[..count].map(hold => SavedSale { hold, date: helpers.today }),
+    }
+  })
 }
 
 // Changes a held module's readings in both its set and its record, so that the two still agree.
@@ -83,7 +107,7 @@ type Fault =
   | beyond_the_bench
 
 // Sound data, but for one fault at the held module `id`. Each limit is missed by a single step.
-fn data_with(fault: Fault, id: Int) -> Text {
+fn data_with(fault: Fault, id: Int, age: Age = :sold(0)) -> Text {
   (position, seat) = (id / 3, id % 3)
   (next, previous) = ((position + 1) % 3, (position + 2) % 3)
   var it = sound_data()
@@ -127,24 +151,40 @@ fn data_with(fault: Fault, id: Int) -> Text {
     :beyond_the_bench => it.modules[9].reading = Pair { capacity: 200.1, resistance: 1.5 }
   }
 
-  json.encode(it)
+  it.written(age)
 }
 
 // The held module `id` is right on its set's minimum, and a whole spread from the others both ways.
-fn data_on_the_limits(id: Int) -> Text {
+fn data_on_the_limits(id: Int, age: Age = :sold(0)) -> Text {
   var it = sound_data()
   it.holds[id / 3].set.order.minimum = 49.0
   it.retest(id, 49.0, 1.7)
-  json.encode(it)
+  it.written(age)
 }
 
 test "saved data that keeps the rules reads back whole, even right on its limits" {
-  text = each(json.encode(sound_data()), data_on_the_limits(each(0..9)))
+  age = Age.sold(each(0..=3))
+  text = each(sound_data().written(age), data_on_the_limits(each(0..9), age))
   expect json.encode(json.decode<Warehouse>(text)) == text
 }
 
-test "saved data with any one fault is refused, whichever held module it's at" {
-  expect json.try_decode<Warehouse>(data_with(each(Fault.all), each(0..9))) is none
+test "what was saved before there were sales reads back whole too" {
+  id = each(0..9)
+  expect json.encode(json.decode<Warehouse>(data_on_the_limits(id, :version_1)))
+    == data_on_the_limits(id)
+}
+
+// This is how that version declared what it read.
+data VersionOne is Json { modules: List<SavedModule>, holds: List<SavedHold>, next_number: Int }
+
+test "a tab that's still on the version without sales can't read today's stock" {
+  old_text = sound_data().written(:version_1)
+  expect json.try_decode<VersionOne>(old_text) is not none
+  expect json.try_decode<VersionOne>(json.encode(json.decode<Warehouse>(old_text))) is none
+}
+
+test "saved data with any one fault is refused, whichever held or sold module it's at" {
+  expect json.try_decode<Warehouse>(data_with(each(Fault.all), each(0..9), each(ages))) is none
 }
 
 fn open_with(saved_text: Str) -> BrowserTab {
@@ -160,6 +200,8 @@ test "the page refuses each fault too, and takes data that's right on its limits
   tab = open_with(json.encode(sound_data()))
   for fault in Fault.all {
     tab.store(:unsent, "warehouse", data_with(fault, id))
+    expect (fault, tab.count(css(".alert"))) == (fault, 1)
+    tab.store(:unsent, "warehouse", data_with(fault, id, ages[(id + Int(fault)) % ages.size]))
     expect (fault, tab.count(css(".alert"))) == (fault, 1)
     tab.store(:unsent, "warehouse", data_on_the_limits(id))
     expect tab.count(css(".alert")) == 0 and tab.is_visible("Held (3)")
@@ -200,9 +242,22 @@ test "saved text that's spoiled, or from a later version, is put aside" with tes
   expect tab.is_visible("Held (1)") and tab.stored(:unsent, "warehouse.unread") == text
 }
 
+test "stock from before there were sales opens, and isn't put aside as if it were spoiled"
+    with test_tabs {
+  tab = open_with(sound_data().written(:version_1))
+  tab.store(:unsent, "warehouse.unread", "older nonsense")
+  tab.click("Held (3)")
+  tab.click("Pick list for hold 2")
+  expect tab.texts(css("dialog td:first-child")) == ["KE-0004", "KE-0005", "KE-0006"]
+  tab.click("Close")
+  tab.click("Release hold 3")
+  tab.click("Release the set")
+  expect tab.is_visible("Held (2)") and tab.stored(:unsent, "warehouse.unread") == "older nonsense"
+}
+
 test "what an earlier version saved is taken over" with test_tabs {
   tab = open_blank_tab()
-  tab.store(:local, "warehouse", json.encode(sound_data()))
+  tab.store(:local, "warehouse", sound_data().written(:version_1))
   tab.visit("/")
   tab.click("Held (3)")
   tab.click("Release hold 3")

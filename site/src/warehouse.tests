@@ -1,4 +1,4 @@
-import ./helpers { ids, order_of, record, today }
+import ./helpers { days_ago, ids, order_of, record, today }
 import ./search { search }
 
 const good = record(50.0, 1.5)
@@ -72,4 +72,21 @@ test "damage on a held module releases its set, but not if the clerk saw another
   expect stock == before
   expect stock.record_held_damage(seen, adas, :swollen)
   expect stock.holds == [bens] and stock.modules[seen.id] == Module { ..seen, damage: :swollen }
+}
+
+test "a sold set is never offered, held, changed, released or sold again" {
+  var stock = Warehouse([good, good, good])
+  expect stock.hold(first_set(stock), "Ada", days_ago(3))
+  adas = stock.holds[0]
+  expect not stock.sell(Hold { ..adas, customer: "Cy" }, today)
+  expect stock.sell(adas, today)
+  expect stock.holds.is_empty() and stock.sales == [Sale { hold: adas, date: today }]
+  expect ids(stock.pool(order_of(2)).candidates) == [2]
+
+  sold = stock
+  expect not stock.hold(adas.set, "Ben", today)
+  expect not stock.record_test(sold.modules[0], none, none)
+  expect not stock.record_held_damage(sold.modules[0], adas, :swollen)
+  expect not stock.release(adas) and not stock.sell(adas, today)
+  expect stock == sold
 }
