@@ -17,6 +17,11 @@ claim before Warehouse.release(_, hold) {
   any dialog.confirm(question) returned true { question.ends_with(" set for {hold.customer}?") }
 }
 
+// A sale can't be undone, so it takes such a yes too.
+claim before Warehouse.sell(_, hold, _) {
+  any dialog.confirm(question) returned true { question == "Sell the set to {hold.customer}?" }
+}
+
 // Saved stock that can't be read is never replaced without a yes to carrying on without it.
 claim before store.save(replaced, _) {
   if replaced is some(text) and json.try_decode<Warehouse>(text) is none {

@@ -1,4 +1,4 @@
-// The sets that are held, each of which can be picked from the shelves or released.
+// The sets that are held, each of which can be picked from the shelves, sold or released.
 import browser
 import icons { Icon }
 import locale
@@ -54,6 +54,28 @@ action release(hold: Hold) {
   }
 }
 
+action sell(hold: Hold) {
+  skip if running
+
+  if await dialog.confirm(
+    "Sell the set to {hold.customer}?",
+    detail: "Its {hold.set.order.size} modules leave the stock for good. This can't be undone.",
+    accept: "Sell the set",
+    is_destructive: true,
+  ) {
+    match store.sell(hold) {
+      :saved =>
+        toasts.show("Sold {hold.set.order.size} modules to {hold.customer}.", kind: :success)
+      :refused => toasts.show(
+        "The set for {hold.customer} is no longer held, so nothing was sold.",
+        kind: :warning,
+      )
+      :unsaved => toasts.show(store.why_unsaved, kind: :error)
+      :unreadable => toasts.show(store.why_unreadable, kind: :error)
+    }
+  }
+}
+
 view HoldCard(hold: Hold) {
   var is_open = false
 
@@ -80,6 +102,9 @@ view HoldCard(hold: Hold) {
         on.click={release(hold)}
       >
         "Release"
+      </button>
+      <button class="small" aria-label="Sell hold {hold.number}" on.click={sell(hold)}>
+        "Sell"
       </button>
     </div>
     if @is_open {

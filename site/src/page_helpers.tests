@@ -57,6 +57,14 @@ pub fn hold_set(tab: BrowserTab, rank: Int, customer: Str) {
   tab.click("Hold this set")
 }
 
+pub fn show_holds(tab: BrowserTab) { tab.click(css("[role=tab]", showing: "Held")) }
+
+pub fn sell_hold(tab: BrowserTab, number: Int) {
+  show_holds(tab)
+  tab.click("Sell hold {number}")
+  tab.click("Sell the set")
+}
+
 // Says yes to carrying on without the saved stock that can't be read.
 pub fn agree_to_carry_on(tab: BrowserTab) {
   tab.click("Carry on from this stock…")

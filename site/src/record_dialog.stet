@@ -121,7 +121,9 @@ fn read_entry(name: Str, scale: Scale, entry: Str) -> Int? {
 }
 
 fn why_refused(id: Int, was_held: Bool) -> Text {
-  if was_held {
+  if store.stock.is_sold(id) {
+    "This module has just been sold, so nothing was done. Its record can no longer be edited."
+  } else if was_held {
     "This record or its hold has just been changed elsewhere, so nothing was done. Cancel, and open it again."
   } else if store.stock.is_held(id) {
     "This module has just been held, so nothing was done. Cancel, and open it again."

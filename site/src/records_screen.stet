@@ -9,6 +9,7 @@ import ./store
 table Status | label: Str  | tone: Literal {
   available  | "Available" | "success"
   held       | "Held"      | "hue-1"
+  sold       | "Sold"      | "hue-3"
   untested   | "Untested"  | "warning"
   damaged    | "Damaged"   | "danger"
 }
@@ -45,6 +46,7 @@ fn row_for(module: Module) -> Row {
 fn status_and_note(module: Module) -> (Status, Text) {
   if module.damage is some(damage) { return (:damaged, damage.label) }
   if module.reading is none { return (:untested, "") }
+  if store.buyers.get(module.id) is some(customer) { return (:sold, customer) }
   if store.stock.hold_of(module.id) is some(hold) { return (:held, hold.customer) }
   (:available, "")
 }
@@ -72,13 +74,11 @@ pub view RecordsScreen() {
           "status" => <span>
             <span class="badge {row.status.tone}">{row.status.label}</span>" {row.note}"
           </span>
-          "actions" => <button
-            class="small ghost"
-            aria-label="Edit {row.serial}"
-            on.click={@editing = row.id}
-          >
-            "Edit"
-          </button>
+          "actions" => if row.status != :sold {
+            <button class="small ghost" aria-label="Edit {row.serial}" on.click={@editing = row.id}>
+              "Edit"
+            </button>
+          }
           else => "{@table.cell_text(row, field)}"
         }
       }

@@ -2,12 +2,14 @@
 // change the clerk makes and whatever happens to its storage.
 import json
 import test_tabs { BrowserTab, css, open_tab, wait }
-import ./page_helpers { ask_for_threes, agree_to_carry_on, hold_set, open_small_stock, small_stock }
+import ./page_helpers {
+  ask_for_threes, agree_to_carry_on, hold_set, open_small_stock, sell_hold, show_holds, small_stock,
+}
 import ./warehouse { Warehouse }
 
 with test_tabs
 
-type Change = hold | release | retest | note_damage | damage_a_held_module
+type Change = hold | release | retest | note_damage | damage_a_held_module | sell
 
 fn make(tab: BrowserTab, change: Change) {
   match change {
@@ -20,6 +22,7 @@ fn make(tab: BrowserTab, change: Change) {
       tab.click("Release hold 1")
       tab.click("Release the set")
     }
+    :sell => sell_hold(tab, 1)
     :retest => edit_record(tab, "Measured capacity, Ah", "53.9")
     :note_damage => edit_record(tab, "Damage", "Swollen")
     :damage_a_held_module => {
@@ -28,8 +31,6 @@ fn make(tab: BrowserTab, change: Change) {
     }
   }
 }
-
-fn show_holds(tab: BrowserTab) { tab.click(css("[role=tab]", showing: "Held")) }
 
 fn edit_record(tab: BrowserTab, field: Str, entry: Str, row: Int = 7) {
   tab.click("Test records")
@@ -86,8 +87,8 @@ test "no change is made while the saved stock can't be read, however the tab fin
   tab = open_with_a_hold()
   (change, discovery) = (each(Change.all), each(Discovery.all))
 
-  // After a reload there's no hold on show to release.
-  if change == :release and discovery == :reloads { return }
+  // After a reload there's no hold on show to release or sell.
+  if change is :release | :sell and discovery == :reloads { return }
   cut_short = json.encode(Warehouse(small_stock))[..200]
   spoiled = ["", "null", "\{}", cut_short][(Int(change) + Int(discovery)) % 4]
   tab.store(:unsent, "warehouse", spoiled, is_heard: discovery == :hears_of_it)

@@ -1,4 +1,4 @@
-// A scatter plot of one model's tested modules, with an outline round each group.
+// A scatter plot of one model's tested, unsold modules, with an outline round each group.
 import browser
 import ./chart { Chart, Point }
 import ./desk
@@ -17,7 +17,10 @@ table Mark | label: Str {
   damaged  | "Damaged"
 }
 
-live records = store.stock.modules.filter(module => module.model == desk.order.model)
+live records = store.stock.modules.filter(
+  module => module.model == desk.order.model and not store.buyers.has(module.id)
+)
+
 live scale = Chart(@records.filter_map(module => module.reading))
 
 pub view StockMap() {

@@ -25,6 +25,7 @@ live earlier = storage.slot(stock_key, @sample_stock)
 live saved = storage.slot(stock_key, @earlier.value, area: area)
 
 pub live stock = @saved.value
+pub live buyers = @stock.buyers()
 pub live is_unreadable = @saved.is_unreadable or (@saved.found is none and @earlier.is_unreadable)
 
 // If the saved data goes bad while the page is open, `stock` stays as it was last read.
@@ -44,6 +45,11 @@ pub fn hold(set: MatchedSet, customer: Str) -> Outcome {
 }
 
 pub fn release(seen: Hold) -> Outcome { change(it => it.release(seen)) }
+
+pub fn sell(seen: Hold) -> Outcome {
+  date = read_date()
+  change(it => it.sell(seen, date))
+}
 
 pub fn record_test(seen: Module, reading: Reading?, damage: Damage?) -> Outcome {
   change(it => it.record_test(seen, reading, damage))

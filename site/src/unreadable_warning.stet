@@ -14,7 +14,7 @@ pub view UnreadableWarning() {
       } else {
         "these records and holds are the last that could be read."
       }
-      " You can search, but nothing can be held, released or recorded."
+      " You can search, but nothing can be held, released, sold, booked or recorded."
     </p>
     <button class="small" on.click={carry_on()}>"Carry on from this stock…"</button>
   </div>
@@ -25,7 +25,7 @@ action carry_on() {
 
   if await dialog.confirm(
     carry_on_question,
-    detail: "Holds and damage notes may be lost, so modules that were held or damaged could be offered again.",
+    detail: "Holds and damage notes may be lost, and deliveries and sales may be lost too. Modules that were held, damaged or sold could be offered again.",
     accept: "Carry on",
     is_destructive: true,
   ) {

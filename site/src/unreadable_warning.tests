@@ -30,6 +30,7 @@ test "the warning stays, and only searching works, until the clerk says yes to c
   tab.reload()
   tab.click("Carry on from this stock…")
   expect tab.has_text(css("dialog"), "Holds and damage notes may be lost")
+  expect tab.has_text(css("dialog"), "deliveries and sales may be lost too")
   tab.click("Cancel")
   expect is_warned(tab) and saved_texts(tab) == (some("nonsense"), none)
 
