@@ -5,7 +5,7 @@ import widgets/tabs
 import widgets/toasts
 import widgets/tooltips
 import ./desk
-import ./holds_screen { HoldsScreen }
+import ./holds_screen { HoldsScreen, SoldScreen }
 import ./records_screen { RecordsScreen }
 import ./search_screen { SearchScreen }
 import ./store
@@ -31,7 +31,7 @@ claim before store.save(replaced, _) {
 
 claim never uses Storage.set except [store.save, store.note_first_visit, desk.choose]
 
-type Screen = search | holds | records
+type Screen = search | holds | sold | records
 
 var screen = Screen.search
 
@@ -39,6 +39,7 @@ fn title(shown: Screen) -> Text {
   match shown {
     :search => "Find sets"
     :holds => "Held ({store.stock.holds.size})"
+    :sold => "Sold ({store.stock.sales.size})"
     :records => "Test records"
   }
 }
@@ -64,6 +65,7 @@ view Page() {
         match @screen {
           :search => <SearchScreen/>
           :holds => <HoldsScreen on.search={@screen = :search}/>
+          :sold => <SoldScreen/>
           :records => <RecordsScreen/>
         }
       </tabs.Panel>

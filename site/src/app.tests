@@ -1,5 +1,5 @@
 import test_tabs { css, open_tab, role, wait }
-import ./page_helpers { enter, headline, open_small_stock }
+import ./page_helpers { enter, headline, open_small_stock, sell_hold }
 
 with test_tabs
 
@@ -95,6 +95,11 @@ test "every screen fits a phone" {
     tab.click(name)
     expect not tab.overflows_horizontally(css("html"))
   }
+
+  sell_hold(tab, 1)
+  tab.click("Sold (1)")
+  expect not tab.overflows_horizontally(css("html"))
+  expect not tab.overflows_horizontally(css("[role=tablist]"))
 }
 
 test "clicking and typing at random never breaks the page" {

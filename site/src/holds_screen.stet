@@ -1,7 +1,9 @@
-// The sets that are held, each of which can be picked from the shelves, sold or released.
+// The sets that are held, each of which can be picked from the shelves, sold or released, and
+// those that have been sold.
 import browser
 import icons { Icon }
 import locale
+import time { Date }
 import widgets/dialog
 import widgets/toasts
 import ./group_parts { Batteries, SpreadGauges, hue }
@@ -28,6 +30,25 @@ pub view HoldsScreen(on.search) {
     }
     <ul>
       for hold in holds.reversed() { <HoldCard hold={hold}/> }
+    </ul>
+  </section>
+}
+
+pub view SoldScreen() {
+  sales = store.stock.sales
+
+  <section aria-label="Sold sets" tabindex="-1">
+    if sales.is_empty() {
+      <p class="empty">"No sets have been sold. When a held set is shipped, sell it from Held."</p>
+    } else {
+      <h2>
+        "{sales.size.with_noun("set", "sets")} sold, with {sales.sum(sale => sale.hold.set.members.size)} modules in all"
+      </h2>
+    }
+    <ul>
+      for sale in sales.reversed() key sale.hold.number {
+        <CustomerCard hold={sale.hold} sold={sale.date}/>
+      }
     </ul>
   </section>
 }
@@ -77,35 +98,43 @@ action sell(hold: Hold) {
 }
 
 view HoldCard(hold: Hold) {
+  <CustomerCard hold={hold}>
+    <button
+      class="small ghost end"
+      aria-label="Release hold {hold.number}"
+      on.click={release(hold)}
+    >
+      "Release"
+    </button>
+    <button class="small" aria-label="Sell hold {hold.number}" on.click={sell(hold)}>"Sell"</button>
+  </CustomerCard>
+}
+
+// `children` are the buttons that go after the pick list's.
+view CustomerCard(hold: Hold, children: view(), sold: Date? = none) {
   var is_open = false
 
   order = hold.set.order
+  noun = if sold is none { "Hold" } else { "Sale" }
 
   <li class="card hold tinted" style.--hue={hue(hold.number)}>
     <hgroup>
       <h3>{hold.customer}</h3>
-      <p>"Hold {hold.number} · {order.size} × {order.model.label} · {locale.date(hold.since)}"</p>
+      <p>
+        "{noun} {hold.number} · {order.size} × {order.model.label} · {locale.date(sold else hold.since)}"
+      </p>
     </hgroup>
     <Batteries filled={hold.set.members.size}/>
     <SpreadGauges set={hold.set}/>
     <div class="row">
       <button
         class="small"
-        aria-label="Pick list for hold {hold.number}"
+        aria-label="Pick list for {noun.lower_ascii()} {hold.number}"
         on.click={@is_open = true}
       >
         <Icon name={icons.clipboard_list}/>"Pick list"
       </button>
-      <button
-        class="small ghost end"
-        aria-label="Release hold {hold.number}"
-        on.click={release(hold)}
-      >
-        "Release"
-      </button>
-      <button class="small" aria-label="Sell hold {hold.number}" on.click={sell(hold)}>
-        "Sell"
-      </button>
+      children()
     </div>
     if @is_open {
       <PickListDialog hold={hold} on.close={@is_open = false}/>

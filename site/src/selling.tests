@@ -1,6 +1,6 @@
 // Selling a held set, and what the rest of the page then does with its modules.
 import json
-import test_tabs { BrowserTab, css, open_tab, role }
+import test_tabs { BrowserTab, css, open_tab, role, wait }
 import ./helpers
 import ./page_helpers {
   headline, hold_set, open_small_stock, save_elsewhere, sell_hold, show_holds,
@@ -64,6 +64,46 @@ test "a sold module's record names its customer, can be filtered for, and can't 
   }
 
   expect tab.texts(css("tbody td:first-child")) == ["KE-0001", "KE-0002", "KE-0003"]
+}
+
+test "the sales are listed, last sold first, each with its hold's number and its own date" {
+  set_time_limit(120s)
+  tab = open_with_a_hold()
+  hold_set(tab, 1, "Ben")
+  tab.click("Sold (0)")
+  expect tab.has_text(css(".empty"), "No sets have been sold.")
+  sell_hold(tab, 2)
+  expect tab.is_visible("Held (1)") and tab.is_visible("Sold (1)")
+  tab.close()
+  wait(24h)
+  later = open_tab("/")
+  sell_hold(later, 1)
+  later.click("Sold (2)")
+  expect later.is_visible("2 sets sold, with 6 modules in all")
+  expect later.texts(css(".hold h3")) == ["Ada", "Ben"]
+  expect later.texts(css(".hold p"))
+    == ["Sale 1 · 3 × Kestrel 60 · Mar 2, 2027", "Sale 2 · 3 × Kestrel 60 · Mar 1, 2027"]
+  expect later.texts(css(".used")) == ["0.2 of 1.0", "0.03 of 0.10", "1.0 of 1.0", "0.05 of 0.10"]
+  expect later.texts(css(".hold button")) == ["Pick list", "Pick list"]
+}
+
+fn pick_list_and_file(tab: BrowserTab, button: Str) -> (List<Text>, Text, Text) {
+  tab.click(button)
+  tab.click("Download CSV")
+  shown = tab.texts(css("dialog :is(h2, td)"))
+  tab.click("Close")
+  file = tab.downloads().last() else panic("there's a download")
+  (shown, file.name, file.text())
+}
+
+test "a sale has the pick list and the CSV that its hold had" {
+  tab = open_with_a_hold()
+  show_holds(tab)
+  held = pick_list_and_file(tab, "Pick list for hold 1")
+  sell_hold(tab, 1)
+  tab.click("Sold (1)")
+  expect pick_list_and_file(tab, "Pick list for sale 1") == held and tab.downloads().size == 2
+  expect held.2.lines()[1] == "Ada,KE-0001,A-01,50.0,1.50"
 }
 
 // What the clerk has left open while another tab sells the set.
