@@ -1,5 +1,6 @@
 import test_tabs { css, open_tab, role, wait }
-import ./page_helpers { enter, headline, open_small_stock, sell_hold }
+import ./page_helpers { enter, headline, open_small_stock, save_elsewhere, sell_hold, small_stock }
+import ./warehouse { Warehouse }
 
 with test_tabs
 
@@ -16,6 +17,23 @@ test "the sets are listed with their ranges, spreads and ages" {
   expect tab.texts(css(".age")) == ["30 days in stock on average", "310 days in stock on average"]
   wait(24h)
   expect tab.texts(css(".age"))[0] == "31 days in stock on average"
+}
+
+test "a real module's serial is shown as written, wherever serials appear" {
+  tab = open_small_stock()
+  var records = small_stock
+  (records[0].booked_as, records[6].booked_as) = (some("ab-1"), some("Cd-7"))
+  save_elsewhere(tab, Warehouse(records))
+  expect tab.count(css("[data-tip^=ab-1]")) == 1
+  tab.hover(css(".miss small"))
+  wait(1s)
+  expect tab.texts(css(".serials")) == ["Cd-7, KE-0008"]
+  tab.click("Hold set 1")
+  expect tab.texts(css("dialog td:first-child")) == ["KE-0002", "KE-0003", "ab-1"]
+  tab.click("Cancel")
+  tab.click("Test records")
+  tab.click("Edit ab-1")
+  expect tab.texts(css("dialog h2")) == ["ab-1"]
 }
 
 test "the oldest stock can be ranked first" {

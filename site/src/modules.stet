@@ -22,6 +22,12 @@ pub table Damage | label: Str {
   corroded       | "Corroded terminals"
 }
 
+// The serial on a real module's label.
+pub type Serial = Text
+  where 1 <= it.size <= 20
+    and it[0] != '-'
+    and it.bytes.all(c => c is 'A'..='Z' | 'a'..='z' | '0'..='9' | '-')
+
 pub data Reading { capacity: Capacity, resistance: Resistance }
 
 pub data Module {
@@ -32,6 +38,8 @@ pub data Module {
   // This is none until the module has been tested.
   reading: Reading?,
   damage: Damage? = none,
+  // This is none for a made-up module, whose serial comes from its model and its id.
+  booked_as: Serial? = none,
 }
 
 // A module that's tested and undamaged. Sets are made only of these.
@@ -41,6 +49,7 @@ pub data Candidate {
   received: Date,
   capacity: Capacity,
   resistance: Resistance,
+  booked_as: Serial? = none,
 }
 
 pub fn Module.candidate(self) -> Candidate? {
@@ -48,10 +57,23 @@ pub fn Module.candidate(self) -> Candidate? {
 
   if @damage is not none { return none }
   Reading { capacity, resistance } = try @reading
-  Candidate { id: @id, model: @model, received: @received, capacity, resistance }
+  Candidate {
+    id: @id,
+    model: @model,
+    received: @received,
+    capacity,
+    resistance,
+    booked_as: @booked_as,
+  }
 }
 
-// The number on a module's label. Ids count from 0, and labels from 1.
-pub fn serial(model: Model, id: Int) -> Text { "{model.code}-{(id + 1).zero_pad(4)}" }
+pub fn Module.serial(self) -> Text { @booked_as else made_up_serial(@model, @id) }
+pub fn Candidate.serial(self) -> Text { @booked_as else made_up_serial(@model, @id) }
 
-expect serial(:oryx, 41) == "OR-0042"
+// Ids count from 0, and labels from 1.
+fn made_up_serial(model: Model, id: Int) -> Text { "{model.code}-{(id + 1).zero_pad(4)}" }
+
+expect made_up_serial(:oryx, 41) == "OR-0042"
+
+// Serials that differ only in case are the same one.
+pub fn Module.serial_key(self) -> Text { @serial().lower_ascii() }

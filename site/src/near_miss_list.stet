@@ -3,7 +3,6 @@ import widgets/tooltips
 import ./desk
 import ./group_parts { Batteries, near_miss_hue }
 import ./groups
-import ./modules { serial }
 import ./near_misses { NearMiss, Widening }
 
 pub view NearMissList() {
@@ -22,7 +21,7 @@ view MissCard(label: Str, miss: NearMiss) {
   live widening = miss.widening(desk.pool, desk.plan, desk.priority)
 
   window = miss.window
-  serials = miss.members.map(member => serial(member.model, member.id))
+  serials = miss.members.map(member => member.serial())
 
   <li
     class="card miss tinted"

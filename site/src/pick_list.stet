@@ -2,7 +2,7 @@
 import csv
 import fields
 import time { Date }
-import ./modules { Capacity, Module, Resistance, serial }
+import ./modules { Capacity, Module, Resistance }
 import ./sets { MatchedSet }
 import ./warehouse { Hold }
 
@@ -20,7 +20,7 @@ pub fn picks(set: MatchedSet, records: [Module]) -> List<Pick> {
   // What's fetched is the set that was matched: each of its modules, from the shelf on its record.
   claim result.size == set.members.size and every member in set.members {
     any pick in result {
-      pick.serial == serial(member.model, member.id)
+      pick.serial == member.serial()
         and pick.shelf == records[member.id].shelf
         and pick.capacity == member.capacity
         and pick.resistance == member.resistance
@@ -28,7 +28,7 @@ pub fn picks(set: MatchedSet, records: [Module]) -> List<Pick> {
   }
 
   rows = set.members.map(member => Pick {
-    serial: serial(member.model, member.id),
+    serial: member.serial(),
     shelf: records[member.id].shelf,
     capacity: member.capacity,
     resistance: member.resistance,

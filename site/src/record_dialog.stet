@@ -2,7 +2,7 @@
 import widgets/dialog
 import widgets/toasts
 import ./entries { Scale }
-import ./modules { AmpHours, Damage, Milliohms, Module, Reading, serial }
+import ./modules { AmpHours, Damage, Milliohms, Module, Reading }
 import ./store { Outcome }
 import ./warehouse { Hold }
 
@@ -14,7 +14,7 @@ pub view RecordDialog(module: Module, on.close) {
   var hold_as_opened = store.stock.hold_of(module.id)
   var problem = ""
 
-  live name = serial(module.model, module.id)
+  live name = module.serial()
   live is_locked = @hold_as_opened is not none
 
   fn save() {

@@ -2,7 +2,7 @@
 import fields
 import time { Date }
 import extra/data_table { DataTable, column }
-import ./modules { Capacity, Module, Resistance, serial }
+import ./modules { Capacity, Module, Resistance }
 import ./record_dialog { RecordDialog }
 import ./store
 
@@ -32,7 +32,7 @@ fn row_for(module: Module) -> Row {
   (status, note) = status_and_note(module)
   Row {
     id: module.id,
-    serial: serial(module.model, module.id),
+    serial: module.serial(),
     model: module.model.label,
     status,
     note,

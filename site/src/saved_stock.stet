@@ -28,7 +28,10 @@ pub Warehouse is StandIn {
       if module.id != position { return none }
     }
 
-    if not has_no_double_promise(holds, sales) { return none }
+    if not has_no_repeated_serial(modules) or not has_no_double_promise(holds, sales) {
+      return none
+    }
+
     if not holds.all(hold => is_on_record(hold, modules, next_number)) { return none }
     if not sales.all(sale => is_on_record(sale.hold, modules, next_number)) { return none }
     Warehouse { modules, holds, sales, next_number }
@@ -39,6 +42,17 @@ pub Warehouse is StandIn {
 pub fn Warehouse.is_written_as(self, text: Str) -> Bool {
   if text == json.encode(self) { return true }
   text == json.encode(SavedStockV1 { modules: @modules, holds: @holds, next_number: @next_number })
+}
+
+fn has_no_repeated_serial(records: [Module]) -> Bool {
+  claim result == are_serials_distinct(records)
+
+  var seen = Set<Text>()
+  for record in records {
+    if not seen.add(record.serial_key()) { return false }
+  }
+
+  true
 }
 
 fn has_no_double_promise(holds: [Hold], sales: [Sale]) -> Bool {

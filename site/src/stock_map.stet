@@ -5,7 +5,7 @@ import ./desk
 import ./flags { Spot, flag_size }
 import ./groups { Group }
 import ./hold_dialog
-import ./modules { AmpHours, Milliohms, Module, Reading, serial }
+import ./modules { AmpHours, Milliohms, Module, Reading }
 import ./store
 import ./windows
 
@@ -213,7 +213,7 @@ view Dot(module: Module) {
     style.--hue={@group?.hue else 0}
     x="{point.x}%"
     y="{point.y}%"
-    data-tip="{serial(module.model, module.id)} · {reading.capacity} Ah · {reading.resistance} mΩ · {mark.label}"
+    data-tip="{module.serial()} · {reading.capacity} Ah · {reading.resistance} mΩ · {mark.label}"
   >
     <Shape mark={mark}/>
   </svg>

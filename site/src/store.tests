@@ -4,7 +4,7 @@
 import json { Json }
 import test_tabs { BrowserTab, css, open_blank_tab, open_tab }
 import ./helpers { kestrel, record }
-import ./modules { AmpHours, Candidate, Capacity, Milliohms, Model, Resistance }
+import ./modules { AmpHours, Candidate, Capacity, Milliohms, Model, Resistance, Serial }
 import ./page_helpers { agree_to_carry_on, hold_set }
 import ./warehouse { Warehouse }
 
@@ -30,6 +30,7 @@ data SavedModule is Json {
   shelf: Text,
   reading: Pair?,
   damage: Damage?,
+  booked_as: Text? = none,
 }
 
 // Three holds of three like modules, and a tenth that's free.
@@ -79,6 +80,11 @@ fn Saved.retest(edit self, id: Int, capacity: Capacity, resistance: Resistance) 
   @holds[id / 3].set.members[id % 3] = kestrel(id, capacity, resistance)
 }
 
+fn Saved.relabel(edit self, id: Int, serial: Serial) {
+  @modules[id].booked_as = serial
+  @holds[id / 3].set.members[id % 3].booked_as = serial
+}
+
 type Fault =
   | one_too_few
   | one_too_many
@@ -105,6 +111,10 @@ type Fault =
   | no_capacity_spread
   | no_resistance_spread
   | beyond_the_bench
+  | repeats_a_made_up_serial
+  | repeats_a_booked_serial
+  | record_has_other_serial
+  | malformed_serial
 
 // Sound data, but for one fault at the held module `id`. Each limit is missed by a single step.
 fn data_with(fault: Fault, id: Int, age: Age = :sold(0)) -> Text {
@@ -149,16 +159,25 @@ fn data_with(fault: Fault, id: Int, age: Age = :sold(0)) -> Text {
     :no_capacity_spread => it.holds[position].set.order.spreads.capacity = 0.0
     :no_resistance_spread => it.holds[position].set.order.spreads.resistance = 0.0
     :beyond_the_bench => it.modules[9].reading = Pair { capacity: 200.1, resistance: 1.5 }
+    :repeats_a_made_up_serial => it.modules[9].booked_as = "ke-000{id + 1}"
+    :repeats_a_booked_serial => {
+      it.relabel(id, "N-1")
+      it.modules[9].booked_as = "n-1"
+    }
+    :record_has_other_serial => it.modules[id].booked_as = "N-1"
+    :malformed_serial => it.modules[9].booked_as = ["", "-1", "N 1", "N".repeat(21)][id % 4]
   }
 
   it.written(age)
 }
 
 // The held module `id` is right on its set's minimum, and a whole spread from the others both ways.
+// Its serial is as long as can be.
 fn data_on_the_limits(id: Int, age: Age = :sold(0)) -> Text {
   var it = sound_data()
   it.holds[id / 3].set.order.minimum = 49.0
   it.retest(id, 49.0, 1.7)
+  it.relabel(id, "Az-09".repeat(4))
   it.written(age)
 }
 

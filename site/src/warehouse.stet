@@ -21,6 +21,8 @@ pub type Warehouse {
 }
   // A module's id is its position.
   claim every position, module in @modules { module.id == position }
+  // No two records share a serial.
+  claim are_serials_distinct(@modules)
   // No module belongs to two sets, held or sold, and no two of those share a number.
   claim are_promised_once(@holds, @sales)
   // No held or sold module is damaged or untested, and each still has the readings that it was
@@ -29,6 +31,12 @@ pub type Warehouse {
   claim every sale in @sales { is_on_record(sale.hold, @modules, @next_number) }
 
 pub Warehouse is Json { is_saved = true }
+
+spec fn are_serials_distinct(records: [Module]) -> Bool {
+  every later in 0..records.size {
+    every earlier in 0..later { records[earlier].serial_key() != records[later].serial_key() }
+  }
+}
 
 spec fn are_promised_once(holds: [Hold], sales: [Sale]) -> Bool {
   (every later in 0..holds.size {
@@ -50,16 +58,19 @@ fn is_on_record(hold: Hold, records: [Module], next_number: Int) -> Bool {
   hold.number < next_number and hold.set.members.all(member => is_sound(records, member))
 }
 
-// Whether the records show this module as tested and undamaged, with this model and these readings.
+// Whether the records show this module as tested and undamaged, with this model, serial and
+// readings.
 pub fn is_sound(records: [Module], member: Candidate) -> Bool {
   record = records.get(member.id) else return false
   record.damage is none
     and record.model == member.model
+    and record.booked_as == member.booked_as
     and record.reading == Reading { capacity: member.capacity, resistance: member.resistance }
 }
 
 pub fn Warehouse.new(records: [Module]) -> Warehouse {
   numbered = List.filled_by(records.size, id => Module { ..records[id], id })
+  if not has_no_repeated_serial(numbered) { panic("each record has its own serial") }
   Warehouse { modules: numbered, holds: [], sales: [], next_number: 1 }
 }
 
