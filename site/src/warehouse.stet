@@ -1,11 +1,11 @@
 // The stock, and the sets that are held for customers or sold to them. This is what the page saves.
 import json { Json }
 import time { Date }
-import ./modules { Candidate, Damage, Module, Reading }
+import ./modules { Candidate, Damage, Model, Module, Reading, Serial }
 import ./pool { Pool }
 import ./sets { MatchedSet, Order, are_apart }
 
-part saved_stock
+part booking, saved_stock
 
 pub data Hold { key number: Int, customer: Text, since: Date, set: MatchedSet }
 

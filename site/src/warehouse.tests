@@ -90,3 +90,88 @@ test "a sold set is never offered, held, changed, released or sold again" {
   expect not stock.release(adas) and not stock.sell(adas, today)
   expect stock == sold
 }
+
+fn arrival(serial: Serial) -> Arrival {
+  Arrival {
+    serial,
+    model: :kestrel,
+    received: today,
+    shelf: "E01",
+    reading: good.reading,
+    damage: none,
+  }
+}
+
+fn arrivals(prefix: Str, count: Size) -> List<Arrival> {
+  List.filled_by(count, number => arrival("{prefix}-{number}"))
+}
+
+fn serials(stock: Warehouse) -> List<Text> { stock.modules.map(module => module.serial()) }
+
+fn sell_a_set(edit stock: Warehouse) {
+  expect stock.hold(first_set(stock), "Ada", today) and stock.sell(copy stock.holds[0], today)
+}
+
+// It's refused for this reason, and nothing changes.
+fn refuses(stock: Warehouse, delivery: [Arrival], choice: MadeUpChoice, why: Refusal) -> Bool {
+  var tried = stock
+  stock.why_not_book(delivery, choice) == why
+    and not tried.book(delivery, choice)
+    and tried == stock
+}
+
+test "a delivery is booked whole, unless it's empty or repeats a serial in any case, sold or not" {
+  var stock = Warehouse([good, good])
+  sell_a_set(edit stock)
+  expect refuses(stock, [], :keep, :no_modules)
+  expect refuses(stock, [arrival("N-1"), arrival("n-1")], :keep, :repeated_serial)
+  expect refuses(stock, [arrival("N-1"), arrival("ke-0002")], :keep, :repeated_serial)
+  expect stock.book([arrival("N-1"), arrival("n-2")], :keep)
+  expect serials(stock) == ["KE-0001", "KE-0002", "N-1", "n-2"] and stock.sales.size == 1
+  expect ids(stock.pool(order_of(2)).candidates) == [2, 3]
+  expect refuses(stock, [arrival("N-2")], :keep, :repeated_serial)
+}
+
+test "only the first delivery has to choose about the made-up stock, and only it can remove that" {
+  var stock = Warehouse([good, good])
+  expect refuses(stock, [arrival("N-1")], :undecided, :undecided)
+  expect stock.book([arrival("N-1")], each(MadeUpChoice.keep, MadeUpChoice.remove([])))
+  expect refuses(stock, [arrival("N-2")], :remove([]), :not_the_first)
+  expect stock.book([arrival("N-2")], :undecided)
+}
+
+test "removing drops the records and the sales that the clerk saw, and never a hold" {
+  var stock = Warehouse([good, good])
+  delivery = [arrival("KE-0002"), arrival("KE-0001")]
+  expect stock.hold(first_set(stock), "Ada", today)
+  adas = stock.holds[0]
+  expect refuses(stock, delivery, :remove([]), :set_is_held)
+  expect stock.sell(adas, today)
+  expect refuses(stock, delivery, :remove([]), :unseen_sale)
+  expect stock.book(delivery, :remove(stock.sales))
+  expect serials(stock) == ["KE-0002", "KE-0001"] and stock.sales.is_empty()
+
+  // The new modules have the old ones' ids and readings, but a made-up set isn't theirs.
+  expect not stock.hold(adas.set, "Ben", today)
+  expect stock.hold(first_set(stock), "Ben", today) and stock.holds[0].number == 2
+}
+
+test "a delivery can't leave over 500 of a model, counting held and untested but not sold or damaged" {
+  var stock = Warehouse([good, good, good, good, Module { ..good, damage: :swollen }])
+  sell_a_set(edit stock)
+  expect stock.hold(first_set(stock), "Ben", today)
+  untested = arrivals("U", 498).map(it => Arrival { ..it, reading: none })
+  expect refuses(stock, untested + [arrival("N-1")], :keep, :too_many(:kestrel, 501))
+  others = [
+    Arrival { ..arrival("D-1"), damage: :cracked },
+    Arrival { ..arrival("W-1"), model: :wren },
+  ]
+  expect stock.book(untested + others, :keep)
+}
+
+test "made-up stock that's removed doesn't count toward the 500, and nor do its sales" {
+  var stock = Warehouse([good, good, good])
+  sell_a_set(edit stock)
+  expect refuses(stock, arrivals("N", 501), :remove(stock.sales), :too_many(:kestrel, 501))
+  expect stock.book(arrivals("N", 500), :remove(stock.sales))
+}
