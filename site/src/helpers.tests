@@ -114,3 +114,26 @@ pub fn record(capacity: Capacity, resistance: Resistance, age: Int = 0) -> Modul
     reading: Reading { capacity, resistance },
   }
 }
+
+pub const headings = "Module,Model,Shelf,Capacity,Resistance,Damage,Received\n"
+
+pub const usual_delivery = headings + """
+  N-1,Kestrel 60,E01,54.1,1.35,,2027-02-01
+  N-2,kestrel,E01,54.1,1.31,swollen,
+  N-3,Kestrel 60,E02,,,,
+  N-4,Marlin 75,E02,60,1.2,,
+  """
+
+// After the first, each row has one fault.
+pub const bad_delivery = headings + """
+  N-1,Kestrel,E01,50,1.5,,
+  n-1,Kestrel,E01,50,1.5,,
+  ke-0004,Kestrel,E01,50,1.5,,
+  N-5,Dodo,E01,50,1.5,,
+  N-6,Kestrel,E01,50.05,1.5,,
+  N-7,Kestrel,E01,50,,,
+  N-8,Kestrel,E01,50,1.5,Dented,
+  N-9,Kestrel,E01,50,1.5,,2027-03-02
+  """
+
+pub const windows_file = "\u{feff}resistance;capacity;Note;SHELF;model;module\r\n;;;;;\r\n1,35;54,1;\"ok; clean\"; E01 ;Kestrel;ab-7\r\n"

@@ -1,7 +1,7 @@
 // Where the clerk enters a new test of a module, or notes its damage.
 import widgets/dialog
 import widgets/toasts
-import ./entries { Scale }
+import ./entries { Scale, both_or_neither }
 import ./modules { AmpHours, Damage, Milliohms, Module, Reading }
 import ./store { Outcome }
 import ./warehouse { Hold }
@@ -108,9 +108,7 @@ fn read_entries(capacity: Str, resistance: Str) -> Reading? {
       resistance: Milliohms.units(hundredths),
     }
     (none, none) => none
-    else => fail BadEntry {
-      advice: "Enter both readings, or leave both blank if it hasn't been tested.",
-    }
+    else => fail BadEntry { advice: both_or_neither }
   }
 }
 

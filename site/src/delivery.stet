@@ -1,0 +1,201 @@
+// Reads a delivery's file, and says what's wrong with it.
+import csv
+import fields
+import time { Date }
+import ./entries { Scale, both_or_neither }
+import ./modules { AmpHours, Damage, Milliohms, Model, Reading, Serial }
+import ./sheet { Row }
+import ./warehouse { Arrival, MadeUpChoice, Warehouse }
+
+table Column | heading: Str | is_needed: Bool {
+  module     | "Module"     | true
+  model      | "Model"      | true
+  shelf      | "Shelf"      | true
+  capacity   | "Capacity"   | true
+  resistance | "Resistance" | true
+  damage     | "Damage"     | false
+  received   | "Received"   | false
+}
+
+const earliest = Date { year: 2000, month: 1, day: 1 }
+
+// `column` is blank for a fault in the row as a whole.
+pub data Fault { line: Int, column: Text, advice: Text }
+
+pub Fault is fields.Fields
+
+// Each row is an arrival, or else has at least one fault.
+pub data Delivery { arrivals: List<Arrival> = [], faults: List<Fault> = [] }
+
+pub fn template() -> Text {
+  var file = csv.Writer.for_people(',')
+  file.write_row(Column.all.map(column => Text(column.heading)))
+  file.take_text()
+}
+
+// Books every row of the file, or returns false and changes nothing.
+pub fn book(edit stock: Warehouse, text: Str, choice: MadeUpChoice, today: Date) -> Bool {
+  delivery = read(text, stock.serials_in_use(choice), today)
+  delivery.faults.is_empty() and stock.book(delivery.arrivals, choice)
+}
+
+// `in_use` has the keys of the serials that are on record.
+pub fn read(text: Str, in_use: Set<Text>, today: Date) -> Delivery {
+  file = sheet.read(text, cell => column_named(cell) is not none)
+  var delivery = match file.rows.first() {
+    some(headings) => read_rows(headings, file.rows[1..], in_use, today)
+    none => Delivery {}
+  }
+
+  if file.fault is some(fault) {
+    advice = "The file can't be read from here on: {fault.kind.message()}."
+    delivery.faults.push(Fault { line: fault.line, column: "", advice })
+  }
+
+  delivery
+}
+
+fn column_named(cell: Str) -> Column? { Column.from_name(cell.lower_ascii()) }
+
+fn read_rows(headings: Row, rows: [Row], in_use: Set<Text>, today: Date) -> Delivery {
+  columns = headings.cells.map(cell => column_named(cell))
+  var delivery = Delivery {}
+  for column in Column.all {
+    count = columns.count(found => found == column)
+    if count > 1 {
+      delivery.faults.push(fault(headings, column, "The {column.heading} heading is repeated."))
+    }
+
+    if count == 0 and column.is_needed {
+      delivery.faults.push(fault(headings, column, "The {column.heading} heading is missing."))
+    }
+  }
+
+  if not delivery.faults.is_empty() { return delivery }
+  var first_lines = Map<Text, Int>()
+  for row in rows {
+    var checker = Checker { row, columns }
+    if checker.arrival(in_use, edit first_lines, today) is some(arrival) {
+      delivery.arrivals.push(arrival)
+    }
+
+    delivery.faults += checker.faults
+  }
+
+  delivery
+}
+
+fn fault(row: Row, column: Column, advice: Str) -> Fault {
+  Fault { line: row.line, column: column.heading, advice }
+}
+
+// Reads one row, and notes each cell that it refuses.
+type Checker { row: read Row, columns: [Column?], faults: List<Fault> = [] }
+
+fn Checker.cell(self, column: Column) -> Text {
+  position = @columns.find(column) else return ""
+
+  // A row may leave off its last cells.
+  @row.cells.get(position) else ""
+}
+
+fn Checker.refuse(edit self, column: Column, advice: Str) {
+  @faults.push(fault(@row, column, advice))
+}
+
+// `first_lines` has the line that each serial of the earlier rows is on, by its key.
+fn Checker.arrival(
+  edit self,
+  in_use: Set<Text>,
+  edit first_lines: Map<Text, Int>,
+  today: Date,
+) -> Arrival? {
+  serial = @serial(in_use, edit first_lines)
+  model = @model()
+  shelf = @cell(:shelf)
+  if shelf.is_empty() { @refuse(:shelf, "Enter the shelf that it's on.") }
+  reading = @reading()
+  damage = @damage()
+  received = @received(today)
+
+  // An unquoted 54,1 between commas would otherwise be booked as 54 Ah and 1 mΩ.
+  if @row.cells.size > @columns.size
+      and @row.cells[@columns.size..].any(cell => not cell.is_empty()) {
+    advice = "This row has more cells than the headings. Put quotes around a cell that has the separator in it."
+    @faults.push(Fault { line: @row.line, column: "", advice })
+  }
+
+  if not @faults.is_empty() { return none }
+  Arrival { serial: try serial, model: try model, received: try received, shelf, reading, damage }
+}
+
+fn Checker.serial(edit self, in_use: Set<Text>, edit first_lines: Map<Text, Int>) -> Serial? {
+  serial = Serial.of(@cell(:module)) else {
+    @refuse(:module, "Enter 1 to 20 of A–Z, a–z, digits and hyphens, not starting with a hyphen.")
+    return none
+  }
+
+  key = serial.lower_ascii()
+  if in_use.has(key) {
+    @refuse(:module, "{serial} is already booked. Each module needs its own serial, ignoring case.")
+  } else if first_lines.get(key) is some(line) {
+    @refuse(
+      :module,
+      "{serial} is on line {line} too. Each module needs its own serial, ignoring case.",
+    )
+  } else {
+    first_lines[key] = @row.line
+  }
+
+  serial
+}
+
+fn Checker.model(edit self) -> Model? {
+  entry = @cell(:model).lower_ascii()
+  model = Model.all.first_where(it => entry == it.name or entry == it.label.lower_ascii())
+  if model is none {
+    @refuse(
+      :model,
+      "Enter one of {Model.all.map(it => it.label).join(", ")}, with or without its number.",
+    )
+  }
+
+  model
+}
+
+fn Checker.reading(edit self) -> Reading? {
+  if @cell(:capacity).is_empty() and @cell(:resistance).is_empty() { return none }
+  (tenths, hundredths) = (@steps(:capacity, :capacity), @steps(:resistance, :resistance))
+  Reading { capacity: AmpHours.units(try tenths), resistance: Milliohms.units(try hundredths) }
+}
+
+fn Checker.steps(edit self, column: Column, scale: Scale) -> Int? {
+  entry = @cell(column)
+  steps = scale.steps(entry)
+  if steps is none {
+    @refuse(column, if entry.is_empty() { both_or_neither } else { scale.advice(entry) })
+  }
+
+  steps
+}
+
+fn Checker.damage(edit self) -> Damage? {
+  entry = @cell(:damage).lower_ascii()
+  damage = Damage.all.first_where(it => entry == it.label.lower_ascii())
+  if damage is none and not entry.is_empty() {
+    @refuse(:damage, "Leave it blank, or enter one of {Damage.all.map(it => it.label).join(", ")}.")
+  }
+
+  damage
+}
+
+fn Checker.received(edit self, today: Date) -> Date? {
+  entry = @cell(:received)
+  if entry.is_empty() { return today }
+  if Date.parse(entry) is some(date) and earliest <= date <= today { return date }
+  @refuse(
+    :received,
+    "Enter a date as YYYY-MM-DD, from {earliest} to {today}, or leave it blank for today.",
+  )
+  none
+}

@@ -1,0 +1,168 @@
+import ./helpers { bad_delivery, days_ago, headings, record, today, usual_delivery, windows_file }
+
+fn read_new(text: Str) -> Delivery { read(text, Set(), today) }
+
+fn places(text: Str) -> List<Text> { read_new(text).faults.map(it => "{it.line} {it.column}") }
+
+const plain = Arrival {
+  serial: "N-1",
+  model: :kestrel,
+  received: today,
+  shelf: "E01",
+  reading: Reading { capacity: 54.1, resistance: 1.35 },
+  damage: none,
+}
+
+// The plain row, with one cell changed.
+fn file_with(column: Column, cell: Str) -> Text {
+  var cells: List<Text> = ["N-1", "Kestrel", "E01", "54.1", "1.35", "", ""]
+  cells[Int(column)] = "\"{cell}\""
+  headings + cells.join(",")
+}
+
+test "the usual delivery is read" {
+  expect read_new(usual_delivery) == Delivery {
+    arrivals: [
+      Arrival { ..plain, received: days_ago(28) },
+      Arrival {
+        ..plain,
+        serial: "N-2",
+        reading: Reading { capacity: 54.1, resistance: 1.31 },
+        damage: :swollen,
+      },
+      Arrival { ..plain, serial: "N-3", shelf: "E02", reading: none },
+      Arrival {
+        ..plain,
+        serial: "N-4",
+        model: :marlin,
+        shelf: "E02",
+        reading: Reading { capacity: 60.0, resistance: 1.2 },
+      },
+    ],
+  }
+}
+
+test "each bad row is listed with its line, its column and what's allowed, and none is booked" {
+  var stock = Warehouse(List.filled(4, record(50.0, 1.5)))
+  faults = read(bad_delivery, stock.serials_in_use(:keep), today).faults
+  expect faults.map(it => "{it.line} {it.column}: {it.advice}") == [
+    "3 Module: n-1 is on line 2 too. Each module needs its own serial, ignoring case.",
+    "4 Module: ke-0004 is already booked. Each module needs its own serial, ignoring case.",
+    "5 Model: Enter one of Kestrel 60, Marlin 75, Oryx 94, Wren 50, with or without its number.",
+    "6 Capacity: Enter 0 to 200 Ah, in steps of 0.1 Ah.",
+    "7 Resistance: Enter both readings, or leave both blank if it hasn't been tested.",
+    "8 Damage: Leave it blank, or enter one of Swollen, Cracked case, Corroded terminals.",
+    "9 Received: Enter a date as YYYY-MM-DD, from 2000-01-01 to 2027-03-01, or leave it blank for today.",
+  ]
+
+  expect not book(edit stock, bad_delivery, :keep, today) and stock.modules.size == 4
+}
+
+test "cells that are right on a limit, or in another case, are taken" {
+  for (column, cell, expected) in [
+    (Column.module, "x", Arrival { ..plain, serial: "x" }),
+    (Column.module, "0aZ9-0aZ9-0aZ9-0aZ9-", Arrival { ..plain, serial: "0aZ9-0aZ9-0aZ9-0aZ9-" }),
+    (Column.model, "ORYX 94", Arrival { ..plain, model: :oryx }),
+    (Column.model, "wRen", Arrival { ..plain, model: :wren }),
+    (Column.shelf, "\u{a0}Étage 2, left ", Arrival { ..plain, shelf: "Étage 2, left" }),
+    (
+      Column.capacity,
+      "200",
+      Arrival { ..plain, reading: Reading { capacity: 200.0, resistance: 1.35 } },
+    ),
+    (
+      Column.resistance,
+      "0,01",
+      Arrival { ..plain, reading: Reading { capacity: 54.1, resistance: 0.01 } },
+    ),
+    (Column.damage, "cracked CASE", Arrival { ..plain, damage: :cracked }),
+    (
+      Column.received,
+      "2000-01-01",
+      Arrival { ..plain, received: Date { year: 2000, month: 1, day: 1 } },
+    ),
+    (Column.received, "2027-03-01", plain),
+  ] {
+    expect read_new(file_with(column, cell)) == Delivery { arrivals: [expected] }
+  }
+}
+
+table bad_cells(column: Column) -> List<Text> {
+  :module     => ["", "-1", "N 1", "N_1", "É1", "=1+1", "0aZ9-0aZ9-0aZ9-0aZ9-x"]
+  :model      => ["", "Kestrel 75", "60", "KE"]
+  :shelf      => ["", " \u{a0}"]
+  :capacity   => ["", "200.1", "-1", "54.15", "low"]
+  :resistance => ["", "0", "20.01", "1,350"]
+  :damage     => ["None", "Cracked"]
+  :received   => ["1999-12-31", "2027-03-02", "2027-02-30", "2027-2-1", "01/02/2027"]
+}
+
+test "a bad cell is named, and its row isn't an arrival" {
+  column = each(Column.all)
+  text = file_with(column, each(bad_cells(column)))
+  expect places(text) == ["2 {column.heading}"] and read_new(text).arrivals.is_empty()
+}
+
+test "all of a row's faults are listed, and its serial still counts against later rows" {
+  expect places(headings + "N-1,Dodo,,500,0\nn-1,Wren,E01")
+    == ["2 Model", "2 Shelf", "2 Capacity", "2 Resistance", "3 Module"]
+}
+
+test "lines are counted through blank rows and through line breaks inside cells" {
+  text = "\n,,\nNote," + headings + "\"two\nlines\",N-1,Wren,E01\n\n ,\n,N-2,Dodo,E01\n"
+  expect places(text.replace("\n", each("\n", "\r\n"))) == ["8 Model"]
+}
+
+test "a missing or repeated heading is named, but other columns may repeat" {
+  expect read_new("Module,Model,Capacity,Resistance\nN-1,Wren,50,1.5").faults
+    == [Fault { line: 1, column: "Shelf", advice: "The Shelf heading is missing." }]
+  expect read_new("\ndamage,Note,Note," + headings).faults
+    == [Fault { line: 2, column: "Damage", advice: "The Damage heading is repeated." }]
+  expect places("N-1,Wren,E01,50,1.5").size == 5
+}
+
+test "the template has every heading, and no modules" {
+  expect template() == headings.replace("\n", "\r\n") and read_new(template()) == Delivery {}
+}
+
+test "a file in a European spreadsheet's form is read" {
+  expect read_new(windows_file) == Delivery { arrivals: [Arrival { ..plain, serial: "ab-7" }] }
+}
+
+test "any separator and line end will do, with quotes, spaces and a byte-order mark" {
+  separator = each(",", ";", "\t")
+  rows: List<List<Text>> = [
+    ["", "", ""],
+    [`"Module"`, ` "a, b; c" `, "model ", " Shelf", "Capacity", "Resistance", "Note"],
+    ["N-1", `"say ""hi"""`, ` "Kestrel" `, "E01", `"54,1"`, "1.35", `5" dent`, ""],
+  ]
+
+  lines = rows.map(row => row.join(separator))
+  text = each("", "\u{feff}") + lines[each(0, 1)..].join(each("\n", "\r\n", "\r"))
+  expect read_new(text) == Delivery { arrivals: [plain] }
+}
+
+test "a row that has been split at its decimal commas isn't booked with the wrong readings" {
+  expect places("Module,Model,Shelf,Capacity,Resistance\nN-1,Kestrel,E01,54,1,1,35") == ["2 "]
+}
+
+test "a quote that's never closed doesn't hide the rows after it" {
+  expect places(headings + "N-1,Wren,E01\nN-2,Wren,\"E01\nN-3,Wren,E01") == ["3 "]
+  expect places("\"" + usual_delivery) == ["1 "]
+}
+
+test "a file is decoded from each encoding that spreadsheets write, but a workbook isn't" {
+  expect sheet.decode("É1".bytes) == "É1" and sheet.decode([0xc9, '1']) == "É1"
+  expect sheet.decode([0xff, 0xfe, 0xc9, 0, '1', 0]) == "É1"
+  expect sheet.decode([0xfe, 0xff, 0, 0xc9, 0, '1']) == "É1"
+  expect sheet.decode(['P', 'K', 3, 4, 20, 0]) is none
+}
+
+test "damage to a file never gets part of it booked" (at: u8, inserted: Text) {
+  cut = Int(at) % usual_delivery.size
+  text = usual_delivery[..cut] + inserted + usual_delivery[cut..]
+  var stock = Warehouse([])
+  delivery = read_new(text)
+  expect book(edit stock, text, :keep, today) == delivery.faults.is_empty()
+  expect stock.modules.size == if delivery.faults.is_empty() { delivery.arrivals.size } else { 0 }
+}
