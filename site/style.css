@@ -16,3 +16,5 @@ h3 { font-size: 0.95rem }
 .set-dialog .tinted { display: grid; grid-template-columns: minmax(0, 1fr); gap: 0.75rem }
 .set-dialog .tinted > * { margin: 0 }
 .set-dialog h2 { overflow-wrap: anywhere }
+
+.delivery-dialog { width: min(44rem, 100vw - 1.5rem) }

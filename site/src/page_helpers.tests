@@ -70,3 +70,20 @@ pub fn agree_to_carry_on(tab: BrowserTab) {
   tab.click("Carry on from this stock…")
   tab.click("Carry on")
 }
+
+pub fn open_delivery_form(tab: BrowserTab) {
+  tab.click("Test records")
+  tab.click("Book a delivery…")
+}
+
+pub fn paste_delivery(tab: BrowserTab, text: Str) {
+  tab.type("Or paste its text", "")
+  tab.paste("Or paste its text", text)
+}
+
+pub fn preview(tab: BrowserTab, text: Str) {
+  open_delivery_form(tab)
+  paste_delivery(tab, text)
+}
+
+pub fn keep_made_up_stock(tab: BrowserTab) { tab.click("Keep it, mixed with the real modules") }

@@ -2,6 +2,7 @@
 import fields
 import time { Date }
 import extra/data_table { DataTable, column }
+import ./delivery_dialog { DeliveryDialog }
 import ./modules { Capacity, Module, Resistance }
 import ./record_dialog { RecordDialog }
 import ./store
@@ -53,6 +54,7 @@ fn status_and_note(module: Module) -> (Status, Text) {
 
 pub view RecordsScreen() {
   var editing: Int? = none
+  var is_booking = false
 
   live columns = [
     column("serial", "Module"),
@@ -69,6 +71,9 @@ pub view RecordsScreen() {
 
   <section class="card stack" aria-label="Test records">
     <DataTable table={@table} label="Modules">
+      view buttons() {
+        <button class="primary" on.click={@is_booking = true}>"Book a delivery…"</button>
+      }
       view cell(row, field) {
         match field {
           "status" => <span>
@@ -86,6 +91,7 @@ pub view RecordsScreen() {
     if @editing is some(id) and store.stock.modules.get(id) is some(module) {
       <RecordDialog key={id} module={module} on.close={@editing = none}/>
     }
+    if @is_booking { <DeliveryDialog on.close={@is_booking = false}/> }
   </section>
 }
 

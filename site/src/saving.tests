@@ -2,14 +2,16 @@
 // change the clerk makes and whatever happens to its storage.
 import json
 import test_tabs { BrowserTab, css, open_tab, wait }
+import ./helpers { usual_delivery }
 import ./page_helpers {
-  ask_for_threes, agree_to_carry_on, hold_set, open_small_stock, sell_hold, show_holds, small_stock,
+  keep_made_up_stock, preview, ask_for_threes, agree_to_carry_on, hold_set, open_small_stock,
+  sell_hold, show_holds, small_stock,
 }
 import ./warehouse { Warehouse }
 
 with test_tabs
 
-type Change = hold | release | retest | note_damage | damage_a_held_module | sell
+type Change = hold | release | retest | note_damage | damage_a_held_module | sell | book
 
 fn make(tab: BrowserTab, change: Change) {
   match change {
@@ -23,6 +25,11 @@ fn make(tab: BrowserTab, change: Change) {
       tab.click("Release the set")
     }
     :sell => sell_hold(tab, 1)
+    :book => {
+      preview(tab, usual_delivery)
+      keep_made_up_stock(tab)
+      tab.click("Book this delivery")
+    }
     :retest => edit_record(tab, "Measured capacity, Ah", "53.9")
     :note_damage => edit_record(tab, "Damage", "Swollen")
     :damage_a_held_module => {

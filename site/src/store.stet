@@ -4,10 +4,11 @@ import locale
 import page
 import storage
 import time { Date }
+import ./delivery
 import ./modules { Damage, Module, Reading }
 import ./sample
 import ./sets { MatchedSet }
-import ./warehouse { Hold, Warehouse }
+import ./warehouse { Hold, MadeUpChoice, Warehouse }
 
 // Unlike :local, this area keeps its latest writes when the browser is killed.
 const area: page.StorageArea = :unsent
@@ -49,6 +50,12 @@ pub fn release(seen: Hold) -> Outcome { change(it => it.release(seen)) }
 pub fn sell(seen: Hold) -> Outcome {
   date = read_date()
   change(it => it.sell(seen, date))
+}
+
+// The file is read again, since its serials and dates may have gone wrong since the preview.
+pub fn book(text: Str, choice: MadeUpChoice) -> Outcome {
+  date = read_date()
+  change(it => delivery.book(edit it, text, choice, date))
 }
 
 pub fn record_test(seen: Module, reading: Reading?, damage: Damage?) -> Outcome {
