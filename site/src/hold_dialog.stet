@@ -3,19 +3,23 @@ import widgets/dialog
 import widgets/toasts
 import ./group_parts { hue }
 import ./groups
+import ./pick_list { Pick }
 import ./set_details { SetDetails }
 import ./sets { MatchedSet }
 import ./store
 
-// This is a copy, so the set that's held is the one that was shown, even if the results change.
-data Review { rank: Int, set: MatchedSet }
+// This is a copy, so the set that's held is the one that was shown, even if the results change or
+// its records go with the made-up stock.
+data Review { rank: Int, set: MatchedSet, picks: List<Pick> }
 
 var review: Review? = none
 
 // A customer often takes several sets, so the name is kept for the next one.
 var customer = ""
 
-pub fn open(rank: Int, set: MatchedSet) { @review = Review { rank, set } }
+pub fn open(rank: Int, set: MatchedSet) {
+  @review = Review { rank, set, picks: pick_list.picks(set, store.stock.modules) }
+}
 
 fn close() {
   @review = none
@@ -23,14 +27,14 @@ fn close() {
 }
 
 pub view HoldDialog() {
-  Review { rank, set } = @review else return
+  Review { rank, set, picks } = @review else return
 
   <dialog.Dialog aria-label="Hold set {rank}" class="set-dialog" on.close={close()}>
-    <HoldForm rank={rank} set={set}/>
+    <HoldForm rank={rank} set={set} picks={picks}/>
   </dialog.Dialog>
 }
 
-view HoldForm(rank: Int, set: MatchedSet) {
+view HoldForm(rank: Int, set: MatchedSet, picks: List<Pick>) {
   var problem = ""
 
   fn hold() {
@@ -41,7 +45,7 @@ view HoldForm(rank: Int, set: MatchedSet) {
         toasts.show("Held {set.order.size} modules for {name}.", kind: :success)
         close()
       }
-      :refused => @problem = "One of these modules has just been held or retested elsewhere. Cancel, and choose another set."
+      :refused => @problem = "One of these modules has just been held, sold, retested or removed elsewhere. Cancel, and choose another set."
       :unsaved => @problem = store.why_unsaved
       :unreadable => @problem = store.why_unreadable
     }
@@ -49,7 +53,7 @@ view HoldForm(rank: Int, set: MatchedSet) {
 
   <form class="tinted" style.--hue={hue(rank)} on.submit={hold()}>
     <h2>"Set {rank}: {set.order.size} × {set.order.model.label}"</h2>
-    <SetDetails set={set}/>
+    <SetDetails set={set} picks={picks}/>
     <label>"Customer" <input autofocus placeholder="Who is it for?" value={edit @customer}/></label>
     if not @problem.is_empty() { <p class="alert danger" role="alert">{@problem}</p> }
     <footer>

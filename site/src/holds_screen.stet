@@ -151,7 +151,7 @@ view PickListDialog(hold: Hold, on.close) {
   <dialog.Dialog aria-label="Pick list" class="set-dialog" on.close={on.close()}>
     <div class="tinted">
       <h2>"{hold.set.order.size} × {hold.set.order.model.label} for {hold.customer}"</h2>
-      <SetDetails set={hold.set}/>
+      <SetDetails set={hold.set} picks={pick_list.picks(hold.set, store.stock.modules)}/>
       <footer class="row">
         <button class="end" on.click={on.close()}>"Close"</button>
         <button class="primary" autofocus on.click={download()}>"Download CSV"</button>

@@ -6,11 +6,11 @@ import ./modules { AmpHours, Damage, Milliohms, Module, Reading }
 import ./store { Outcome }
 import ./warehouse { Hold }
 
+// `module` is the record as it was when the form opened.
 pub view RecordDialog(module: Module, on.close) {
   var capacity = module.reading.map(reading => "{reading.capacity}") else ""
   var resistance = module.reading.map(reading => "{reading.resistance}") else ""
   var damage: Damage? = module.damage
-  var as_opened = module
   var hold_as_opened = store.stock.hold_of(module.id)
   var problem = ""
 
@@ -23,13 +23,13 @@ pub view RecordDialog(module: Module, on.close) {
       return
     }
 
-    if report(store.record_test(@as_opened, reading, @damage)) { on.close() }
+    if report(store.record_test(module, reading, @damage)) { on.close() }
   }
 
   action save_held(hold: Hold) {
     skip if running
 
-    if store.check_held(@as_opened, hold) is some(refusal) {
+    if store.check_held(module, hold) is some(refusal) {
       _ = report(refusal)
       return
     }
@@ -45,7 +45,7 @@ pub view RecordDialog(module: Module, on.close) {
       accept: "Note it and release the set",
       is_destructive: true,
     ) {
-      if report(store.record_held_damage(@as_opened, hold, noted)) { await on.close() }
+      if report(store.record_held_damage(module, hold, noted)) { await on.close() }
     }
   }
 

@@ -53,7 +53,8 @@ fn status_and_note(module: Module) -> (Status, Text) {
 }
 
 pub view RecordsScreen() {
-  var editing: Int? = none
+  // This is a copy, since a real module may take its id once the made-up stock is removed.
+  var editing: Module? = none
   var is_booking = false
 
   live columns = [
@@ -80,7 +81,11 @@ pub view RecordsScreen() {
             <span class="badge {row.status.tone}">{row.status.label}</span>" {row.note}"
           </span>
           "actions" => if row.status != :sold {
-            <button class="small ghost" aria-label="Edit {row.serial}" on.click={@editing = row.id}>
+            <button
+              class="small ghost"
+              aria-label="Edit {row.serial}"
+              on.click={@editing = store.stock.modules.get(row.id)}
+            >
               "Edit"
             </button>
           }
@@ -88,8 +93,8 @@ pub view RecordsScreen() {
         }
       }
     </DataTable>
-    if @editing is some(id) and store.stock.modules.get(id) is some(module) {
-      <RecordDialog key={id} module={module} on.close={@editing = none}/>
+    if @editing is some(module) {
+      <RecordDialog key={module.id} module={module} on.close={@editing = none}/>
     }
     if @is_booking { <DeliveryDialog on.close={@is_booking = false}/> }
   </section>

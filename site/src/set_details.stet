@@ -1,11 +1,10 @@
 import extra/data_table
 import ./group_parts { SpreadGauges }
-import ./pick_list { picks }
+import ./pick_list { Pick }
 import ./sets { MatchedSet }
-import ./store
 
 // A set's spreads, and a table of its modules.
-pub view SetDetails(set: MatchedSet) {
+pub view SetDetails(set: MatchedSet, picks: List<Pick>) {
   // The whole set goes on one page.
   var query = data_table.Query { page_size: set.members.size }
 
@@ -16,9 +15,8 @@ pub view SetDetails(set: MatchedSet) {
     data_table.column("resistance", "mΩ"),
     data_table.column("received", "Received"),
   ]
-  live rows = picks(set, store.stock.modules)
   live table =
-    data_table.table(@rows, row => row.serial, @columns, @query, on.query: @query = value)
+    data_table.table(picks, row => row.serial, @columns, @query, on.query: @query = value)
 
   <SpreadGauges set={set}/>
   <data_table.Table table={@table} label="Modules in the set" cards={false} class="picks"/>
