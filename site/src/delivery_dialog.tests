@@ -239,3 +239,18 @@ test "a made-up sale's pick list closes when the sale is removed" {
   _ = replace_stock_elsewhere(tab, 1)
   expect tab.count(css("dialog")) == 0 and tab.has_text(css(".empty"), "No sets have been sold.")
 }
+
+test "a sale's pick list fits a phone, even with a long serial and shelf" {
+  tab = open_small_stock()
+  preview(tab, headings + "{"W".repeat(20)},Kestrel,North hall aisle 12 top rack,54.1,1.35")
+  keep_made_up_stock(tab)
+  tab.click(book_it)
+  tab.click("Find sets")
+  hold_set(tab, 2, "Ada")
+  sell_hold(tab, 1)
+  tab.resize(360, 740)
+  tab.click("Sold (1)")
+  tab.click("Pick list for sale 1")
+  (table, room) = (tab.bounding_box(css(".picks table")), tab.bounding_box(css(".picks")))
+  expect table.x + table.width <= room.x + room.width
+}
