@@ -254,3 +254,29 @@ test "a sale's pick list fits a phone, even with a long serial and shelf" {
   (table, room) = (tab.bounding_box(css(".picks table")), tab.bounding_box(css(".picks")))
   expect table.x + table.width <= room.x + room.width
 }
+
+// These are all alike, which gives the search the most ways to place its window.
+fn kestrels(prefix: Str, count: Size) -> Text {
+  headings + List.filled_by(count, number => "{prefix}-{number},Kestrel,E01,48,1.7").join("\n")
+}
+
+test "a model can be booked up to 500 and searched, and a sale makes room for more" {
+  set_time_limit(120s)
+  tab = open_small_stock()
+  preview(tab, kestrels("A", 490))
+  keep_made_up_stock(tab)
+  expect refusal(tab)
+    .starts_with("This would leave 501 unsold, undamaged Kestrel 60 modules. The limit is 500")
+  expect tab.is_disabled(book_it)
+  paste_delivery(tab, kestrels("A", 489))
+  tab.click(book_it)
+  tab.click("Find sets")
+  expect headline(tab) == "165 full sets of 3 × Kestrel 60"
+  hold_set(tab, 1, "Ada")
+  sell_hold(tab, 1)
+  preview(tab, kestrels("B", 4))
+  expect refusal(tab).contains("The limit is 500") and tab.is_disabled(book_it)
+  paste_delivery(tab, kestrels("B", 3))
+  tab.click(book_it)
+  expect saved(tab).modules.size == 13 + 489 + 3
+}

@@ -60,15 +60,16 @@ pub fn worth_trying(candidates: [Candidate], spreads: Spreads) -> List<Window> {
 
   claim are_in_order(result)
 
-  var found = List<Window>()
+  // Like modules give the same window many times over, and it's tried just once.
+  var found = Set<Window>()
   for left in candidates {
     for bottom in candidates {
       window = window_against(left, bottom, spreads)
-      if window.covers(left) and window.covers(bottom) { found.push(window) }
+      if window.covers(left) and window.covers(bottom) { found.add(window) }
     }
   }
 
   // Ties go to the window that's tried first. In this order, that one always touches the modules
   // that were picked from it, so holding some other set can't change the pick.
-  found.sorted_by(window => (-window.corner.capacity.units, -window.corner.resistance.units))
+  found.keys().sorted_by(window => (-window.corner.capacity.units, -window.corner.resistance.units))
 }
