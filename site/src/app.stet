@@ -4,6 +4,7 @@ import widgets/dialog
 import widgets/tabs
 import widgets/toasts
 import widgets/tooltips
+import ./delivery_dialog { remove_question }
 import ./desk
 import ./holds_screen { HoldsScreen, SoldScreen }
 import ./records_screen { RecordsScreen }
@@ -20,6 +21,11 @@ claim before Warehouse.release(_, hold) {
 // A sale can't be undone, so it takes such a yes too.
 claim before Warehouse.sell(_, hold, _) {
   any dialog.confirm(question) returned true { question == "Sell the set to {hold.customer}?" }
+}
+
+// The made-up stock is removed only after a yes.
+claim before Warehouse.book(_, _, choice) {
+  if choice is :remove(_) { dialog.confirm(title: remove_question) returned true }
 }
 
 // Saved stock that can't be read is never replaced without a yes to carrying on without it.

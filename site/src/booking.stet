@@ -37,6 +37,20 @@ pub fn Warehouse.serials_in_use(self, choice: MadeUpChoice) -> Set<Text> {
 
 // Adds every arrival, or returns false and changes nothing.
 pub fn Warehouse.book(edit self, arrivals: [Arrival], choice: MadeUpChoice) -> Bool {
+  spec kept = if choice is :remove(_) { 0 } else { old @modules.size }
+  claim result == old @can_book(arrivals, choice)
+  claim result or identical(self, old self)
+
+  // Each arrival gets a record that says just what it did, after those that were there.
+  claim if result {
+    @modules.size == kept + arrivals.size
+      and (every id in 0..kept { @modules[id] == (old @modules)[id] })
+      and every position, arrival in arrivals { arrival.is_recorded_as(@modules[kept + position]) }
+  }
+
+  claim @holds == old @holds and @next_number == old @next_number
+  claim if result and choice is :remove(_) { @sales.is_empty() } else { @sales == old @sales }
+
   if @why_not_book(arrivals, choice) is not none { return false }
   records = @records_after(arrivals, choice)
   if choice is :remove(_) { @sales.clear() }
@@ -44,7 +58,43 @@ pub fn Warehouse.book(edit self, arrivals: [Arrival], choice: MadeUpChoice) -> B
   true
 }
 
+spec fn Arrival.is_recorded_as(self, record: Module) -> Bool {
+  record.booked_as == @serial
+    and record.model == @model
+    and record.received == @received
+    and record.shelf == @shelf
+    and record.reading == @reading
+    and record.damage == @damage
+}
+
+spec fn Warehouse.can_book(self, arrivals: [Arrival], choice: MadeUpChoice) -> Bool {
+  is_choice_allowed = match choice {
+    :undecided => not @is_made_up()
+    :keep => true
+    :remove(seen) => @is_made_up() and @holds.is_empty() and @sales == seen
+  }
+
+  kept = if choice is :remove(_) { 0 } else { @modules.size }
+  is_choice_allowed
+    and not arrivals.is_empty()
+    and (every later, arrival in arrivals {
+      (every earlier in 0..later {
+        arrivals[earlier].serial.lower_ascii() != arrival.serial.lower_ascii()
+      }) and every id in 0..kept { @modules[id].serial_key() != arrival.serial.lower_ascii() }
+    })
+    and every model: Model {
+      staying = if choice is :remove(_) { 0 } else { @unsold_and_undamaged(model) }
+      staying + arrivals.count(it => it.model == model and it.damage is none) <= 500
+    }
+}
+
+spec fn Warehouse.unsold_and_undamaged(self, model: Model) -> Int {
+  @modules.count(it => it.model == model and it.damage is none and not @is_sold(it.id))
+}
+
 pub fn Warehouse.why_not_book(self, arrivals: [Arrival], choice: MadeUpChoice) -> Refusal? {
+  claim (result is none) == @can_book(arrivals, choice)
+
   if arrivals.is_empty() { return :no_modules }
   if choice is :remove(seen) {
     if not @is_made_up() { return :not_the_first }
@@ -52,15 +102,21 @@ pub fn Warehouse.why_not_book(self, arrivals: [Arrival], choice: MadeUpChoice) -
     if @sales != seen { return :unseen_sale }
   }
 
-  records = @records_after(arrivals, choice)
-  if not has_no_repeated_serial(records) { return :repeated_serial }
-  sold = if choice is :remove(_) { Map<Int, Text>() } else { @buyers() }
+  if not has_no_repeated_serial(@records_after(arrivals, choice)) { return :repeated_serial }
   for model in Model.all {
-    count = records.count(it => it.model == model and it.damage is none and not sold.has(it.id))
+    kept = if choice is :remove(_) { 0 } else { @count_toward_limit(model) }
+    count = kept + arrivals.count(it => it.model == model and it.damage is none)
     if count > most_of_a_model { return :too_many(model, count) }
   }
 
   if choice == :undecided and @is_made_up() { :undecided } else { none }
+}
+
+fn Warehouse.count_toward_limit(self, model: Model) -> Int {
+  claim result == @unsold_and_undamaged(model)
+
+  sold = @buyers()
+  @modules.count(it => it.model == model and it.damage is none and not sold.has(it.id))
 }
 
 fn Warehouse.records_after(self, arrivals: [Arrival], choice: MadeUpChoice) -> List<Module> {

@@ -35,6 +35,11 @@ pub fn template() -> Text {
 
 // Books every row of the file, or returns false and changes nothing.
 pub fn book(edit stock: Warehouse, text: Str, choice: MadeUpChoice, today: Date) -> Bool {
+  claim result or identical(stock, old stock)
+  claim before Warehouse.book(_, arrivals, _) {
+    last read returned found and found.faults.is_empty() and arrivals == found.arrivals
+  }
+
   delivery = read(text, stock.serials_in_use(choice), today)
   delivery.faults.is_empty() and stock.book(delivery.arrivals, choice)
 }
@@ -58,6 +63,9 @@ pub fn read(text: Str, in_use: Set<Text>, today: Date) -> Delivery {
 fn column_named(cell: Str) -> Column? { Column.from_name(cell.lower_ascii()) }
 
 fn read_rows(headings: Row, rows: [Row], in_use: Set<Text>, today: Date) -> Delivery {
+  // No row is dropped without a word.
+  claim if result.faults.is_empty() { result.arrivals.size == rows.size }
+
   columns = headings.cells.map(cell => column_named(cell))
   var delivery = Delivery {}
   for column in Column.all {

@@ -10,6 +10,8 @@ import ./sheet
 import ./store
 import ./warehouse { MadeUpChoice, Sale }
 
+pub const remove_question = "Remove the made-up stock, and book the delivery?"
+
 // These outlast the dialog, since the clerk may have to close it to sell or release a set.
 var text = ""
 var is_removing: Bool? = none
@@ -145,7 +147,7 @@ fn agrees_to_remove(sales: [Sale]) -> Bool {
   }
 
   await dialog.confirm(
-    "Remove the made-up stock, and book the delivery?",
+    remove_question,
     detail: "Its {records}{lost_sales} will be removed. This can't be undone.",
     accept: "Remove it and book",
     is_destructive: true,

@@ -7,7 +7,7 @@ import ./proofs/steady_list { is_best_first, others_stay }
 import ./ranking { Priority }
 import ./search { Plan, search }
 import ./sets { MatchedSet, Order, are_apart, is_match }
-import ./warehouse { Hold, Warehouse }
+import ./warehouse { Arrival, Hold, MadeUpChoice, Warehouse }
 
 // Someone who looked up any two of the set's modules in the records would find no fault.
 spec fn passes_inspection(records: [Module], set: MatchedSet, order: Order) -> Bool {
@@ -57,6 +57,30 @@ pub proof fn no_held_module_is_offered(
   }
 }
 
+pub proof fn no_sold_module_is_offered(
+  stock: Warehouse,
+  order: Order,
+  priority: Priority,
+  id: Int,
+) {
+  require any sale in stock.sales {
+    any member in sale.hold.set.members { member.id == id }
+  }
+
+  claim if stock.pool(order) returns pool {
+    if search(pool, priority) returns plan {
+      (every set in plan.sets {
+        every member in set.members { member.id != id }
+      })
+        and if near_misses.find(plan) returns misses {
+          every miss in misses {
+            every member in miss.members { member.id != id }
+          }
+        }
+    }
+  }
+}
+
 pub proof fn no_good_module_is_ignored(stock: Warehouse, order: Order, module: Module) {
   require stock.modules.has(module) and module.model == order.model and module.damage is none
   require module.reading is some(reading) and reading.capacity >= order.minimum
@@ -83,6 +107,50 @@ pub proof fn no_module_is_promised_twice(stock: Warehouse) {
       i == j or one.set.members.all(a => other.set.members.all(b => a.id != b.id))
     }
   }
+}
+
+pub proof fn no_bad_set_is_sold(stock: Warehouse) {
+  claim every sale in stock.sales {
+    passes_inspection(stock.modules, sale.hold.set, sale.hold.set.order)
+  }
+}
+
+pub proof fn no_sold_module_is_held_or_sold_again(stock: Warehouse) {
+  claim every i, sale in stock.sales {
+    every sold in sale.hold.set.members {
+      (every hold in stock.holds { hold.set.members.all(member => member.id != sold.id) })
+        and every j, other in stock.sales {
+          i == j or other.hold.set.members.all(member => member.id != sold.id)
+        }
+    }
+  }
+}
+
+pub proof fn no_two_records_share_a_serial(stock: Warehouse) {
+  claim every i, one in stock.modules {
+    every j, other in stock.modules {
+      i == j or one.serial().lower_ascii() != other.serial().lower_ascii()
+    }
+  }
+}
+
+// Whatever the clerk chooses, a booking costs nobody their hold, and once there's a real module it
+// costs no record or sale either. Nor does real stock join the made-up stock unasked.
+pub fn no_booking_loses_anything_real(
+  edit stock: Warehouse,
+  arrivals: [Arrival],
+  choice: MadeUpChoice,
+) {
+  spec has_real = any record in old stock.modules { record.booked_as is not none }
+  claim stock.holds == old stock.holds
+  claim if has_real {
+    stock.sales == old stock.sales
+      and every record in old stock.modules { stock.modules.get(record.id) == record }
+  }
+
+  claim if choice == :undecided and not has_real { stock.modules == old stock.modules }
+
+  _ = stock.book(arrivals, choice)
 }
 
 // Any listed set can be held, and that costs no other set its modules or its turn. Nothing calls

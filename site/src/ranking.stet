@@ -61,7 +61,9 @@ pub fn Priority.module_cost(self, window: Window, candidate: Candidate) -> Int {
 
 // A set is as loose as its furthest module, and as old as all of its modules together.
 pub fn Priority.set_cost(self, window: Window, group: [Candidate]) -> Int {
+  proved require group.size <= 48
   claim result == @cost_in(window, group)
+  claim never panics
 
   costs = group.map(member => @module_cost(window, member))
   if self == :tightest { costs.max() else 0 } else { costs.sum() }

@@ -23,6 +23,12 @@ pub Warehouse is StandIn {
   }
 
   fn from_stand_in(take saved: SavedStock) -> Warehouse? {
+    claim if result is some(stock) {
+      stock.modules == old saved.modules
+        and stock.holds == old saved.holds
+        and stock.sales == old saved.sales
+    }
+
     SavedStock { modules, holds, sales, next_number } = take saved
     for position, module in modules {
       if module.id != position { return none }
@@ -35,6 +41,13 @@ pub Warehouse is StandIn {
     if not holds.all(hold => is_on_record(hold, modules, next_number)) { return none }
     if not sales.all(sale => is_on_record(sale.hold, modules, next_number)) { return none }
     Warehouse { modules, holds, sales, next_number }
+  }
+}
+
+// The check refuses no stock that the page could have saved.
+pub proof fn passes_its_own_check(stock: Warehouse) {
+  claim if stock.stand_in() returns saved {
+    if Warehouse.from_stand_in(saved) returns read_back { read_back is not none }
   }
 }
 

@@ -29,6 +29,15 @@ pub type Warehouse {
   // matched on.
   claim every hold in @holds { is_on_record(hold, @modules, @next_number) }
   claim every sale in @sales { is_on_record(sale.hold, @modules, @next_number) }
+  // No sale is undone, and no sold module's record changes. `book` claims the same, unless it
+  // removes the made-up stock.
+  claim every method except [book] {
+    every sale in old @sales {
+      @sales.has(sale) and every member in sale.hold.set.members {
+        @modules.get(member.id) == (old @modules).get(member.id)
+      }
+    }
+  }
 
 pub Warehouse is Json { is_saved = true }
 

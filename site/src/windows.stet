@@ -60,16 +60,19 @@ pub fn worth_trying(candidates: [Candidate], spreads: Spreads) -> List<Window> {
 
   claim are_in_order(result)
 
-  // Like modules give the same window many times over, and it's tried just once.
-  var found = Set<Window>()
+  var found = List<Window>()
   for left in candidates {
     for bottom in candidates {
       window = window_against(left, bottom, spreads)
-      if window.covers(left) and window.covers(bottom) { found.add(window) }
+      if window.covers(left) and window.covers(bottom) { found.push(window) }
     }
   }
 
+  // Like modules give the same window many times over, and it's tried just once.
+  distinct = Set.of(found).keys()
+  prove every window: Window { distinct.has(window) == found.has(window) }
+
   // Ties go to the window that's tried first. In this order, that one always touches the modules
   // that were picked from it, so holding some other set can't change the pick.
-  found.keys().sorted_by(window => (-window.corner.capacity.units, -window.corner.resistance.units))
+  distinct.sorted_by(window => (-window.corner.capacity.units, -window.corner.resistance.units))
 }
