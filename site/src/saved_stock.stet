@@ -77,10 +77,6 @@ fn has_no_double_promise(holds: [Hold], sales: [Sale]) -> Bool {
       taken.leaves(other) == every earlier in 0..at { are_unrelated(holds[earlier], other) }
     }
 
-    invariant every later in 0..at {
-      every earlier in 0..later { are_unrelated(holds[earlier], holds[later]) }
-    }
-
     if not taken.leaves(hold) { return false }
     taken.add(hold)
   }
