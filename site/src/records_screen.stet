@@ -10,7 +10,7 @@ import ./store
 table Status | label: Str  | tone: Literal {
   available  | "Available" | "success"
   held       | "Held"      | "hue-1"
-  sold       | "Sold"      | "hue-3"
+  sold       | "Sold"      | "muted"
   untested   | "Untested"  | "warning"
   damaged    | "Damaged"   | "danger"
 }

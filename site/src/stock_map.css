@@ -4,6 +4,7 @@ figure { display: grid; margin: 0; color: var(--muted-foreground); font-size: 0.
 .plot { position: relative; height: clamp(19rem, 100dvh - 27.5rem, 42rem); margin: 0.4rem 0 1.3rem 2.1rem; border-radius: 4px; outline: 1px solid var(--border); cursor: crosshair; touch-action: pan-y pinch-zoom; user-select: none }
 .plot:focus-visible { outline: 2px solid var(--primary-text) }
 .plot > svg, .clip, .flags { position: absolute; inset: 0; width: 100%; height: 100% }
+.unstocked { position: absolute; inset: 0; display: grid; place-content: center; margin: 0; padding: 1rem; font-size: 0.9rem; text-align: center }
 
 .tick, .tick span { position: absolute }
 .tick { background: color-mix(in oklab, var(--border) 60%, transparent) }

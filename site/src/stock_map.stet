@@ -72,7 +72,11 @@ view Plot() {
     }
     on.blur={@corner = none}
   >
-    <Ticks/>
+    if @records.any(module => module.reading is not none) {
+      <Ticks/>
+    } else {
+      <p class="unstocked">"No tested {desk.order.model.label} modules are in stock."</p>
+    }
     <svg role="img" aria-label="Each tested module, by capacity and internal resistance">
       <rect
         class="too-weak"

@@ -20,6 +20,14 @@ test "each tested module of the model has the mark that fits it" {
     == "KE-0010 · 54.1 Ah · 1.31 mΩ · Damaged"
 }
 
+test "a model with nothing to draw says so, and has no ticks" {
+  tab = open_small_stock()
+  expect tab.count(css(".tick")) > 0 and tab.count(css(".unstocked")) == 0
+  tab.click(css(".model .name", text: "Wren 50"))
+  expect tab.count(css(".tick")) == 0
+  expect tab.texts(css(".unstocked")) == ["No tested Wren 50 modules are in stock."]
+}
+
 test "a module is drawn where the axes say that its readings are" {
   tab = open_small_stock()
   drawn = center(tab, dot("KE-0001"))
