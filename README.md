@@ -1,6 +1,6 @@
 # Matched Sets
 
-A page that searches a recycler's salvaged battery modules for groups that are alike enough to be sold together. The test records are made up. There's no server, so holds and edited records are kept in the browser. It's written in Stet, whose pages are experimental, and it has been tried only in Chromium.
+A page that searches a recycler's salvaged battery modules for groups that are alike enough to be sold together. It starts with made-up test records, and real ones are booked in as deliveries. There's no server, so the records, holds and sales are kept in the browser. It's written in Stet, whose pages are experimental, and it has been tried only in Chromium.
 
     stet run --watch    # serves the page, and needs Node 22.15 or later
     stet prove          # proves the claims
@@ -43,16 +43,26 @@ The first row has the headings, in any order and case, and the form has a templa
 | Received (optional) | YYYY-MM-DD, from 2000 to today. Blank means today. |
 
 - The preview counts the modules, and lists each bad row by its line. Booking checks again, against the newest stock, and adds every row or none. A refusal keeps what was entered.
-- **A delivery can't leave more than 500 unsold, undamaged modules of a model,** since searches slow down beyond that. Held and untested ones count. A delivery with no modules is refused too.
-- **The first delivery has to keep or remove the made-up stock.** Removing drops its records and sales in the same change as the booking, and frees their serials. It's refused while any set is held. No later delivery offers this.
+- **A delivery can't leave more than 500 unsold, undamaged modules of a model,** since searches slow down beyond that. Held and untested ones count. Clearing damage on a record can take a model past that, and then no delivery is taken until it's back within it. A delivery with no modules is refused too.
+- **The first delivery has to keep or remove the made-up stock.** Removing drops its records and sales in the same change as the booking, and frees their serials. It asks first, naming the sales' customers, and is refused while any set is held, or if there has been another sale or delivery since the question. Hold numbers go on from where they were. No later delivery offers this.
+- A row with more filled cells than the heading row is refused, since an unquoted `54,1` between commas would otherwise be booked as 54 Ah and 1 mΩ.
+- A module that's both untested and damaged is in both of the preview's counts.
+- A file may be UTF-8, or UTF-16 with a byte-order mark. Any other is read as Latin-1, so check a shelf's accents in the form, which shows the text.
+- The form keeps its text and choice when it's closed, until the delivery is booked or the page is reloaded.
 
 ## The rules, which are proved
 
-promises.stet states the main ones against the test records themselves. The others are claims in sets.stet, search.stet, near_misses.stet, pick_list.stet, warehouse.stet, entries.stet, flags.stet and app.stet. All are in site/src, and the longer lemmas are in site/src/proofs.
+promises.stet states the main ones against the test records themselves. The others are claims in sets.stet, search.stet, near_misses.stet, pick_list.stet, warehouse.stet, booking.stet, saved_stock.stet, delivery.stet, entries.stet, flags.stet and app.stet. All are in site/src, and the longer lemmas are in site/src/proofs.
 
-- Every set that the search returns or the warehouse holds has exactly the requested number of different modules. They're all of the one model, none is below the minimum, and their extremes are within both spreads.
+- Every set that the search returns, or that's held or sold, has exactly the requested number of different modules. They're all of the one model, none is below the minimum, and their extremes are within both spreads.
 - No damaged or untested module is in a set.
 - No module belongs to two held sets, and the search never returns a held module. Nor do two of its results share one.
+- A sold module is in no result, near miss, hold or other sale. Its record and its sale never change, unless they go with the made-up stock.
+- A sale takes just the hold that the clerk saw, and keeps its number, customer and set. If that hold has gone, nothing is done.
+- No two records share a serial, ignoring case. For the made-up stock, that's checked each time that it's made.
+- A booking gives each of its modules a record with the serial, model, shelf, readings, damage and date that were read for it, or changes nothing. It changes no hold, and no earlier record or sale unless it removes the made-up stock.
+- A booking succeeds just when it has a module, repeats no serial, leaves no model over 500, and makes an allowed choice about the made-up stock. The first has to choose. Only the first can remove it, and only with no set held and just the sales that the clerk saw.
+- A file is booked only if no fault was found in it, and then has as many modules as rows. Splitting it into rows, and reading and checking their cells, are only tested.
 - Every sound, free module of the model that meets the minimum goes into the search, and no choice of those that it leaves over would make another set.
 - Each listed set is the tightest or oldest of all that could be made without the modules of the sets above it, for any stock, size and spreads.
 - Any listed set can be held. The same search then lists exactly the other sets, in the same order, so the count falls by one.
@@ -60,6 +70,7 @@ promises.stet states the main ones against the test records themselves. The othe
 - A release takes just the hold that the clerk saw, and a retest replaces just the record that they saw. If that has changed since, nothing is done.
 - Noting damage on a held module records it and releases that hold, or does neither if the record or the hold has changed since the clerk saw it. No other record or hold changes.
 - The page releases a set only after a yes to a question that ends with its customer's name.
+- The page sells a set only after a yes to "Sell the set to …?" with its customer's name, and removes the made-up stock only after a yes to doing so.
 - The page saves over stock that can't be read only after a yes to "Carry on from the stock on show?"
 - A typed limit or reading is taken only if it's in the range that an order or a record allows.
 - Of the flags that are chosen for the map, no two overlap, and the lit group's is one. Any other is left out only for one that's in its way, and is lit or ranked higher. Measuring the map and drawing them there is only tested.
@@ -71,19 +82,22 @@ promises.stet states the main ones against the test records themselves. The othe
 
 ## Where the proofs stop
 
-- **Saved data is checked at run time.** The JSON reader tests the claims of Warehouse and MatchedSet on each read, and the proofs rely on that. It skips a claim that calls `all_distinct`, and `stet test` gives no warning, so give any new claim on those types a fault in store.tests.
-- **The page isn't proved,** apart from the two rules about a yes. They leave out the rest of each question's wording, and unreadable stock that an earlier version left. They also take on trust that the order and the date of the first visit are saved under keys of their own.
+- **Saved data is checked at run time.** The check of a Warehouse, in saved_stock.stet, is proved to let through only stock that keeps the rules, and to pass any that the page has. The JSON reader tests the claims of MatchedSet and the form of a serial on each read, and the proofs rely on that. It skips a claim that calls `all_distinct`, and `stet test` gives no warning, so give any new claim on those types a fault in store.tests.
+- **The page isn't proved,** apart from the rules about a yes. They leave out the rest of each question's wording, and unreadable stock that an earlier version left. They also take on trust that the order and the date of the first visit are saved under keys of their own.
 - **The rules are about one copy of the stock.** That every tab changes the newest copy, and shows only what's saved, is only tested.
-- The rules about holding, releasing and retesting are for calls that return. No proof limits time or memory.
+- The rules about holding, releasing, selling, booking and retesting are for calls that return. No proof limits time or memory.
 
 ## What's only tested
 
-- Saved data that breaks a rule is refused, and data that's right on a limit is read. store.tests tries 25 faults, one at a time, on both the native reader and the page's. They include a module in two holds, a member that's damaged, untested, of another model or below the minimum, and a set that's one step beyond a spread.
+- Saved data that breaks a rule is refused, and data that's right on a limit is read. store.tests tries 29 faults, one at a time, on both the native reader and the page's, with the sets held, sold or saved by the version before sales. They include a repeated serial, a module in two sets, a member that's damaged, untested, of another model or below the minimum, and a set that's one step beyond a spread.
 - Saving, including from two tabs, from a tab that was frozen, and with the storage full. The test of a killed browser only imitates one.
 - That a change is refused with its reason while the saved stock can't be read, and that carrying on keeps the stock on show and puts the old text aside.
 - Keeping the order, and the message for a refused entry. Changing the order with the storage blocked was tried by hand.
 - A suggested widening gives as many sets as it promises.
-- How a module's serial number is written.
+- That stock from before deliveries and sales opens with its serials and holds.
+- Reading a delivery's file, each column's rule, and the preview's counts, lines and advice.
+- A sale's date, and which customers the question about removing the made-up stock names.
+- How a made-up module's serial is written.
 - A second and a third near miss are listed if they're at least half full.
 - All that the page does with these rules: passing on what the clerk entered, and the counts, cards, map, tables and CSV.
 
@@ -100,12 +114,16 @@ The rankings, holds and near misses are tested as well as proved, at generated s
 - No flag on the map overlaps another. Where there isn't room, a lit group's flag comes first, then the sets' by rank, and then the near misses'. A flag may still cover a module.
 - Each model has its own minimum, which starts at 70% of its capacity when new.
 - A kept order that can't be read, or is out of range, gives way to the usual one. The order can be changed when the storage is full or blocked, but a reload then brings back the last that was kept.
+- **At the limit, searches take a moment.** With 500 of every model and 12,000 sold, in Chromium on a four-core machine, a slider took about half a second at the usual spreads and nearly three at the widest, and a hold, sale or booking about one.
+- **Sold records are kept for good,** and Chromium gives a site about 5 MB. That's very roughly 18,000 sold modules, after which changes can't be saved.
+- A pick list's CSV has each serial as written, though a spreadsheet may take one such as 007 for a number.
 - The sample stock is dated from the first visit.
 - A change that the browser can't save isn't made, and the page says so. With no storage at all, the page can only search.
 - Changes outlast a killed browser. The latest come back a moment after the page reopens.
-- While the saved stock can't be read, the page warns, and refuses every hold, release and record change. It can still search the stock on show, which is the last that this tab could read, or else the sample. Carrying on from that stock takes a yes, and puts the unreadable text aside as `warehouse.unread`, in place of any earlier one. That question can't name the customers whose holds may be lost.
+- While the saved stock can't be read, the page warns, and refuses every hold, release, sale, booking and record change. It can still search the stock on show, which is the last that this tab could read, or else the sample. Carrying on from that stock takes a yes, and puts the unreadable text aside as `warehouse.unread`, in place of any earlier one. That question can't name the customers whose holds or sales may be lost, and modules that were sold could then be offered again.
 - The stock is saved in Stet's `:unsent` area. While there's none there that can be read, the page uses any that an earlier version left in `:local`. It never writes that copy, so an earlier version doesn't see later holds.
+- Once this version has saved, the version before sales finds the stock unreadable, so that it can't offer sold modules or drop the sales unasked. If an old tab warns of that, reload it, and don't carry on in it.
 
 ## Stet's parts
 
-The page uses Stet's look, data_table, dialog, tabs, toasts, tooltips and icons. It leaves out extra/zoomable, since the map fits its axes to the stock and the pointer is used to slide the spreads, and range_slider, since each limit has only one end.
+The page uses Stet's look, data_table, dialog, tabs, toasts, tooltips, icons and uploads' FileButton. It leaves out uploads' DropZone, which would take any file that comes with cells pasted from a spreadsheet, and its UploadList, since nothing is sent. It also leaves out extra/zoomable, since the map fits its axes to the stock and the pointer is used to slide the spreads, and range_slider, since each limit has only one end.
