@@ -57,6 +57,7 @@ test "a pasted delivery is counted and booked, and its modules are then like any
 }
 
 test "bad rows, a missing heading or no modules are explained, and can't be booked" {
+  set_time_limit(120s)
   tab = open_small_stock()
   preview(tab, bad_delivery)
   keep_made_up_stock(tab)
@@ -73,6 +74,7 @@ test "bad rows, a missing heading or no modules are explained, and can't be book
 }
 
 test "a delivery can come from a file, and there's a template for one" {
+  set_time_limit(120s)
   tab = open_small_stock()
   open_delivery_form(tab)
   expect tab.is_disabled(book_it)

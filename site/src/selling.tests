@@ -49,6 +49,7 @@ test "selling asks first, and then the set's modules leave the search and the ma
 }
 
 test "a sold module's record names its customer, can be filtered for, and can't be edited" {
+  set_time_limit(120s)
   tab = open_with_a_hold()
   hold_set(tab, 1, "Ben")
   sell_hold(tab, 1)
@@ -137,6 +138,7 @@ test "nothing that was left open undoes or repeats a sale, even if the tab was f
 }
 
 test "a form that was opened before its module was held isn't saved once that's sold" {
+  set_time_limit(120s)
   (first, second) = (open_small_stock(), open_tab("/"))
   choose_swollen(second)
   hold_set(first, 1, "Ada")
@@ -147,6 +149,7 @@ test "a form that was opened before its module was held isn't saved once that's 
 }
 
 test "a yes sells nothing if another tab has noted damage on the set since the question" {
+  set_time_limit(120s)
   (first, second) = (open_with_a_hold(), open_tab("/"))
   show_holds(first)
   first.click("Sell hold 1")

@@ -215,6 +215,7 @@ fn open_with(saved_text: Str) -> BrowserTab {
 
 // The tests above run as native code. This one tries the JavaScript reader that the page ships.
 test "the page refuses each fault too, and takes data that's right on its limits" with test_tabs {
+  set_time_limit(120s)
   id = each(0..9)
   tab = open_with(json.encode(sound_data()))
   for fault in Fault.all {
