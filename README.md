@@ -17,6 +17,8 @@ Besides the rules in SPEC.md:
 - A sold module is never offered, held, changed or sold again.
 - No two records share a serial, ignoring case.
 - A delivery is booked whole or not at all. Unless it removes the made-up stock, it changes no earlier record, hold or sale.
+- A correction is saved whole or not at all, and changes no other module's record.
+- A pick list gives each module's serial and shelf as its record has them.
 
 ## Using it
 
@@ -25,7 +27,7 @@ Besides the rules in SPEC.md:
 - **Hold a set** for a customer, and its modules leave every other search. **Held** has its pick list, and can release or sell it.
 - **Selling** asks first, and can't be undone. The sale keeps the hold's number, and its modules leave the searches, the near misses and the map. **Sold** lists the sales, last sold first, each with the pick list and CSV that its hold had.
 - **Near misses** are up to three of the fullest groups among the leftovers. Each says how many more it needs, and a range in which any would do. A module outside that range may fit too. If stretching it to the nearest spare modules would give more sets, one click does that. Point at its count, or tab to it, to see its modules.
-- **Test records** lists every module. Enter a new test there, or note damage. A held module's readings are locked. Noting damage on one asks first, and then releases its whole set in the same change. A sold module's record can't be edited.
+- **Test records** lists every module. Enter a new test there, note damage, or correct its serial, model or shelf, as below. A held module's readings are locked. Noting damage on one asks first, and then releases its whole set in the same change. A sold module's record can't be edited.
 - **Book a delivery** on Test records, from a CSV file or its pasted text, as below.
 - **A reload keeps the order:** the model, size, each model's minimum, both spreads and the ranking. Each tab has its own, and a fresh tab starts with the usual ones.
 
@@ -43,12 +45,23 @@ The first row has the headings, in any order and case, and the form has a templa
 | Received (optional) | YYYY-MM-DD, from 2000 to today. Blank means today. |
 
 - The preview counts the modules, and lists each bad row by its line. Booking checks again, against the newest stock, and adds every row or none. A refusal keeps what was entered.
-- **A delivery can't leave more than 500 unsold, undamaged modules of a model,** since searches slow down beyond that. Held and untested ones count. Clearing damage on a record can take a model past that, and then no delivery is taken until it's back within it. A delivery with no modules is refused too.
+- **A delivery can't leave more than 500 unsold, undamaged modules of a model,** since searches slow down beyond that. Held and untested ones count. Clearing damage on a record, or correcting its model, can take a model past that, and then no delivery is taken until it's back within it. A delivery with no modules is refused too.
 - **The first delivery has to keep or remove the made-up stock.** Removing drops its records and sales in the same change as the booking, and frees their serials. It asks first, naming the sales' customers, and is refused while any set is held, or if there has been another sale or delivery since the question. Hold numbers go on from where they were. No later delivery offers this.
 - A row with more filled cells than the heading row is refused, since an unquoted `54,1` between commas would otherwise be booked as 54 Ah and 1 mΩ.
 - A module that's both untested and damaged is in both of the preview's counts.
 - A file may be UTF-8, or UTF-16 with a byte-order mark. Any other is read as Latin-1, so check a shelf's accents in the form, which shows the text.
 - The form keeps its text and choice when it's closed, until the delivery is booked or the page is reloaded.
+
+## Corrections
+
+The form that Edit opens has **Module**, **Model** and **Shelf**. One Save takes them with any new readings or damage. It's still the same module, with the same Received date, and the correction shows wherever it appears, in every tab.
+
+- Module and Shelf allow what a delivery does, and spaces around them are ignored. A refusal says what's allowed, and keeps what was entered.
+- **A serial that another record has is refused,** ignoring case, even if that module is sold or made up. A module's own serial can change case. Its old serial is free again, so to swap two, give one a spare serial first.
+- A made-up module has no label, so its serial and model can't be changed.
+- A held module's serial and shelf can be corrected, and its customer keeps the hold. **Changing its model asks first, and then releases its whole set in the same change,** as damage does, since a set is all of one model. After a no, nothing is saved.
+- A correction is refused if the record has changed since the form opened, if the module has been held, released or sold since, or if the saved stock can't be read. The limit of 500 doesn't apply.
+- A corrected serial or shelf doesn't make a set a different one. If another tab has it open to hold, sell or release, that still goes through.
 
 ## The rules, which are proved
 
