@@ -67,6 +67,18 @@ pub fn Module.candidate(self) -> Candidate? {
   }
 }
 
+// This is none once a made-up module has been removed, even if a real one has taken its id.
+pub fn Candidate.record_in(self, records: [Module]) -> read Module? {
+  record = try records.get(@id)
+  if (record.booked_as is none) == (@booked_as is none) { record } else { none }
+}
+
+// The same module, with the serial that its record has now.
+pub fn Candidate.relabeled(self, records: [Module]) -> Candidate {
+  record = @record_in(records) else return self
+  Candidate { ..self, booked_as: record.booked_as }
+}
+
 pub fn Module.serial(self) -> Text { @booked_as else made_up_serial(@model, @id) }
 pub fn Candidate.serial(self) -> Text { @booked_as else made_up_serial(@model, @id) }
 

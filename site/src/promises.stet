@@ -1,7 +1,7 @@
 // The harms that must never come to a customer, from the test records through to what's offered or
 // held. They're worded without the helpers that the search and the warehouse decide by.
 import time { Date }
-import ./modules { Candidate, Damage, Module, Reading }
+import ./modules { Candidate, Module }
 import ./near_misses { NearMiss }
 import ./proofs/steady_list { is_best_first, others_stay }
 import ./ranking { Priority }
@@ -185,17 +185,12 @@ pub fn no_hold_disturbs_another_set(
 }
 
 // However long a form has been open, saving it erases no test or damage that it didn't show.
-pub fn no_unseen_record_is_lost(
-  edit stock: Warehouse,
-  seen: Module,
-  reading: Reading?,
-  damage: Damage?,
-) {
+pub fn no_unseen_record_is_lost(edit stock: Warehouse, seen: Module, hold: Hold?, wanted: Module) {
   claim every record in old stock.modules {
     record == seen or stock.modules.get(record.id) == record
   }
 
-  _ = stock.record_test(seen, reading, damage)
+  _ = stock.correct(seen, hold, wanted)
 }
 
 // No customer loses a set that the clerk wasn't asked about, even if the question is out of date.
@@ -205,15 +200,17 @@ pub fn no_unseen_hold_is_lost(edit stock: Warehouse, seen: Hold) {
   _ = stock.release(seen)
 }
 
-// Damage costs no other customer their set, and nobody loses one unless the damage goes on record.
-pub fn no_set_is_lost_needlessly(edit stock: Warehouse, seen: Module, asked: Hold, damage: Damage) {
+// Damage or a wrong model costs no other customer their set, and nobody loses one unless that goes
+// on record.
+pub fn no_set_is_lost_needlessly(edit stock: Warehouse, seen: Module, asked: Hold, wanted: Module) {
   claim every hold in old stock.holds {
     stock.holds.has(hold)
       or (hold == asked
-        and any member in hold.set.members { stock.modules.get(member.id)?.damage == damage })
+        and (wanted.damage is not none or wanted.model != hold.set.order.model)
+        and any member in hold.set.members { stock.modules.get(member.id) == wanted })
   }
 
-  _ = stock.record_held_damage(seen, asked, damage)
+  _ = stock.correct_and_release(seen, asked, wanted)
 }
 
 // These are as many more modules as a near miss's card asks for, each between the readings on it.

@@ -23,18 +23,19 @@ pub view RecordDialog(module: Module, on.close) {
       return
     }
 
-    if report(store.record_test(module, reading, @damage)) { on.close() }
+    if report(store.correct(module, none, Module { ..module, reading, damage: @damage })) { on.close() }
   }
 
   action save_held(hold: Hold) {
     skip if running
 
-    if store.check_held(module, hold) is some(refusal) {
+    wanted = Module { ..module, damage: @damage }
+    if store.check_held(module, hold, wanted) is some(refusal) {
       _ = report(refusal)
       return
     }
 
-    noted = @damage else {
+    if @damage is none {
       on.close()
       return
     }
@@ -45,7 +46,7 @@ pub view RecordDialog(module: Module, on.close) {
       accept: "Note it and release the set",
       is_destructive: true,
     ) {
-      if report(store.record_held_damage(module, hold, noted)) { await on.close() }
+      if report(store.correct_and_release(module, hold, wanted)) { await on.close() }
     }
   }
 

@@ -1,7 +1,7 @@
 // What a customer asks for, and the sets that answer it.
 import json { Json }
 import time { Date }
-import ./modules { AmpHours, Candidate, Capacity, Milliohms, Model, Reading }
+import ./modules { AmpHours, Candidate, Capacity, Milliohms, Model, Module, Reading }
 
 pub type SetSize = Int where 2 <= it <= 48, "Enter 2 to 48 modules."
 pub type CapacitySpread = AmpHours where 0.1 <= it <= 5, "Enter 0.1 to 5 Ah."
@@ -43,6 +43,11 @@ pub fn MatchedSet.new(order: Order, take members: List<Candidate>) -> MatchedSet
   proved require is_match(order, members)
 
   MatchedSet { order, members }
+}
+
+// The same set, with the serials that its modules' records have now.
+pub fn MatchedSet.relabeled(self, records: [Module]) -> MatchedSet {
+  MatchedSet { order: @order, members: @members.map(member => member.relabeled(records)) }
 }
 
 pub spec fn is_match(order: Order, group: [Candidate]) -> Bool {

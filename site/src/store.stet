@@ -5,7 +5,7 @@ import page
 import storage
 import time { Date }
 import ./delivery
-import ./modules { Damage, Module, Reading }
+import ./modules { Module }
 import ./sample
 import ./sets { MatchedSet }
 import ./warehouse { Hold, MadeUpChoice, Warehouse }
@@ -58,18 +58,18 @@ pub fn book(text: Str, choice: MadeUpChoice) -> Outcome {
   change(it => delivery.book(edit it, text, choice, date))
 }
 
-pub fn record_test(seen: Module, reading: Reading?, damage: Damage?) -> Outcome {
-  change(it => it.record_test(seen, reading, damage))
+pub fn correct(seen: Module, held: Hold?, wanted: Module) -> Outcome {
+  change(it => it.correct(seen, held, wanted))
 }
 
-pub fn record_held_damage(seen: Module, held: Hold, damage: Damage) -> Outcome {
-  change(it => it.record_held_damage(seen, held, damage))
+pub fn correct_and_release(seen: Module, held: Hold, wanted: Module) -> Outcome {
+  change(it => it.correct_and_release(seen, held, wanted))
 }
 
 // Why that would be turned down, if it would be, so that the clerk isn't asked in vain.
-pub fn check_held(seen: Module, held: Hold) -> Outcome? {
+pub fn check_held(seen: Module, held: Hold, wanted: Module) -> Outcome? {
   if not can_read(read_again()) { return :unreadable }
-  if @stock.is_held_as_seen(seen, held) { none } else { :refused }
+  if @stock.can_correct(seen, held, wanted) { none } else { :refused }
 }
 
 // Saves the stock on show in place of what can't be read. It's refused if there's no longer any

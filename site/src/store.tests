@@ -4,7 +4,7 @@
 import json { Json }
 import test_tabs { BrowserTab, css, open_blank_tab, open_tab }
 import ./helpers { kestrel, record }
-import ./modules { AmpHours, Candidate, Capacity, Milliohms, Model, Resistance, Serial }
+import ./modules { AmpHours, Candidate, Capacity, Damage, Milliohms, Model, Resistance, Serial }
 import ./page_helpers { agree_to_carry_on, hold_set }
 import ./warehouse { Warehouse }
 

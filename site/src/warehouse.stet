@@ -5,7 +5,7 @@ import ./modules { Candidate, Damage, Model, Module, Reading, Serial }
 import ./pool { Pool }
 import ./sets { MatchedSet, Order, are_apart }
 
-part booking, saved_stock
+part booking, correcting, saved_stock
 
 pub data Hold { key number: Int, customer: Text, since: Date, set: MatchedSet }
 
@@ -189,43 +189,4 @@ pub fn Warehouse.sell(edit self, seen: Hold, date: Date) -> Bool {
   @holds.retain(hold => hold != seen)
   @sales.push(Sale { hold: seen, date })
   true
-}
-
-// `seen` is the record that the clerk began from. Returns false if it has changed since, or if the
-// module is held or sold, since its record is then what a customer has been promised.
-pub fn Warehouse.record_test(edit self, seen: Module, reading: Reading?, damage: Damage?) -> Bool {
-  claim result == ((old @modules).has(seen) and not old @is_promised(seen.id))
-  claim if result {
-    @modules == (old @modules).with_item_at(seen.id, Module { ..seen, reading, damage })
-  } else {
-    @modules == old @modules
-  }
-
-  claim @holds == old @holds and @sales == old @sales and @next_number == old @next_number
-
-  if @modules.get(seen.id) != seen or @is_promised(seen.id) { return false }
-  @modules[seen.id].reading = reading
-  @modules[seen.id].damage = damage
-  true
-}
-
-// Whether this is still the module's record, and that is still the hold that it's in.
-pub fn Warehouse.is_held_as_seen(self, seen: Module, hold: Hold) -> Bool {
-  @modules.get(seen.id) == seen and @holds.has(hold) and hold.set.has(seen.id)
-}
-
-// Notes damage on a held module and releases its set: both, or neither. Returns false if the record
-// or the hold that the clerk saw has changed since.
-pub fn Warehouse.record_held_damage(edit self, seen: Module, hold: Hold, damage: Damage) -> Bool {
-  claim result == ((old @modules).has(seen) and (old @holds).has(hold) and hold.set.has(seen.id))
-  claim if result {
-    @modules == (old @modules).with_item_at(seen.id, Module { ..seen, damage })
-      and @holds == (old @holds).filter(other => other != hold)
-  } else {
-    @modules == old @modules and @holds == old @holds
-  }
-
-  claim @sales == old @sales and @next_number == old @next_number
-
-  @is_held_as_seen(seen, hold) and @release(hold) and @record_test(seen, seen.reading, damage)
 }

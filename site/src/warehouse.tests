@@ -41,14 +41,15 @@ test "a set can't be held once a member has been damaged or has tested different
   set = first_set(stock)
   changed =
     each(Module { ..good, damage: :cracked }, Module { ..good, reading: none }, record(45.0, 1.5))
-  expect stock.record_test(Module { ..good, id: 1 }, changed.reading, changed.damage)
+  expect stock.correct(Module { ..good, id: 1 }, none, Module { ..changed, id: 1 })
   expect not stock.hold(set, "Ada", today)
 }
 
-test "a held module's record can't be changed" {
+test "a held module's readings and damage can't be changed under its hold" {
   var stock = Warehouse([good, good])
   expect stock.hold(first_set(stock), "Ada", today)
-  expect not stock.record_test(Module { ..good, id: 1 }, good.reading, :swollen)
+  wanted = each(Module { ..good, damage: :swollen }, record(50.1, 1.5))
+  expect not stock.correct(good, each(none, stock.hold_of(0)), wanted)
 }
 
 test "saved stock reads back, unless it breaks a rule" {
@@ -66,11 +67,13 @@ test "damage on a held module releases its set, but not if the clerk saw another
   before = stock
   [adas, bens] = before.holds else panic("there are two holds")
   seen = before.modules[adas.set.members[0].id]
-  expect not stock.record_held_damage(seen, bens, :swollen)
-  expect not stock.record_held_damage(seen, Hold { ..adas, customer: "Cy" }, :swollen)
-  expect not stock.record_held_damage(Module { ..seen, reading: none }, adas, :swollen)
+  swollen = Module { ..seen, damage: :swollen }
+  expect not stock.correct_and_release(seen, bens, swollen)
+  expect not stock.correct_and_release(seen, Hold { ..adas, customer: "Cy" }, swollen)
+  expect not stock.correct_and_release(Module { ..seen, shelf: "B-02" }, adas, swollen)
+  expect not stock.correct_and_release(Module { ..seen, reading: none }, adas, swollen)
   expect stock == before
-  expect stock.record_held_damage(seen, adas, :swollen)
+  expect stock.correct_and_release(seen, adas, swollen)
   expect stock.holds == [bens] and stock.modules[seen.id] == Module { ..seen, damage: :swollen }
 }
 
@@ -85,8 +88,9 @@ test "a sold set is never offered, held, changed, released or sold again" {
 
   sold = stock
   expect not stock.hold(adas.set, "Ben", today)
-  expect not stock.record_test(sold.modules[0], none, none)
-  expect not stock.record_held_damage(sold.modules[0], adas, :swollen)
+  expect not stock.correct(good, none, Module { ..good, reading: none })
+  expect not stock.correct(good, each(none, some(adas)), Module { ..good, shelf: "B-02" })
+  expect not stock.correct_and_release(good, adas, Module { ..good, damage: :swollen })
   expect not stock.release(adas) and not stock.sell(adas, today)
   expect stock == sold
 }
@@ -174,4 +178,73 @@ test "made-up stock that's removed doesn't count toward the 500, and nor do its 
   sell_a_set(edit stock)
   expect refuses(stock, arrivals("N", 501), :remove(stock.sales), :too_many(:kestrel, 501))
   expect stock.book(arrivals("N", 500), :remove(stock.sales))
+}
+
+// KE-0001 and N-1 are sold, N-2 and N-3 are held for Ben, and N-4 is free.
+fn mixed_stock() -> Warehouse {
+  var stock = Warehouse([good])
+  expect stock.book([arrival("N-1")], :keep)
+  sell_a_set(edit stock)
+  expect stock.book([arrival("N-2"), arrival("N-3")], :keep)
+  expect stock.hold(first_set(stock), "Ben", today) and stock.book([arrival("N-4")], :keep)
+  stock
+}
+
+test "a correction takes a whole record, and frees its old serial" {
+  var stock = mixed_stock()
+  before = stock
+  seen = before.modules[4]
+  serial: Serial = each("n-4", "X-9")
+  wanted = Module { ..seen, booked_as: serial, model: :wren, shelf: "F02", reading: none }
+  expect stock.correct(seen, none, wanted)
+  expect stock.modules == before.modules[..4] + [wanted] and stock.holds == before.holds
+  expect not stock.correct(seen, none, seen)
+  expect stock.book([arrival("N-4")], :keep) == (serial == "X-9")
+}
+
+test "a correction can't take another's serial in any case, or make it a different module" {
+  var stock = mixed_stock()
+  before = stock
+  seen = before.modules[each(3, 4)]
+  wanted = each(
+    Module { ..seen, booked_as: each("ke-0001", "N-1", "n-2") },
+    Module { ..seen, booked_as: none },
+    Module { ..seen, received: days_ago(1) },
+    Module { ..seen, id: 5, booked_as: "N-5" },
+  )
+  expect not stock.correct(seen, before.hold_of(seen.id), wanted)
+  expect not stock.correct_and_release(seen, before.holds[0], Module { ..wanted, model: :wren })
+  expect stock == before
+}
+
+test "a made-up module can be moved, but keeps its serial and model" {
+  var stock = Warehouse([good])
+  expect not stock.correct(good, none, Module { ..good, booked_as: "N-1" })
+  expect not stock.correct(good, none, Module { ..good, model: :wren })
+  expect stock.correct(good, none, Module { ..good, shelf: "B-02" }) and stock.is_made_up()
+}
+
+test "a held module's serial and shelf are corrected in its hold, and its model only by a release" {
+  var stock = mixed_stock()
+  (seen, bens) = (copy stock.modules[2], copy stock.holds[0])
+  moved = Module { ..seen, booked_as: "X-9", shelf: "F02" }
+  expect not stock.correct_and_release(seen, bens, moved)
+  expect stock.correct(seen, bens, moved)
+  relabeled = copy stock.holds[0]
+  expect relabeled.number == 2 and relabeled.set.members.map(it => it.serial()) == ["X-9", "N-3"]
+  expect json.try_decode<Warehouse>(json.encode(stock)) == stock
+
+  wren = Module { ..moved, model: :wren }
+  expect not stock.correct(moved, relabeled, wren)
+  expect not stock.correct_and_release(moved, relabeled, Module { ..wren, reading: none })
+  expect stock.correct_and_release(moved, relabeled, wren)
+  expect stock.holds.is_empty() and stock.modules[2] == wren
+}
+
+test "a correction can take a model past 500, and then no delivery is taken" {
+  var stock = Warehouse([good])
+  expect stock.book(arrivals("N", 499) + [Arrival { ..arrival("W-1"), model: :wren }], :keep)
+  seen = copy stock.modules[500]
+  expect stock.correct(seen, none, Module { ..seen, model: :kestrel })
+  expect refuses(stock, [arrival("W-2")], :keep, :too_many(:kestrel, 502))
 }
