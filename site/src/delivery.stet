@@ -2,7 +2,7 @@
 import csv
 import fields
 import time { Date }
-import ./entries { Scale, both_or_neither }
+import ./entries { Scale, both_or_neither, serial_advice, shelf_advice }
 import ./modules { AmpHours, Damage, Milliohms, Model, Reading, Serial }
 import ./sheet { Row }
 import ./warehouse { Arrival, MadeUpChoice, Warehouse }
@@ -121,7 +121,7 @@ fn Checker.arrival(
   serial = @serial(in_use, edit first_lines)
   model = @model()
   shelf = @cell(:shelf)
-  if shelf.is_empty() { @refuse(:shelf, "Enter the shelf that it's on.") }
+  if shelf.is_empty() { @refuse(:shelf, shelf_advice) }
   reading = @reading()
   damage = @damage()
   received = @received(today)
@@ -139,7 +139,7 @@ fn Checker.arrival(
 
 fn Checker.serial(edit self, in_use: Set<Text>, edit first_lines: Map<Text, Int>) -> Serial? {
   serial = Serial.of(@cell(:module)) else {
-    @refuse(:module, "Enter 1 to 20 of A–Z, a–z, digits and hyphens, not starting with a hyphen.")
+    @refuse(:module, serial_advice)
     return none
   }
 

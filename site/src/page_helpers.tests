@@ -1,6 +1,7 @@
 import json
 import test_tabs { BrowserTab, css, open_tab }
-import ./helpers { record }
+import ./delivery
+import ./helpers { record, today, usual_delivery }
 import ./modules { Module }
 import ./warehouse { Warehouse }
 
@@ -47,6 +48,26 @@ pub fn open_small_stock() -> BrowserTab {
   save_elsewhere(tab, Warehouse(small_stock))
   ask_for_threes(tab)
   tab
+}
+
+// With the usual delivery, set 2 is KE-0007, KE-0008 and N-1.
+pub fn open_with_a_delivery() -> BrowserTab {
+  tab = open_small_stock()
+  var stock = Warehouse(small_stock)
+  expect delivery.book(edit stock, usual_delivery, :keep, today)
+  save_elsewhere(tab, stock)
+  tab
+}
+
+pub fn saved_stock(tab: BrowserTab) -> Warehouse {
+  json.decode<Warehouse>(tab.stored(:unsent, "warehouse") else panic("it's saved"))
+}
+
+// Opens a module's form, and types each entry into its field.
+pub fn fill_in_record(tab: BrowserTab, serial: Str, entries: [(Str, Str)]) {
+  tab.click("Test records")
+  tab.click("Edit {serial}")
+  for (field, entry) in entries { tab.type(field, entry) }
 }
 
 pub fn headline(tab: BrowserTab) -> Text { tab.texts(css(".headline")).join("") }

@@ -1,13 +1,17 @@
-// Where the clerk enters a new test of a module, or notes its damage.
+// Where the clerk enters a new test of a module, notes its damage, or corrects its record.
+import unicode
 import widgets/dialog
 import widgets/toasts
-import ./entries { Scale, both_or_neither }
-import ./modules { AmpHours, Damage, Milliohms, Module, Reading }
+import ./entries { Scale, both_or_neither, serial_advice, shelf_advice }
+import ./modules { AmpHours, Damage, Milliohms, Model, Module, Reading, Serial }
 import ./store { Outcome }
-import ./warehouse { Hold }
+import ./warehouse { Hold, breaks_its_set }
 
 // `module` is the record as it was when the form opened.
 pub view RecordDialog(module: Module, on.close) {
+  var serial = module.serial()
+  var model = module.model
+  var shelf = module.shelf
   var capacity = module.reading.map(reading => "{reading.capacity}") else ""
   var resistance = module.reading.map(reading => "{reading.resistance}") else ""
   var damage: Damage? = module.damage
@@ -16,45 +20,65 @@ pub view RecordDialog(module: Module, on.close) {
 
   live name = module.serial()
   live is_locked = @hold_as_opened is not none
+  live is_made_up = module.booked_as is none
+
+  fn entered() -> Module {
+    Module {
+      ..module,
+      booked_as: if @is_made_up { none } else { read_serial(@serial) },
+      model: @model,
+      shelf: read_shelf(@shelf),
+      reading: read_entries(@capacity, @resistance),
+      damage: @damage,
+    }
+  }
 
   fn save() {
-    reading = read_entries(@capacity, @resistance) catch bad {
+    @problem = ""
+    wanted = entered() catch bad {
       @problem = bad.advice
       return
     }
 
-    if report(store.correct(module, none, Module { ..module, reading, damage: @damage })) { on.close() }
+    if @hold_as_opened is some(hold) {
+      save_held(hold, wanted)
+    } else if report(store.correct(module, none, wanted), wanted) {
+      on.close()
+    }
   }
 
-  action save_held(hold: Hold) {
+  action save_held(hold: Hold, wanted: Module) {
     skip if running
 
-    wanted = Module { ..module, damage: @damage }
     if store.check_held(module, hold, wanted) is some(refusal) {
-      _ = report(refusal)
+      _ = report(refusal, wanted)
       return
     }
 
-    if @damage is none {
-      on.close()
+    if not breaks_its_set(module, wanted) {
+      if wanted == module or report(store.correct(module, copy hold, wanted), wanted) { on.close() }
       return
     }
 
     if await dialog.confirm(
-      "Note damage on {@name}, and release the set for {hold.customer}?",
+      "{what_breaks_the_set(module, wanted)}, and release the set for {hold.customer}?",
       detail: "The whole set will be released. The rest of it goes back into the search, and may be sold to someone else.",
-      accept: "Note it and release the set",
+      accept: if wanted.damage is none {
+        "Change it and release the set"
+      } else {
+        "Note it and release the set"
+      },
       is_destructive: true,
     ) {
-      if report(store.correct_and_release(module, hold, wanted)) { await on.close() }
+      if report(store.correct_and_release(module, hold, wanted), wanted) { await on.close() }
     }
   }
 
   // Tells the clerk how it went, and returns whether the record was saved.
-  fn report(outcome: Outcome) -> Bool {
+  fn report(outcome: Outcome, wanted: Module) -> Bool {
     match outcome {
-      :saved => toasts.show("Saved the record of {@name}.", kind: :success)
-      :refused => @problem = why_refused(module.id, @is_locked)
+      :saved => toasts.show("Saved the record of {wanted.serial()}.", kind: :success)
+      :refused => @problem = why_refused(module, @hold_as_opened, wanted)
       :unsaved => @problem = store.why_unsaved
       :unreadable => @problem = store.why_unreadable
     }
@@ -64,7 +88,7 @@ pub view RecordDialog(module: Module, on.close) {
 
   // This kind of dialog ignores a click outside it, which would lose the entries.
   <dialog.AlertDialog aria-label="Test record" on.close={on.close()}>
-    <form on.submit={if @hold_as_opened is some(hold) { save_held(hold) } else { save() }}>
+    <form on.submit={save()}>
       <hgroup>
         <h2>{@name}</h2>
         <p>"{module.model.label}, on shelf {module.shelf}"</p>
@@ -72,17 +96,47 @@ pub view RecordDialog(module: Module, on.close) {
       if @hold_as_opened is some(hold) {
         <p class="muted">"It's held for {hold.customer}, so its readings are locked."</p>
       }
-      <label>
-        "Measured capacity, Ah"
-        <input inputmode="decimal" disabled={@is_locked} value={edit @capacity}/>
-      </label>
-      <label>
-        "Internal resistance, mΩ"
-        <input inputmode="decimal" disabled={@is_locked} value={edit @resistance}/>
-      </label>
+      if @is_made_up {
+        <p class="muted">"It's made up, so its serial and model can't be changed."</p>
+      }
+      <div class="pair">
+        <label>
+          "Module"
+          <input
+            spellcheck="false"
+            autocapitalize="off"
+            disabled={@is_made_up}
+            value={edit @serial}
+          />
+        </label>
+        <label>
+          "Model"
+          <select disabled={@is_made_up} value={edit @model}>
+            for choice in Model.all { <option value={choice.name}>{choice.label}</option> }
+          </select>
+        </label>
+      </div>
+      <label>"Shelf" <input value={edit @shelf}/></label>
+      // The focus starts below those, so that a test that's typed at once doesn't become the
+      // serial.
+      <div class="pair">
+        <label>
+          "Measured capacity, Ah"
+          <input
+            inputmode="decimal"
+            autofocus={not @is_locked}
+            disabled={@is_locked}
+            value={edit @capacity}
+          />
+        </label>
+        <label>
+          "Internal resistance, mΩ"
+          <input inputmode="decimal" disabled={@is_locked} value={edit @resistance}/>
+        </label>
+      </div>
       <label>
         "Damage"
-        <select value={edit @damage}>
+        <select autofocus={@is_locked} value={edit @damage}>
           <option value="">"None"</option>
           for kind in Damage.all { <option value={kind.name}>{kind.label}</option> }
         </select>
@@ -97,6 +151,16 @@ pub view RecordDialog(module: Module, on.close) {
 }
 
 data BadEntry { advice: Text }
+
+fn read_serial(entry: Str) -> Serial {
+  Serial.of(unicode.trim(entry)) else fail BadEntry { advice: "Module: {serial_advice}" }
+}
+
+fn read_shelf(entry: Str) -> Text {
+  shelf = unicode.trim(entry)
+  if shelf.is_empty() { fail BadEntry { advice: "Shelf: {shelf_advice}" } }
+  shelf
+}
 
 // Both are left blank for a module that hasn't been tested.
 fn read_entries(capacity: Str, resistance: Str) -> Reading? {
@@ -119,12 +183,24 @@ fn read_entry(name: Str, scale: Scale, entry: Str) -> Int? {
   steps
 }
 
-fn why_refused(id: Int, was_held: Bool) -> Text {
-  if store.stock.is_sold(id) {
+fn what_breaks_the_set(seen: Module, wanted: Module) -> Text {
+  if wanted.model == seen.model {
+    "Note damage on {wanted.serial()}"
+  } else if wanted.damage is none {
+    "Change the model of {wanted.serial()} to {wanted.model.label}"
+  } else {
+    "Note damage on {wanted.serial()}, change its model to {wanted.model.label}"
+  }
+}
+
+fn why_refused(seen: Module, hold: Hold?, wanted: Module) -> Text {
+  if store.stock.is_as_seen(seen, hold) and store.stock.is_serial_taken(wanted) {
+    "Module: {wanted.serial()} is already on another record. Each module needs its own serial, ignoring case."
+  } else if store.stock.is_sold(seen.id) {
     "This module has just been sold, so nothing was done. Its record can no longer be edited."
-  } else if was_held {
+  } else if hold is not none {
     "This record or its hold has just been changed elsewhere, so nothing was done. Cancel, and open it again."
-  } else if store.stock.is_held(id) {
+  } else if store.stock.is_held(seen.id) {
     "This module has just been held, so nothing was done. Cancel, and open it again."
   } else {
     "This record has just been changed elsewhere. Cancel, and open it again."

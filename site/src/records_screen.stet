@@ -68,7 +68,7 @@ pub view RecordsScreen() {
     data_table.actions_column("Edit", width: 80),
   ]
   live rows = store.stock.modules.map(module => row_for(module))
-  live table = data_table.table(@rows, row => row.serial, @columns)
+  live table = data_table.table(@rows, row => "{row.id}", @columns)
 
   <section class="card stack" aria-label="Test records">
     <DataTable table={@table} label="Modules">

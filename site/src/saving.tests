@@ -11,7 +11,7 @@ import ./warehouse { Warehouse }
 
 with test_tabs
 
-type Change = hold | release | retest | note_damage | damage_a_held_module | sell | book
+type Change = hold | release | retest | note_damage | damage_a_held_module | sell | book | move
 
 fn make(tab: BrowserTab, change: Change) {
   match change {
@@ -32,6 +32,7 @@ fn make(tab: BrowserTab, change: Change) {
     }
     :retest => edit_record(tab, "Measured capacity, Ah", "53.9")
     :note_damage => edit_record(tab, "Damage", "Swollen")
+    :move => edit_record(tab, "Shelf", "F02", row: 2)
     :damage_a_held_module => {
       edit_record(tab, "Damage", "Swollen", row: 2)
       if tab.count(css(".confirm")) == 1 { tab.click("Note it and release the set") }

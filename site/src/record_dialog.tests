@@ -1,0 +1,225 @@
+// Correcting a record's serial, model and shelf.
+import test_tabs { BrowserTab, css, open_tab }
+import ./helpers { usual_delivery }
+import ./page_helpers {
+  fill_in_record, headline, hold_set, open_small_stock, open_with_a_delivery, preview, saved_stock,
+  sell_hold, show_holds,
+}
+
+with test_tabs
+
+const capacity = "Measured capacity, Ah"
+const resistance = "Internal resistance, mΩ"
+
+fn problem(tab: BrowserTab) -> Text { tab.texts(css("dialog .alert")).join("") }
+fn tally(tab: BrowserTab) -> Text { tab.texts(css(".tally")).join("") }
+
+// This is the row that N-1 was booked into.
+fn first_real_row(tab: BrowserTab) -> List<Text> {
+  tab.texts(css("tbody tr:nth-child(14) td"))[..7]
+}
+
+fn serials_of_set(tab: BrowserTab, rank: Int) -> List<Text> {
+  tab.click("Hold set {rank}")
+  serials = tab.texts(css("dialog td:first-child"))
+  tab.click("Cancel")
+  serials
+}
+
+test "a corrected serial and shelf show in every tab and after a reload, on the same module" {
+  set_time_limit(120s)
+  (tab, other) = (open_with_a_delivery(), open_tab("/"))
+  other.click("Test records")
+  fill_in_record(tab, "N-1", [])
+  expect ["Module", "Model", "Shelf"].map(field => tab.value(field)) == ["N-1", "kestrel", "E01"]
+  expect tab.texts(css("dialog option"))[..4] == ["Kestrel 60", "Marlin 75", "Oryx 94", "Wren 50"]
+  tab.type("Module", " k7-0451 ")
+  tab.type("Shelf", "\u{a0}F02 ")
+  tab.click("Save")
+  expect tab.is_visible("Saved the record of k7-0451.") and tab.is_focused("Edit k7-0451")
+  row: List<Text> = ["k7-0451", "Kestrel 60", "Available", "54.1", "1.35", "F02", "2027-02-01"]
+  expect first_real_row(other) == row and saved_stock(tab).modules[13].shelf == "F02"
+  for _ in 0..2 {
+    tab.click("Test records")
+    serials = tab.texts(css("tbody td:first-child"))
+    expect serials.size == 17 and not serials.has("N-1") and first_real_row(tab) == row
+    tab.click("Find sets")
+    expect serials_of_set(tab, 2) == ["KE-0007", "KE-0008", "k7-0451"]
+    expect tab.count(css("[data-tip^=k7-0451]")) == 1
+    tab.reload()
+  }
+}
+
+test "a corrected model moves the module to that model's search, with any new readings" {
+  set_time_limit(120s)
+  tab = open_with_a_delivery()
+  fill_in_record(tab, "N-1", [("Model", "Marlin 75")])
+  tab.click("Save")
+  tab.click("Find sets")
+  expect headline(tab) == "2 full sets of 3 × Kestrel 60"
+  expect tally(tab) == "9 modules qualify: 6 in sets, and 3 left over."
+  fill_in_record(tab, "N-3", [("Model", "Marlin 75"), (capacity, "54.5"), (resistance, "1.33")])
+  tab.click("Save")
+  tab.click("Find sets")
+  tab.click(css(".model .name", text: "Marlin 75"))
+  expect headline(tab) == "1 full set of 3 × Marlin 75"
+  expect serials_of_set(tab, 1) == ["MA-0012", "N-1", "N-3"]
+  expect tally(tab) == "4 modules qualify: 3 in sets, and 1 left over."
+}
+
+test "a refusal says what's allowed, keeps the entries, and saves none of them" {
+  set_time_limit(120s)
+  tab = open_with_a_delivery()
+  hold_set(tab, 1, "Ada")
+  sell_hold(tab, 1)
+  before = saved_stock(tab)
+  malformed = "Module: Enter 1 to 20 of A–Z, a–z, digits and hyphens, not starting with a hyphen."
+  taken = "is already on another record. Each module needs its own serial, ignoring case."
+  refused: List<(Text, Text, Text, Text)> = [
+    ("-N1", "F02", "50", malformed),
+    ("N 1", "F02", "50", malformed),
+    ("N".repeat(21), "F02", "50", malformed),
+    ("", "F02", "50", malformed),
+    ("N-10", "   ", "50", "Shelf: Enter the shelf that it's on."),
+    ("N-10", "F02", "50.05", "Capacity: Enter 0 to 200 Ah, in steps of 0.1 Ah."),
+    ("n-2", "F02", "50", "Module: n-2 {taken}"),
+    ("ke-0001", "F02", "50", "Module: ke-0001 {taken}"),
+  ]
+  fill_in_record(tab, "N-1", [])
+  for (serial, shelf, amp_hours, advice) in refused {
+    tab.type("Module", serial)
+    tab.type("Shelf", shelf)
+    tab.type(capacity, amp_hours)
+    tab.click("Save")
+    expect problem(tab) == advice and saved_stock(tab) == before
+    expect ["Module", "Shelf", capacity].map(field => tab.value(field))
+      == [serial, shelf, amp_hours]
+  }
+
+  tab.type("Module", "n-1")
+  tab.click("Save")
+  expect first_real_row(tab)
+    == ["n-1", "Kestrel 60", "Available", "50.0", "1.35", "F02", "2027-02-01"]
+}
+
+fn downloaded_rows(tab: BrowserTab, button: Str) -> List<Text> {
+  tab.click(button)
+  tab.click("Download CSV")
+  tab.click("Close")
+  file = tab.downloads().last() else panic("there's a download")
+  file.text().lines()[1..].map(line => Text(line))
+}
+
+test "a held module is corrected in its hold, and the sale has the same pick list" {
+  set_time_limit(120s)
+  tab = open_with_a_delivery()
+  hold_set(tab, 2, "Ada")
+  fill_in_record(tab, "N-1", [("Module", "N-10"), ("Shelf", "F02")])
+  expect tab.is_disabled(capacity) and tab.is_disabled(resistance)
+  tab.click("Save")
+  fill_in_record(tab, "KE-0007", [("Shelf", "G01")])
+  tab.click("Save")
+  tab.reload()
+  show_holds(tab)
+  rows: List<Text> = [
+    "Ada,KE-0008,A-01,54.2,1.32", "Ada,N-10,F02,54.1,1.35", "Ada,KE-0007,G01,54.0,1.30",
+  ]
+  expect downloaded_rows(tab, "Pick list for hold 1") == rows
+  sell_hold(tab, 1)
+  tab.click("Sold (1)")
+  expect downloaded_rows(tab, "Pick list for sale 1") == rows
+}
+
+test "changing a held module's model asks first, and then releases just that set" {
+  set_time_limit(120s)
+  tab = open_with_a_delivery()
+  hold_set(tab, 2, "Ada")
+  hold_set(tab, 1, "Ben")
+  before = saved_stock(tab)
+  fill_in_record(tab, "N-1", [("Module", "N-2"), ("Model", "Oryx 94"), ("Shelf", "F02")])
+  damage = each(none, some(Damage.swollen))
+  if damage is not none { tab.type("Damage", "Swollen") }
+  tab.click("Save")
+  expect problem(tab).contains("already on another record") and tab.count(css(".confirm")) == 0
+
+  tab.type("Module", "N-10")
+  tab.click("Save")
+  (question, yes) = if damage is none {
+    ("Change the model of N-10 to Oryx 94", "Change it and release the set")
+  } else {
+    ("Note damage on N-10, change its model to Oryx 94", "Note it and release the set")
+  }
+
+  expect tab.texts(css(".confirm h2")) == ["{question}, and release the set for Ada?"]
+  tab.click(css(".confirm button", text: "Cancel"))
+  expect saved_stock(tab) == before and tab.value("Model") == "oryx" and problem(tab) == ""
+
+  tab.click("Save")
+  tab.click(yes)
+  var records = before.modules
+  records[13] = Module { ..records[13], booked_as: "N-10", model: :oryx, shelf: "F02", damage }
+  expect saved_stock(tab).modules == records and saved_stock(tab).holds == before.holds[1..]
+}
+
+test "a made-up module can only be moved, and is still made up" {
+  tab = open_small_stock()
+  fill_in_record(tab, "KE-0004", [("Shelf", "B-02")])
+  expect tab.is_disabled("Module") and tab.is_disabled("Model")
+  tab.click("Save")
+  row = tab.texts(css("tbody tr:nth-child(4) td"))
+  expect (row[0], row[5]) == ("KE-0004", "B-02")
+  preview(tab, usual_delivery)
+  expect tab.texts(css(".refusal")) == ["Choose whether to keep or remove the made-up stock."]
+}
+
+test "a correction that can't be saved keeps its entry, and of two tabs only the first makes one" {
+  set_time_limit(120s)
+  (first, second) = (open_with_a_delivery(), open_tab("/"))
+  if each(false, true) { hold_set(first, 2, "Ada") }
+  before = saved_stock(first)
+  fill_in_record(first, "N-1", [("Shelf", "F02")])
+  fill_in_record(second, "N-1", [("Module", "N-10")])
+  first.set_storage_full(true)
+  first.click("Save")
+  expect problem(first) == store.why_unsaved and first.value("Shelf") == "F02"
+  expect saved_stock(first) == before
+  first.set_storage_full(false)
+  first.click("Save")
+  second.click("Save")
+  expect problem(second).contains("has just been changed elsewhere")
+  expect saved_stock(second).modules[13] == Module { ..before.modules[13], shelf: "F02" }
+}
+
+test "of two tabs that give two modules the same serial, only the first can" {
+  set_time_limit(120s)
+  (first, second) = (open_with_a_delivery(), open_tab("/"))
+  fill_in_record(first, "N-1", [("Module", "X-1")])
+  fill_in_record(second, "N-3", [("Module", "x-1")])
+  first.click("Save")
+  after = saved_stock(first)
+  second.click("Save")
+  expect problem(second).contains("already on another record") and saved_stock(second) == after
+}
+
+test "the focus starts on the test, and not on the serial" {
+  tab = open_with_a_delivery()
+  hold_set(tab, 2, "Ada")
+  for (serial, field) in [("N-3", capacity), ("N-1", "Damage")] {
+    fill_in_record(tab, serial, [])
+    expect tab.is_focused(field)
+    tab.click("Cancel")
+  }
+}
+
+test "a refusal is in sight on a phone" {
+  set_time_limit(120s)
+  tab = open_with_a_delivery()
+  hold_set(tab, 2, "Ada")
+  tab.resize(360, 740)
+  fill_in_record(tab, "N-1", [("Module", "-N1")])
+  tab.press("enter")
+  (refusal, buttons) =
+    (tab.bounding_box(css("dialog .alert")), tab.bounding_box(css("dialog footer")))
+  expect refusal.y + refusal.height <= buttons.y and buttons.y < 740.0
+  expect not tab.overflows_horizontally(css("dialog"))
+}
