@@ -9,7 +9,7 @@ import ./sets { MatchedSet }
 import ./store
 
 // This is a copy, so the set that's held is the one that was shown, even if the results change or
-// its records go with the made-up stock.
+// its records go with the made-up stock. `picks` are for when they have gone.
 data Review { rank: Int, set: MatchedSet, picks: List<Pick> }
 
 var review: Review? = none
@@ -37,6 +37,13 @@ pub view HoldDialog() {
 view HoldForm(rank: Int, set: MatchedSet, picks: List<Pick>) {
   var problem = ""
 
+  // A serial or a shelf may be corrected in another tab meanwhile.
+  live rows = if set.members.all(member => member.record_in(store.stock.modules) is not none) {
+    pick_list.picks(set, store.stock.modules)
+  } else {
+    picks
+  }
+
   fn hold() {
     name = @customer.trim()
     if name.is_empty() { return }
@@ -45,7 +52,7 @@ view HoldForm(rank: Int, set: MatchedSet, picks: List<Pick>) {
         toasts.show("Held {set.order.size} modules for {name}.", kind: :success)
         close()
       }
-      :refused => @problem = "One of these modules has just been held, sold, retested or removed elsewhere. Cancel, and choose another set."
+      :refused => @problem = "One of these modules has just been held, sold, retested, given another model or removed elsewhere. Cancel, and choose another set."
       :unsaved => @problem = store.why_unsaved
       :unreadable => @problem = store.why_unreadable
     }
@@ -53,7 +60,7 @@ view HoldForm(rank: Int, set: MatchedSet, picks: List<Pick>) {
 
   <form class="tinted" style.--hue={hue(rank)} on.submit={hold()}>
     <h2>"Set {rank}: {set.order.size} × {set.order.model.label}"</h2>
-    <SetDetails set={set} picks={picks}/>
+    <SetDetails set={set} picks={@rows}/>
     <label>"Customer" <input autofocus placeholder="Who is it for?" value={edit @customer}/></label>
     if not @problem.is_empty() { <p class="alert danger" role="alert">{@problem}</p> }
     <footer>

@@ -17,10 +17,11 @@ pub data Pick {
 pub Pick is fields.Fields
 
 pub fn picks(set: MatchedSet, records: [Module]) -> List<Pick> {
-  // What's fetched is the set that was matched: each of its modules, from the shelf on its record.
+  // What's fetched is the set that was matched: each of its modules, by the serial and the shelf on
+  // its record.
   claim result.size == set.members.size and every member in set.members {
     any pick in result {
-      pick.serial == member.serial()
+      pick.serial == records[member.id].serial()
         and pick.shelf == records[member.id].shelf
         and pick.capacity == member.capacity
         and pick.resistance == member.resistance
@@ -28,7 +29,7 @@ pub fn picks(set: MatchedSet, records: [Module]) -> List<Pick> {
   }
 
   rows = set.members.map(member => Pick {
-    serial: member.serial(),
+    serial: records[member.id].serial(),
     shelf: records[member.id].shelf,
     capacity: member.capacity,
     resistance: member.resistance,

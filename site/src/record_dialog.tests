@@ -3,7 +3,7 @@ import test_tabs { BrowserTab, css, open_tab }
 import ./helpers { usual_delivery }
 import ./page_helpers {
   fill_in_record, headline, hold_set, open_small_stock, open_with_a_delivery, preview, saved_stock,
-  sell_hold, show_holds,
+  save_elsewhere, sell_hold, show_holds,
 }
 
 with test_tabs
@@ -199,6 +199,82 @@ test "of two tabs that give two modules the same serial, only the first can" {
   after = saved_stock(first)
   second.click("Save")
   expect problem(second).contains("already on another record") and saved_stock(second) == after
+}
+
+// Makes N-1 into N-10, on shelf F02.
+fn correct_elsewhere(tab: BrowserTab, is_heard: Bool = true) {
+  var stock = saved_stock(tab)
+  seen = copy stock.modules[13]
+  expect stock.correct(seen, stock.hold_of(13), Module { ..seen, booked_as: "N-10", shelf: "F02" })
+  save_elsewhere(tab, stock, is_heard: is_heard)
+}
+
+test "a pick list that's open follows a correction, and its set can still be held" {
+  set_time_limit(120s)
+  tab = open_with_a_delivery()
+  is_held = each(false, true)
+  if is_held {
+    hold_set(tab, 2, "Ada")
+    show_holds(tab)
+  }
+
+  tab.click(if is_held { "Pick list for hold 1" } else { "Hold set 2" })
+  correct_elsewhere(tab)
+  expect tab.texts(css("dialog td:nth-child(-n + 2)"))
+    == ["KE-0007", "A-01", "KE-0008", "A-01", "N-10", "F02"]
+  if not is_held {
+    tab.type("Customer", "Ada")
+    tab.click("Hold this set")
+  }
+
+  expect saved_stock(tab).hold_of(13)?.customer == "Ada"
+}
+
+test "a set that's open can't be held once one of its modules is another model" {
+  set_time_limit(120s)
+  (first, second) = (open_with_a_delivery(), open_tab("/"))
+  first.click("Hold set 2")
+  first.type("Customer", "Ada")
+  fill_in_record(second, "N-1", [("Model", "Marlin 75")])
+  second.click("Save")
+  first.click("Hold this set")
+  expect problem(first).contains("given another model") and saved_stock(first).holds.is_empty()
+}
+
+// What the clerk has begun to do with a hold while another tab corrects one of its serials.
+type Pending = sale | release | move | damage
+
+test "a corrected serial doesn't stop what was begun on its hold, even if the tab was frozen" {
+  set_time_limit(120s)
+  tab = open_with_a_delivery()
+  hold_set(tab, 2, "Ada")
+  show_holds(tab)
+  pending = each(Pending.all)
+  match pending {
+    :sale => tab.click("Sell hold 1")
+    :release => tab.click("Release hold 1")
+    :move => fill_in_record(tab, "KE-0007", [("Shelf", "G01")])
+    :damage => fill_in_record(tab, "KE-0007", [("Shelf", "G01"), ("Damage", "Swollen")])
+  }
+
+  correct_elsewhere(tab, is_heard: each(true, false))
+  if pending is :move | :damage { tab.click("Save") }
+  if pending != :move { tab.click(css(".confirm button", showing: "the set")) }
+  stock = saved_stock(tab)
+  expect stock.modules[13].serial() == "N-10"
+  expect (stock.is_sold(13), stock.is_held(13)) == (pending == :sale, pending == :move)
+  expect (stock.modules[6].shelf == "G01") == (pending is :move | :damage)
+}
+
+test "a shelf with a line break in it is left alone by a new test" {
+  tab = open_small_stock()
+  var records = page_helpers.small_stock
+  records[0].shelf = "North hall\nrack 2"
+  save_elsewhere(tab, warehouse.Warehouse(records))
+  fill_in_record(tab, "KE-0001", [(capacity, "49")])
+  tab.click("Save")
+  saved = saved_stock(tab).modules[0]
+  expect saved.shelf == records[0].shelf and saved.reading?.capacity == 49.0
 }
 
 test "the focus starts on the test, and not on the serial" {

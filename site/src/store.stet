@@ -40,16 +40,18 @@ pub type Outcome = saved | refused | unsaved | unreadable
 pub const why_unsaved = "Your changes couldn't be saved, so none were made. This browser's storage may be full or blocked."
 pub const why_unreadable = "Nothing can be changed while the saved stock can't be read. See the warning at the top of the page."
 
+// Another tab may have corrected a serial since the clerk saw a set or a hold. It's still the same
+// one, so each change here relabels it first.
 pub fn hold(set: MatchedSet, customer: Str) -> Outcome {
   since = read_date()
-  change(it => it.hold(set, customer, since))
+  change(it => it.hold(set.relabeled(it.modules), customer, since))
 }
 
-pub fn release(seen: Hold) -> Outcome { change(it => it.release(seen)) }
+pub fn release(seen: Hold) -> Outcome { change(it => it.release(seen.relabeled(it.modules))) }
 
 pub fn sell(seen: Hold) -> Outcome {
   date = read_date()
-  change(it => it.sell(seen, date))
+  change(it => it.sell(seen.relabeled(it.modules), date))
 }
 
 // The file is read again, since its serials and dates may have gone wrong since the preview.
@@ -59,17 +61,17 @@ pub fn book(text: Str, choice: MadeUpChoice) -> Outcome {
 }
 
 pub fn correct(seen: Module, held: Hold?, wanted: Module) -> Outcome {
-  change(it => it.correct(seen, held, wanted))
+  change(it => it.correct(seen, held?.relabeled(it.modules), wanted))
 }
 
 pub fn correct_and_release(seen: Module, held: Hold, wanted: Module) -> Outcome {
-  change(it => it.correct_and_release(seen, held, wanted))
+  change(it => it.correct_and_release(seen, held.relabeled(it.modules), wanted))
 }
 
 // Why that would be turned down, if it would be, so that the clerk isn't asked in vain.
 pub fn check_held(seen: Module, held: Hold, wanted: Module) -> Outcome? {
   if not can_read(read_again()) { return :unreadable }
-  if @stock.can_correct(seen, held, wanted) { none } else { :refused }
+  if @stock.can_correct(seen, held.relabeled(@stock.modules), wanted) { none } else { :refused }
 }
 
 // Saves the stock on show in place of what can't be read. It's refused if there's no longer any
