@@ -193,6 +193,43 @@ pub fn no_unseen_record_is_lost(edit stock: Warehouse, seen: Module, hold: Hold?
   _ = stock.correct(seen, hold, wanted)
 }
 
+// Whatever is entered, and whether or not it releases a set, a correction touches no other record,
+// and doesn't make a module newer, older, real or made up. Nor is half of it saved.
+pub fn no_correction_strays(edit stock: Warehouse, seen: Module, asked: Hold?, wanted: Module) {
+  claim stock.modules.size == old stock.modules.size
+  claim every id, was in old stock.modules {
+    now = stock.modules[id]
+    (now == was or (was == seen and now == wanted))
+      and now.received == was.received
+      and (now.booked_as is none) == (was.booked_as is none)
+      and if was.booked_as is none { now.serial() == was.serial() and now.model == was.model }
+  }
+
+  if stock.correct(seen, asked, wanted) { return }
+  if asked is some(hold) { _ = stock.correct_and_release(seen, hold, wanted) }
+}
+
+// A correction that asks no question costs no customer a module, or changes what it's like.
+pub fn no_correction_costs_a_hold(
+  edit stock: Warehouse,
+  seen: Module,
+  held: Hold?,
+  wanted: Module,
+) {
+  claim every position, was in old stock.holds {
+    stock.holds.get(position) is some(now)
+      and now.number == was.number
+      and now.customer == was.customer
+      and every member in was.set.members {
+        now.set.has(member.id)
+          and stock.modules[member.id].model == (old stock.modules)[member.id].model
+          and stock.modules[member.id].reading == (old stock.modules)[member.id].reading
+      }
+  }
+
+  _ = stock.correct(seen, held, wanted)
+}
+
 // No customer loses a set that the clerk wasn't asked about, even if the question is out of date.
 pub fn no_unseen_hold_is_lost(edit stock: Warehouse, seen: Hold) {
   claim every hold in old stock.holds { hold == seen or stock.holds.has(hold) }
