@@ -58,6 +58,7 @@ The form that Edit opens has **Module**, **Model** and **Shelf**. One Save takes
 
 - Module and Shelf allow what a delivery does, and spaces around them are ignored. A refusal says what's allowed, and keeps what was entered.
 - **A serial that another record has is refused,** ignoring case, even if that module is sold or made up. A module's own serial can change case. Its old serial is free again, so to swap two, give one a spare serial first.
+- The form opens with the focus on the capacity, or on Damage if the module is held, so that a test that's typed at once doesn't become the serial.
 - A made-up module has no label, so its serial and model can't be changed.
 - A held module's serial and shelf can be corrected, and its customer keeps the hold. **Changing its model asks first, and then releases its whole set in the same change,** as damage does, since a set is all of one model. After a no, nothing is saved.
 - A correction is refused if the record has changed since the form opened, if the module has been held, released or sold since, or if the saved stock can't be read. The limit of 500 doesn't apply.
@@ -65,7 +66,7 @@ The form that Edit opens has **Module**, **Model** and **Shelf**. One Save takes
 
 ## The rules, which are proved
 
-promises.stet states the main ones against the test records themselves. The others are claims in sets.stet, search.stet, near_misses.stet, pick_list.stet, warehouse.stet, booking.stet, saved_stock.stet, delivery.stet, entries.stet, flags.stet and app.stet. All are in site/src, and the longer lemmas are in site/src/proofs.
+promises.stet states the main ones against the test records themselves. The others are claims in sets.stet, search.stet, near_misses.stet, pick_list.stet, warehouse.stet, booking.stet, correcting.stet, saved_stock.stet, delivery.stet, entries.stet, flags.stet and app.stet. All are in site/src, and the longer lemmas are in site/src/proofs.
 
 - Every set that the search returns, or that's held or sold, has exactly the requested number of different modules. They're all of the one model, none is below the minimum, and their extremes are within both spreads.
 - No damaged or untested module is in a set.
@@ -79,15 +80,18 @@ promises.stet states the main ones against the test records themselves. The othe
 - Every sound, free module of the model that meets the minimum goes into the search, and no choice of those that it leaves over would make another set.
 - Each listed set is the tightest or oldest of all that could be made without the modules of the sets above it, for any stock, size and spreads.
 - Any listed set can be held. The same search then lists exactly the other sets, in the same order, so the count falls by one.
-- A hold succeeds just when all of its modules are still free and sound, with the readings that they were matched on. A held module can't be retested.
-- A release takes just the hold that the clerk saw, and a retest replaces just the record that they saw. If that has changed since, nothing is done.
-- Noting damage on a held module records it and releases that hold, or does neither if the record or the hold has changed since the clerk saw it. No other record or hold changes.
+- A hold succeeds just when all of its modules are still free and sound, with the model, serial and readings that the set has for them. A held module can't be retested.
+- A release takes just the hold that the clerk saw, and a retest or a correction replaces just the record that they saw. If that has changed since, nothing is done.
+- A correction saves the whole record or changes nothing. It changes no other record, no sale and no Received date, and a made-up module keeps its serial and model.
+- A correction succeeds just when the module is unsold, its record and any hold are as the clerk saw them, no other record has its serial, and it changes nothing that's locked. How many there are of the model doesn't matter.
+- Correcting a held module's serial or shelf keeps every hold, with its number, customer, date and modules.
+- Noting damage on a held module, or changing its model, saves its record and releases that hold, or does neither, as when the record or the hold has changed since the clerk saw it. No other record or hold changes.
 - The page releases a set only after a yes to a question that ends with its customer's name.
 - The page sells a set only after a yes to "Sell the set to …?" with its customer's name, and removes the made-up stock only after a yes to doing so.
 - The page saves over stock that can't be read only after a yes to "Carry on from the stock on show?"
 - A typed limit or reading is taken only if it's in the range that an order or a record allows.
 - Of the flags that are chosen for the map, no two overlap, and the lit group's is one. Any other is left out only for one that's in its way, and is lit or ranked higher. Measuring the map and drawing them there is only tested.
-- A pick list has a row for each module of its set, with that module's shelf and readings, and no other rows.
+- A pick list has a row for each module of its set, with the serial and shelf on that module's record and the readings that it was matched on, and no other rows. That the page gives it the newest records is only tested.
 - A suggested widening narrows neither spread, and promises more sets than are listed.
 - A near miss makes a valid set with as many more sound modules of the model as it asks for, wherever in its range they lie.
 - A near miss needs at least one more, and counts only sound, free modules that are in no listed set or earlier near miss. No larger group of those match. If any module is left over, there's a near miss.
@@ -98,7 +102,8 @@ promises.stet states the main ones against the test records themselves. The othe
 - **Saved data is checked at run time.** The check of a Warehouse, in saved_stock.stet, is proved to let through only stock that keeps the rules, and to pass any that the page has. The JSON reader tests the claims of MatchedSet and the form of a serial on each read, and the proofs rely on that. It skips a claim that calls `all_distinct`, and `stet test` gives no warning, so give any new claim on those types a fault in store.tests.
 - **The page isn't proved,** apart from the rules about a yes. They leave out the rest of each question's wording, and unreadable stock that an earlier version left. They also take on trust that the order and the date of the first visit are saved under keys of their own.
 - **The rules are about one copy of the stock.** That every tab changes the newest copy, and shows only what's saved, is only tested.
-- The rules about holding, releasing, selling, booking and retesting are for calls that return. No proof limits time or memory.
+- **The page brings the serials of a set or a hold up to date** before it tries a change, so "the hold that the clerk saw" may have had a serial corrected since. It's proved that this alters nothing else in a hold, and only tested that the change then goes through.
+- The rules about holding, releasing, selling, booking, retesting and correcting are for calls that return. No proof limits time or memory.
 
 ## What's only tested
 
@@ -109,6 +114,7 @@ promises.stet states the main ones against the test records themselves. The othe
 - A suggested widening gives as many sets as it promises.
 - That stock from before deliveries and sales opens with its serials and holds.
 - Reading a delivery's file, each column's rule, and the preview's counts, lines and advice.
+- Reading the record form: that spaces are ignored, that a blank shelf is refused, and what each refusal says.
 - A sale's date, and which customers the question about removing the made-up stock names.
 - How a made-up module's serial is written.
 - A second and a third near miss are listed if they're at least half full.
@@ -127,7 +133,7 @@ The rankings, holds and near misses are tested as well as proved, at generated s
 - No flag on the map overlaps another. Where there isn't room, a lit group's flag comes first, then the sets' by rank, and then the near misses'. A flag may still cover a module.
 - Each model has its own minimum, which starts at 70% of its capacity when new.
 - A kept order that can't be read, or is out of range, gives way to the usual one. The order can be changed when the storage is full or blocked, but a reload then brings back the last that was kept.
-- **At the limit, searches take a moment.** With 500 of every model and 12,000 sold, in Chromium on a four-core machine, a slider took about half a second at the usual spreads and nearly three at the widest, and a hold, sale or booking about one.
+- **At the limit, searches take a moment.** With 500 of every model and 12,000 sold, in Chromium on a four-core machine, a slider took about half a second at the usual spreads and nearly three at the widest, and a hold, sale, booking or correction about one.
 - **Sold records are kept for good,** and Chromium gives a site about 5 MB. That's very roughly 18,000 sold modules, after which changes can't be saved.
 - A pick list's CSV has each serial as written, though a spreadsheet may take one such as 007 for a number.
 - The sample stock is dated from the first visit.
