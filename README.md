@@ -66,44 +66,65 @@ The form that Edit opens has **Module**, **Model** and **Shelf**. One Save takes
 
 ## The rules, which are proved
 
-promises.stet states the main ones against the test records themselves. The others are claims in sets.stet, search.stet, near_misses.stet, pick_list.stet, warehouse.stet, booking.stet, correcting.stet, saved_stock.stet, delivery.stet, entries.stet, flags.stet and app.stet. All are in site/src, and the longer lemmas are in site/src/proofs.
+These rules are about the records as they're saved. **It isn't proved that a record says what the delivery's file or the clerk said,** and REVIEWS.md has files for which it doesn't. Below, a module is *sound* if it's tested and undamaged, and *free* if it's neither held nor sold.
 
-- Every set that the search returns, or that's held or sold, has exactly the requested number of different modules. They're all of the one model, none is below the minimum, and their extremes are within both spreads.
+### Sets
+
+- Every set that's listed, held or sold has exactly the requested number of different modules. They're all of one model, none is below the minimum, and their extremes are within both spreads.
 - No damaged or untested module is in a set.
-- No module belongs to two held sets, and the search never returns a held module. Nor do two of its results share one.
-- A sold module is in no result, near miss, hold or other sale. Its record and its sale never change, unless they go with the made-up stock.
-- A sale takes just the hold that the clerk saw, and keeps its number, customer and set. If that hold has gone, nothing is done.
+- No module is in two held sets or two listed sets, and no held module is listed.
+- Every sound, free module of the model that meets the minimum goes into the search. No choice of the leftovers would make another set.
+- Each listed set is the tightest or oldest that could be made without the modules of the sets above it.
+- Any listed set can be held. The same search then lists exactly the other sets, in the same order.
+
+### Near misses and the map
+
+- A near miss is a group of sound, free leftovers that match, and needs at least one more. Adding that many sound modules of the model, from anywhere in its range, makes a valid set.
+- Each near miss is the largest such group that shares no module with those before it. If any module is left over, there's a near miss.
+- A suggested widening narrows neither spread, and promises more sets than are listed. That it keeps the promise, and when one is suggested, are only tested.
+- Finding the sets, the near misses and their widenings always ends, and never crashes.
+- The lit group always gets a flag on the map. Another's is left out only if it would overlap a flag that's lit or ranked higher, and no two that overlap are kept. Measuring the flags, telling whether they overlap and drawing them are only tested.
+
+### Holds and sales
+
+- A set can be held just when all of its modules are still sound and free, with the model and readings that they were matched on. A held module can't be retested.
+- A release or a sale takes just the hold that the clerk saw. If that has gone, nothing is done. A sale keeps the hold's number, customer and set.
+- A sold module is in no listed set, near miss, hold or other sale. Its record and its sale never change, unless they go with the made-up stock.
+- A pick list has one row for each module of its set, with the serial and shelf on its record and the readings that it was matched on. Writing that as CSV, and using the newest records, are only tested.
+
+### Deliveries
+
 - No two records share a serial, ignoring case. For the made-up stock, that's checked each time that it's made.
-- A booking gives each of its modules a record with the serial, model, shelf, readings, damage and date that were read for it, or changes nothing. It changes no hold, and no earlier record or sale unless it removes the made-up stock.
-- A booking succeeds just when it has a module, repeats no serial, leaves no model over 500, and makes an allowed choice about the made-up stock. The first has to choose. Only the first can remove it, and only with no set held and just the sales that the clerk saw.
-- A file is booked only if no fault was found in it, and then has as many modules as rows. Splitting it into rows, and reading and checking their cells, are only tested.
-- Every sound, free module of the model that meets the minimum goes into the search, and no choice of those that it leaves over would make another set.
-- Each listed set is the tightest or oldest of all that could be made without the modules of the sets above it, for any stock, size and spreads.
-- Any listed set can be held. The same search then lists exactly the other sets, in the same order, so the count falls by one.
-- A hold succeeds just when all of its modules are still free and sound, with the model, serial and readings that the set has for them. A held module can't be retested.
-- A release takes just the hold that the clerk saw, and a retest or a correction replaces just the record that they saw. If that has changed since, nothing is done.
-- A correction saves the whole record or changes nothing. It changes no other record, no sale and no Received date, and a made-up module keeps its serial and model.
-- A correction succeeds just when the module is unsold, its record and any hold are as the clerk saw them, no other record has its serial, and it changes nothing that's locked. How many there are of the model doesn't matter.
+- A file is booked only if no fault was found in it. Reading it is only tested: finding its faults, missing no row, and giving each module its own cells.
+- A booking gives every module that was read a record with just what was read for it, or changes nothing. It changes no hold, and no earlier record or sale unless it removes the made-up stock.
+- A booking is allowed just when it has a module, repeats no serial, leaves no model with over 500 unsold, undamaged modules, and follows the next rule.
+- The first delivery has to keep or remove the made-up stock, and no later one can remove it. Removing needs no set to be held, and the sales to be those that the clerk saw.
+
+### Corrections and retests
+
+- A correction or a retest saves the whole record or changes nothing. It changes no other record, no sale and no Received date, and a made-up module keeps its serial and model.
+- It's allowed just when the module is unsold, its record and any hold are as the clerk saw them, no other record has its serial, and it changes nothing that's locked. The limit of 500 doesn't apply.
 - Correcting a held module's serial or shelf keeps every hold, with its number, customer, date and modules.
-- Noting damage on a held module, or changing its model, saves its record and releases that hold, or does neither, as when the record or the hold has changed since the clerk saw it. No other record or hold changes.
+- Noting damage on a held module, or changing its model, saves its record and releases that hold, or does neither. No other record or hold changes.
+
+### Asking first, and typed numbers
+
 - The page releases a set only after a yes to a question that ends with its customer's name.
-- The page sells a set only after a yes to "Sell the set to …?" with its customer's name, and removes the made-up stock only after a yes to doing so.
-- The page saves over stock that can't be read only after a yes to "Carry on from the stock on show?"
-- A typed limit or reading is taken only if it's in the range that an order or a record allows.
-- Of the flags that are chosen for the map, no two overlap, and the lit group's is one. Any other is left out only for one that's in its way, and is lit or ranked higher. Measuring the map and drawing them there is only tested.
-- A pick list has a row for each module of its set, with the serial and shelf on that module's record and the readings that it was matched on, and no other rows. That the page gives it the newest records is only tested.
-- A suggested widening narrows neither spread, and promises more sets than are listed.
-- A near miss makes a valid set with as many more sound modules of the model as it asks for, wherever in its range they lie.
-- A near miss needs at least one more, and counts only sound, free modules that are in no listed set or earlier near miss. No larger group of those match. If any module is left over, there's a near miss.
-- Finding the sets, the near misses and their widenings always ends, and never panics.
+- It sells a set only after a yes to "Sell the set to …?" with its customer's name.
+- It removes the made-up stock only after a yes to doing so.
+- It saves over stock that can't be read only after a yes to "Carry on from the stock on show?"
+- A typed limit or reading is taken only if it's in the allowed range.
 
 ## Where the proofs stop
 
-- **Saved data is checked at run time.** The check of a Warehouse, in saved_stock.stet, is proved to let through only stock that keeps the rules, and to pass any that the page has. The JSON reader tests the claims of MatchedSet and the form of a serial on each read, and the proofs rely on that. It skips a claim that calls `all_distinct`, and `stet test` gives no warning, so give any new claim on those types a fault in store.tests.
-- **The page isn't proved,** apart from the rules about a yes. They leave out the rest of each question's wording, and unreadable stock that an earlier version left. They also take on trust that the order and the date of the first visit are saved under keys of their own.
-- **The rules are about one copy of the stock.** That every tab changes the newest copy, and shows only what's saved, is only tested.
-- **The page brings the serials of a set or a hold up to date** before it tries a change, so "the hold that the clerk saw" may have had a serial corrected since. It's proved that this alters nothing else in a hold, and only tested that the change then goes through.
-- The rules about holding, releasing, selling, booking, retesting and correcting are for calls that return. No proof limits time or memory.
+- **The page isn't proved,** apart from asking first. Passing on what the clerk entered, showing the answers, and the rest of each question's wording are only tested. So is asking before passing over unreadable stock that an earlier version left.
+- **Saving is only tested.** The rules are about one copy of the stock, and not about whether every tab changes the newest copy and shows only what's saved. A change that they allow is still refused if it can't be saved.
+- **Carrying on from unreadable stock is outside the rules.** It replaces the whole stock, so it can lose records, holds and sales, and a sold module could be offered again.
+- **Saved stock is checked each time that it's read.** The check is proved to pass just the stock that keeps the rules. It relies on the JSON reader to check each set and each serial's form, which is only tested.
+- **A set or a hold counts as the one that the clerk saw even if a serial in it has been corrected since.** It's proved that updating its serials alters nothing else in a hold, and only tested that the hold, release, sale or correction then goes through.
+- No proof limits time or memory, or says that a change to the stock can't crash before it's done.
+
+For programmers: the claims are in site/src, and `stet prove --list-claims` lists them. promises.stet states the main ones against the test records themselves, and the longer lemmas are in site/src/proofs. The claims on asking first assume that the order and the date of the first visit are saved under keys of their own. The JSON reader silently skips a claim that calls `all_distinct`, so give any new claim on MatchedSet or Serial a fault in store.tests.
 
 ## What's only tested
 
