@@ -46,3 +46,36 @@ I read the code and the claims, and tried the released page in Chromium.
 - **Should one model's excess stop another's delivery?** Once a correction has made 501 Kestrels, a delivery of one Marlin is refused, as README.md says.
 
 Two limits that the owner has accepted are as README.md gives them. Two tabs that hold one set at the same instant both confirm it, and one hold is lost. Pairs within 1 Ah from 50.0, 50.9, 51.0 and 51.9 Ah count as one set, tightest first, though two can be made.
+
+## 2027-01-08, a second look, at 6ae7ad0
+
+The code hasn't changed since the review above, so its bugs stand. I read the code, and tried the released page in Chromium where that review hadn't looked.
+
+- **Near misses and the map:** 60 random orders on the sample stock, with a set held and one sold, against a separate model. The counts, the marks and "usable here" agreed. All 121 near misses were the fullest left, and all 45 widenings gave what they promised.
+- **Entering things:** every step of each slider, a limit that's typed and then left by a click, a held-down Enter, and odd customers' names.
+- **Test records and pick lists:** sorting, searching, paging, printing a set of 48, and a phone's width.
+- **Files:** one cut short, one replaced by another, mixed line ends, 65,000 blank rows and 20,000 bad ones.
+- **Tabs and time:** a busy tab, a frozen one, one brought back by Back, a browser killed twice, cleared site data, far time zones, and a page left open while the clock moved on two days.
+- **Size:** 4,500 sales, 1,000 holds, 6,000 damaged modules, and sets of 48. No step took much over 3 s.
+
+### Bug
+
+**4. A hold in a busy tab silently undoes a sale, a delivery or a note of damage that another tab saved seconds before.** Book the stock of bug 3, with serials K-0 to K-499 for the Kestrels, and so on. Choose Kestrel 60, 5 Ah and 0.5 mΩ in both tabs.
+
+1. In tab A, in sets of 12, hold set 1 for Ada and then for Ben. Go to Held.
+2. In tab B, choose Oldest first and sets of 2. Open set 1, which is K-1 and K-2, and type Cy as the customer.
+3. In A, sell hold 1, and at once sell hold 2. It says "Sold 12 modules to Ben."
+4. Two or three seconds later, go to B and click Hold this set. Wait for it to answer, and reload A.
+
+- *Right:* both sales stand, and Cy's hold is added or refused. The owner accepted a loss only when two tabs save "within a fraction of a second". Here one clerk made one change after another, and a sold module must never be held or sold again.
+- *Seen:* Cy has hold 3, and Ben's sale is gone. His set is back on Held, to be released or sold again. Neither tab warns, and nothing is put aside.
+- With **K-1 noted as Swollen** in place of the second sale, A says that it's saved. Afterwards K-1 has no damage, and is in Cy's held set, which SPEC.md rules out.
+- With **a delivery of two modules** in its place, A says "Booked 2 modules." Afterwards neither has a record.
+- The change was lost in all 10 tries, with the tabs in one window or in two. It depends on timing: it wasn't lost after a wait of 4 s or more. In sets of 4, it was lost after 1 and 1.5 s, but not after 2. In sets of 12, two tries lost nothing. B is busy with bug 3's search meanwhile, and my script made the two changes of step 3 within 2.5 s.
+
+### For the owner to decide
+
+- **Should a file that's cut off in its last row be booked?** Under the template's seven headings, a last row of `C,Kestrel,E,54.2,1` lists no fault, and is Available at 1.00 mΩ. It could have been `…,54.2,1.35,Swollen,`. The code lets a row leave off its last cells on purpose, but README.md doesn't say so.
+- **Should real stock have a backup?** After the browser's site data is cleared, the page shows the made-up stock with no warning, and every record, hold and sale is gone. Only pick lists can be downloaded, and the storage isn't marked as persistent.
+- **Should the last customer's name be selected when the hold form opens?** It's kept, with the cursor after it, so typing Bob after a hold for Ada gives AdaBob. A name can be put right only by releasing the set, and not at all once it's sold.
+- **Should a pick list take the shelves in their natural order?** It gives E10, E2, F1 and then e1, though sorting Test records by Shelf puts E2 before E10 and ignores case.
