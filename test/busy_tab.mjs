@@ -1,0 +1,78 @@
+#!/usr/bin/env node
+// A tab that's busy hears of a click before it hears of what another tab has saved meanwhile.
+import assert from "node:assert/strict"
+import { sleep, withBrowser } from "./lib/browser.mjs"
+import { bookStock, fullStock, holdSet, openSet, sellHold, widenSpreads } from "./lib/clerk.mjs"
+
+// Tab A sells Ada's set and makes a second change. Two seconds later, tab B holds a pair for Cy.
+async function race(openTab, makeSecondChange, slowness) {
+  const a = await openTab()
+  await bookStock(a, fullStock)
+  await widenSpreads(a)
+  await holdSet(a, "Ada")
+  await holdSet(a, "Ben")
+  await a.click("Held")
+
+  const b = await openTab()
+  await b.click("Oldest first")
+  await b.enter("Modules in a set", "2")
+  await widenSpreads(b)
+  await openSet(b, "Cy")
+  const [serial] = await b.texts("dialog td")
+  const button = await b.find("Hold this set")
+  await b.slowDown(slowness)
+
+  // However quick its search is, B is kept busy from the first sale until after its click.
+  await b.run(time => {
+    const work = () => { for (const end = Date.now() + time; Date.now() < end;); }
+    addEventListener("storage", work, { once: true })
+  }, 6000)
+  await sellHold(a, 1, "Ada")
+  await makeSecondChange(a, serial)
+  await sleep(2000)
+  await b.clickAt(button)
+  await b.until(() => !document.querySelector("dialog[open]") || !!document.querySelector("dialog .alert"))
+  const [refusal] = await b.texts("dialog .alert")
+  await b.slowDown(1)
+  await Promise.all([a.reload(), b.reload()])
+  return { tabs: [a, b], serial, refusal }
+}
+
+async function cards(tab, screen) {
+  await tab.click(screen)
+  return (await tab.texts(".hold hgroup")).map(text => text.split(" · ")[0])
+}
+
+async function openRecord(tab, serial) {
+  await tab.click("Test records")
+  await tab.click(`Edit ${serial}`)
+}
+
+async function secondSaleStands(openTab, slowness) {
+  const { tabs, refusal } = await race(openTab, a => sellHold(a, 2, "Ben"), slowness)
+  assert.equal(refusal, undefined)
+  for (const tab of tabs) {
+    assert.deepEqual(await cards(tab, "Sold"), ["BenSale 2", "AdaSale 1"])
+    assert.deepEqual(await cards(tab, "Held"), ["CyHold 3"])
+  }
+}
+
+async function damageStands(openTab) {
+  const { tabs, serial, refusal } = await race(openTab, async (a, serial) => {
+    await openRecord(a, serial)
+    await a.enter("Damage", "swollen")
+    await a.click("Save")
+    await a.shows(`Saved the record of ${serial}.`)
+  }, 1)
+  assert.match(refusal ?? "", /^One of these modules has just been held, sold, retested/)
+  for (const tab of tabs) {
+    assert.deepEqual(await cards(tab, "Sold"), ["AdaSale 1"])
+    assert.deepEqual(await cards(tab, "Held"), ["BenHold 2"])
+    await tab.click("Test records")
+    assert.match((await tab.texts("tbody tr")).find(row => row.startsWith(`${serial}Kestrel`)), /Swollen/)
+  }
+}
+
+await withBrowser(openTab => secondSaleStands(openTab, 1))
+await withBrowser(openTab => secondSaleStands(openTab, 10))
+await withBrowser(damageStands)
