@@ -5,7 +5,7 @@ import test_tabs { BrowserTab, css, open_tab, wait }
 import ./helpers { usual_delivery }
 import ./page_helpers {
   keep_made_up_stock, preview, ask_for_threes, agree_to_carry_on, hold_set, open_small_stock,
-  sell_hold, show_holds, small_stock,
+  saved_stock, show_holds, small_stock,
 }
 import ./warehouse { Warehouse }
 
@@ -13,38 +13,49 @@ with test_tabs
 
 type Change = hold | release | retest | note_damage | damage_a_held_module | sell | book | move
 
-fn make(tab: BrowserTab, change: Change) {
+fn make(tab: BrowserTab, change: Change) { finish(tab, prepare(tab, change)) }
+
+// Takes every step but the last, and returns the button for that.
+fn prepare(tab: BrowserTab, change: Change) -> Text {
   match change {
     :hold => {
       tab.click("Find sets")
-      hold_set(tab, 1, "Ben")
+      tab.click("Hold set 1")
+      tab.type("Customer", "Ben")
+      "Hold this set"
     }
     :release => {
       show_holds(tab)
       tab.click("Release hold 1")
-      tab.click("Release the set")
+      "Release the set"
     }
-    :sell => sell_hold(tab, 1)
+    :sell => {
+      show_holds(tab)
+      tab.click("Sell hold 1")
+      "Sell the set"
+    }
     :book => {
       preview(tab, usual_delivery)
       keep_made_up_stock(tab)
-      tab.click("Book this delivery")
+      "Book this delivery"
     }
     :retest => edit_record(tab, "Measured capacity, Ah", "53.9")
     :note_damage => edit_record(tab, "Damage", "Swollen")
     :move => edit_record(tab, "Shelf", "F02", row: 2)
-    :damage_a_held_module => {
-      edit_record(tab, "Damage", "Swollen", row: 2)
-      if tab.count(css(".confirm")) == 1 { tab.click("Note it and release the set") }
-    }
+    :damage_a_held_module => edit_record(tab, "Damage", "Swollen", row: 2)
   }
 }
 
-fn edit_record(tab: BrowserTab, field: Str, entry: Str, row: Int = 7) {
+fn edit_record(tab: BrowserTab, field: Str, entry: Str, row: Int = 7) -> Text {
   tab.click("Test records")
   tab.click(css("tbody tr:nth-child({row}) button"))
   tab.type(field, entry)
-  tab.click("Save")
+  "Save"
+}
+
+fn finish(tab: BrowserTab, button: Str) {
+  tab.click(button)
+  if tab.count(css(".confirm")) == 1 { tab.click("Note it and release the set") }
 }
 
 fn holds_and_records(tab: BrowserTab) -> List<Text> {
@@ -85,6 +96,72 @@ test "nor is it made on a first visit, when there's nothing saved to go back to"
   make(tab, each(Change.hold, Change.note_damage))
   tab.press("escape")
   expect holds_and_records(tab) == before
+}
+
+fn all_stored(tab: BrowserTab) -> Map<Text, Text?> {
+  Map.of(tab.stored_keys(:unsent), key => (copy key, tab.stored(:unsent, key)))
+}
+
+// A busy tab reads the storage as it was before it got busy. A test's tabs are never busy, so this
+// puts the storage back as it was.
+fn fall_behind(tab: BrowserTab, earlier: Map<Text, Text?>) {
+  for key in tab.stored_keys(:unsent) {
+    tab.store(:unsent, key, earlier.get(key) else none, is_heard: false)
+  }
+}
+
+// One tab makes the first change while the other has its form open for the second.
+fn stock_after(first: Change, second: Change, is_behind: Bool) -> Warehouse {
+  (tab, other) = (open_with_a_hold(), open_tab("/"))
+  ask_for_threes(other)
+  button = prepare(other, second)
+  earlier = all_stored(other)
+  make(tab, first)
+  if is_behind { fall_behind(other, earlier) }
+  finish(other, button)
+  stock = saved_stock(other)
+  for it in [tab, other] { it.close() }
+  stock
+}
+
+// Each kind of change comes first once, and second once. Half of the pairs clash.
+test "a change ends the same way whether or not its tab has heard of the one before" {
+  set_time_limit(120s)
+  (first, second) = each(
+    (Change.sell, Change.hold),
+    (Change.book, Change.sell),
+    (Change.hold, Change.move),
+    (Change.move, Change.book),
+    (Change.note_damage, Change.retest),
+    (Change.retest, Change.note_damage),
+    (Change.damage_a_held_module, Change.release),
+    (Change.release, Change.damage_a_held_module),
+  )
+  expect stock_after(first, second, true) == stock_after(first, second, false)
+}
+
+test "a tab that hasn't heard of the very first change doesn't undo it" {
+  tab = open_tab("/")
+  earlier = all_stored(tab)
+  make(tab, :hold)
+  fall_behind(tab, earlier)
+  make(tab, :book)
+  stock = saved_stock(tab)
+  expect stock.holds.map(hold => hold.customer) == ["Ben"] and not stock.is_made_up()
+}
+
+test "nor does a yes to carrying on, in a tab that hasn't heard that another already has" {
+  tab = open_with_a_hold()
+  tab.store(:unsent, "warehouse", "nonsense")
+  earlier = all_stored(tab)
+  agree_to_carry_on(tab)
+  make(tab, :sell)
+  sold = saved_stock(tab)
+  fall_behind(tab, earlier)
+  other = open_tab("/")
+  expect other.stored(:unsent, "warehouse") == "nonsense"
+  agree_to_carry_on(other)
+  expect saved_stock(other) == sold
 }
 
 // How a tab comes to have saved stock that it can't read.
