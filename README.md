@@ -19,6 +19,7 @@ Besides the rules in SPEC.md:
 - A delivery is booked whole or not at all. Unless it removes the made-up stock, it changes no earlier record, hold or sale.
 - A correction is saved whole or not at all, and changes no other module's record.
 - A pick list gives each module's serial and shelf as its record has them.
+- No tab undoes a change that another has confirmed, unless the clerk asks for that.
 
 ## Using it
 
@@ -129,7 +130,7 @@ For programmers: the claims are in site/src, and `stet prove --list-claims` list
 ## What's only tested
 
 - Saved data that breaks a rule is refused, and data that's right on a limit is read. store.tests tries 29 faults, one at a time, on both the native reader and the page's, with the sets held, sold or saved by the version before sales. They include a repeated serial, a module in two sets, a member that's damaged, untested, of another model or below the minimum, and a set that's one step beyond a spread.
-- Saving, including from two tabs, from a tab that was frozen, and with the storage full. The test of a killed browser only imitates one.
+- Saving, including from two tabs, from a tab that was frozen, and with the storage full. The scripts in test/ use real tabs that are busy, ten times slower, or saving at the same instant. The tests of a killed browser and a full disk only imitate them.
 - That a change is refused with its reason while the saved stock can't be read, and that carrying on keeps the stock on show and puts the old text aside.
 - Keeping the order, and the message for a refused entry. Changing the order with the storage blocked was tried by hand.
 - A suggested widening gives as many sets as it promises.
@@ -146,7 +147,8 @@ The rankings, holds and near misses are tested as well as proved, at generated s
 ## Decisions and limits
 
 - **Each ranking's count is the number of sets that it makes, which may not be the most possible.** They can all be sold at once. The search takes the best set, then the best of what's left, and so on. Another grouping can fit more in, and a wider spread can even give fewer.
-- **If two tabs save within a fraction of a second, one change may be lost,** though both were confirmed. The page is for one clerk in one browser.
+- **Tabs take turns at saving.** Each change starts from the last that any tab confirmed, however busy its own tab has been, and is added to it or refused with its reason. It may have to wait for a busy tab to finish its turn. The owner accepts a loss if two tabs save within a fraction of a second, but no test has lost one. The page is for one clerk in one browser.
+- A tab that's still on an earlier version doesn't take turns, so reload every tab after an update.
 - **A near miss's range is enough, but isn't required.** It runs one spread up from the group's lowest readings. Beside 54.0 Ah, 1.30 mΩ and 54.2 Ah, 1.32 mΩ, in threes within 1 Ah and 0.1 mΩ, it's 54.0–55.0 Ah, 1.30–1.40 mΩ, though 53.3 Ah, 1.25 mΩ would fit too. In a wider range, two new modules might not match each other.
 - A module that completes a near miss doesn't always raise the count, since the search may put it in a better set and regroup the rest.
 - Limits are inclusive. Readings are exact to 0.1 Ah and 0.01 mΩ. A set has 2 to 48 modules, and the spreads go up to 5 Ah and 0.5 mΩ.
@@ -158,10 +160,11 @@ The rankings, holds and near misses are tested as well as proved, at generated s
 - **Sold records are kept for good,** and Chromium gives a site about 5 MB. That's very roughly 18,000 sold modules, after which changes can't be saved.
 - A pick list's CSV has each serial as written, though a spreadsheet may take one such as 007 for a number.
 - The sample stock is dated from the first visit.
-- A change that the browser can't save isn't made, and the page says so. With no storage at all, the page can only search.
+- A change that the browser can't save isn't made, and the page says so. With no storage at all, or without IndexedDB, the page can only search.
 - Changes outlast a killed browser. The latest come back a moment after the page reopens.
 - While the saved stock can't be read, the page warns, and refuses every hold, release, sale, booking and record change. It can still search the stock on show, which is the last that this tab could read, or else the sample. Carrying on from that stock takes a yes, and puts the unreadable text aside as `warehouse.unread`, in place of any earlier one. That question can't name the customers whose holds or sales may be lost, and modules that were sold could then be offered again.
 - The stock is saved in Stet's `:unsent` area. While there's none there that can be read, the page uses any that an earlier version left in `:local`. It never writes that copy, so an earlier version doesn't see later holds.
+- Each save also goes into the IndexedDB database `matched sets`, from which a tab that's behind catches up. The key `last save` in `:unsent` tells a tab whether it's behind.
 - Once this version has saved, the version before sales finds the stock unreadable, so that it can't offer sold modules or drop the sales unasked. If an old tab warns of that, reload it, and don't carry on in it.
 
 ## Stet's parts

@@ -2,7 +2,9 @@
 // A tab that's busy hears of a click before it hears of what another tab has saved meanwhile.
 import assert from "node:assert/strict"
 import { sleep, withBrowser } from "./lib/browser.mjs"
-import { bookStock, fullStock, holdSet, openSet, sellHold, widenSpreads } from "./lib/clerk.mjs"
+import {
+  bookStock, cards, fullStock, holdSet, openSet, outcomeOfHold, sellHold, widenSpreads,
+} from "./lib/clerk.mjs"
 
 // Tab A sells Ada's set and makes a second change. Two seconds later, tab B holds a pair for Cy.
 async function race(openTab, makeSecondChange, slowness) {
@@ -31,16 +33,10 @@ async function race(openTab, makeSecondChange, slowness) {
   await makeSecondChange(a, serial)
   await sleep(2000)
   await b.clickAt(button)
-  await b.until(() => !document.querySelector("dialog[open]") || !!document.querySelector("dialog .alert"))
-  const [refusal] = await b.texts("dialog .alert")
+  const outcome = await outcomeOfHold(b)
   await b.slowDown(1)
   await Promise.all([a.reload(), b.reload()])
-  return { tabs: [a, b], serial, refusal }
-}
-
-async function cards(tab, screen) {
-  await tab.click(screen)
-  return (await tab.texts(".hold hgroup")).map(text => text.split(" · ")[0])
+  return { tabs: [a, b], serial, outcome }
 }
 
 async function openRecord(tab, serial) {
@@ -49,8 +45,8 @@ async function openRecord(tab, serial) {
 }
 
 async function secondSaleStands(openTab, slowness) {
-  const { tabs, refusal } = await race(openTab, a => sellHold(a, 2, "Ben"), slowness)
-  assert.equal(refusal, undefined)
+  const { tabs, outcome } = await race(openTab, a => sellHold(a, 2, "Ben"), slowness)
+  assert.equal(outcome, "held")
   for (const tab of tabs) {
     assert.deepEqual(await cards(tab, "Sold"), ["BenSale 2", "AdaSale 1"])
     assert.deepEqual(await cards(tab, "Held"), ["CyHold 3"])
@@ -58,13 +54,13 @@ async function secondSaleStands(openTab, slowness) {
 }
 
 async function damageStands(openTab) {
-  const { tabs, serial, refusal } = await race(openTab, async (a, serial) => {
+  const { tabs, serial, outcome } = await race(openTab, async (a, serial) => {
     await openRecord(a, serial)
     await a.enter("Damage", "swollen")
     await a.click("Save")
     await a.shows(`Saved the record of ${serial}.`)
   }, 1)
-  assert.match(refusal ?? "", /^One of these modules has just been held, sold, retested/)
+  assert.match(outcome, /^One of these modules has just been held, sold, retested/)
   for (const tab of tabs) {
     assert.deepEqual(await cards(tab, "Sold"), ["AdaSale 1"])
     assert.deepEqual(await cards(tab, "Held"), ["BenHold 2"])

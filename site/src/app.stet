@@ -10,6 +10,7 @@ import ./holds_screen { HoldsScreen, SoldScreen }
 import ./records_screen { RecordsScreen }
 import ./search_screen { SearchScreen }
 import ./store
+import ./turns
 import ./unreadable_warning { UnreadableWarning, carry_on_question }
 import ./warehouse { Warehouse }
 
@@ -29,13 +30,20 @@ claim before Warehouse.book(_, _, choice) {
 }
 
 // Saved stock that can't be read is never replaced without a yes to carrying on without it.
-claim before store.save(replaced, _) {
+claim before store.put(replaced, _) {
   if replaced is some(text) and json.try_decode<Warehouse>(text) is none {
     dialog.confirm(title: carry_on_question) returned true
   }
 }
 
-claim never uses Storage.set except [store.save, store.note_first_visit, desk.choose]
+claim never uses Storage.set except [
+  store.save,
+  store.put,
+  turns.take_turn,
+  turns.Turn.record,
+  store.note_first_visit,
+  desk.choose,
+]
 
 type Screen = search | holds | sold | records
 

@@ -59,7 +59,7 @@ pub view DeliveryDialog(on.close) {
     skip if running
 
     if chosen is :remove(sales) and not await agrees_to_remove(sales) { return }
-    match store.book(entered, chosen) {
+    match await store.book(entered, chosen) {
       :saved => {
         toasts.show("Booked {count.with_noun("module", "modules")}.", kind: :success)
         (@text, @is_removing) = ("", none)

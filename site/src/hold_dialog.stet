@@ -47,7 +47,7 @@ view HoldForm(rank: Int, set: MatchedSet, picks: List<Pick>) {
   fn hold() {
     name = @customer.trim()
     if name.is_empty() { return }
-    match store.hold(set, name) {
+    match await store.hold(set, name) {
       :saved => {
         toasts.show("Held {set.order.size} modules for {name}.", kind: :success)
         close()
@@ -58,7 +58,7 @@ view HoldForm(rank: Int, set: MatchedSet, picks: List<Pick>) {
     }
   }
 
-  <form class="tinted" style.--hue={hue(rank)} on.submit={hold()}>
+  <form class="tinted" style.--hue={hue(rank)} on.submit={await hold()}>
     <h2>"Set {rank}: {set.order.size} × {set.order.model.label}"</h2>
     <SetDetails set={set} picks={@rows}/>
     <label>"Customer" <input autofocus placeholder="Who is it for?" value={edit @customer}/></label>

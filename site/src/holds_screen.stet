@@ -54,7 +54,7 @@ pub view SoldScreen() {
 }
 
 action release(hold: Hold) {
-  skip if running
+  skip if running for hold
 
   detail =
     "Its {hold.set.order.size} modules go back into the search, and may be sold to someone else."
@@ -63,7 +63,7 @@ action release(hold: Hold) {
     detail: detail,
     accept: "Release the set",
   ) {
-    match store.release(hold) {
+    match await store.release(hold) {
       :saved => toasts.show("{hold.set.order.size} modules are back in the search.", kind: :success)
       :refused => toasts.show(
         "The set for {hold.customer} is no longer held, so nothing was released.",
@@ -76,7 +76,7 @@ action release(hold: Hold) {
 }
 
 action sell(hold: Hold) {
-  skip if running
+  skip if running for hold
 
   if await dialog.confirm(
     "Sell the set to {hold.customer}?",
@@ -84,7 +84,7 @@ action sell(hold: Hold) {
     accept: "Sell the set",
     is_destructive: true,
   ) {
-    match store.sell(hold) {
+    match await store.sell(hold) {
       :saved =>
         toasts.show("Sold {hold.set.order.size} modules to {hold.customer}.", kind: :success)
       :refused => toasts.show(

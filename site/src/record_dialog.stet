@@ -33,7 +33,9 @@ pub view RecordDialog(module: Module, on.close) {
     }
   }
 
-  fn save() {
+  action save() {
+    skip if running
+
     @problem = ""
     wanted = entered() catch bad {
       @problem = bad.advice
@@ -41,22 +43,23 @@ pub view RecordDialog(module: Module, on.close) {
     }
 
     if @hold_as_opened is some(hold) {
-      save_held(hold, wanted)
-    } else if report(store.correct(module, none, wanted), wanted) {
-      on.close()
+      await save_held(hold, wanted)
+    } else if report(await store.correct(module, none, wanted), wanted) {
+      await on.close()
     }
   }
 
-  action save_held(hold: Hold, wanted: Module) {
-    skip if running
-
+  fn save_held(hold: Hold, wanted: Module) {
     if store.check_held(module, hold, wanted) is some(refusal) {
       _ = report(refusal, wanted)
       return
     }
 
     if not breaks_its_set(module, wanted) {
-      if wanted == module or report(store.correct(module, copy hold, wanted), wanted) { on.close() }
+      if wanted == module or report(await store.correct(module, copy hold, wanted), wanted) {
+        await on.close()
+      }
+
       return
     }
 
@@ -70,7 +73,7 @@ pub view RecordDialog(module: Module, on.close) {
       },
       is_destructive: true,
     ) {
-      if report(store.correct_and_release(module, hold, wanted), wanted) { await on.close() }
+      if report(await store.correct_and_release(module, hold, wanted), wanted) { await on.close() }
     }
   }
 

@@ -150,7 +150,16 @@ test "a tab that hasn't heard of the very first change doesn't undo it" {
   expect stock.holds.map(hold => hold.customer) == ["Ben"] and not stock.is_made_up()
 }
 
-test "nor does a yes to carrying on, in a tab that hasn't heard that another already has" {
+test "a change comes back as the page opens, if Storage has lost it for good" {
+  tab = open_with_a_hold()
+  earlier = all_stored(tab)
+  make(tab, :sell)
+  fall_behind(tab, earlier)
+  tab.reload()
+  expect tab.is_visible("Held (0)") and tab.is_visible("Sold (1)")
+}
+
+test "carrying on undoes nothing, in a tab that hasn't heard that another already has" {
   tab = open_with_a_hold()
   tab.store(:unsent, "warehouse", "nonsense")
   earlier = all_stored(tab)

@@ -8,11 +8,13 @@ import ./delivery
 import ./modules { Module }
 import ./sample
 import ./sets { MatchedSet }
+import ./turns { Save, Turn, take_turn }
 import ./warehouse { Hold, MadeUpChoice, Warehouse }
 
 // Unlike :local, this area keeps its latest writes when the browser is killed.
 const area: page.StorageArea = :unsent
 const stock_key = "warehouse"
+const stamp_key = "last save"
 const aside_key = "warehouse.unread"
 
 pub var today = read_date()
@@ -25,7 +27,10 @@ live sample_stock = sample.stock(@first_visit.value)
 live earlier = storage.slot(stock_key, @sample_stock)
 live saved = storage.slot(stock_key, @earlier.value, area: area)
 
-pub live stock = @saved.value
+// A change isn't shown until it's sure to stand.
+var before_save: Warehouse? = none
+
+pub live stock = @before_save else @saved.value
 pub live buyers = @stock.buyers()
 pub live is_unreadable = @saved.is_unreadable or (@saved.found is none and @earlier.is_unreadable)
 
@@ -44,28 +49,28 @@ pub const why_unreadable = "Nothing can be changed while the saved stock can't b
 // one, so each change here relabels it first.
 pub fn hold(set: MatchedSet, customer: Str) -> Outcome {
   since = read_date()
-  change(it => it.hold(set.relabeled(it.modules), customer, since))
+  await change(it => it.hold(set.relabeled(it.modules), customer, since))
 }
 
-pub fn release(seen: Hold) -> Outcome { change(it => it.release(seen.relabeled(it.modules))) }
+pub fn release(seen: Hold) -> Outcome { await change(it => it.release(seen.relabeled(it.modules))) }
 
 pub fn sell(seen: Hold) -> Outcome {
   date = read_date()
-  change(it => it.sell(seen.relabeled(it.modules), date))
+  await change(it => it.sell(seen.relabeled(it.modules), date))
 }
 
 // The file is read again, since its serials and dates may have gone wrong since the preview.
 pub fn book(text: Str, choice: MadeUpChoice) -> Outcome {
   date = read_date()
-  change(it => delivery.book(edit it, text, choice, date))
+  await change(it => delivery.book(edit it, text, choice, date))
 }
 
 pub fn correct(seen: Module, held: Hold?, wanted: Module) -> Outcome {
-  change(it => it.correct(seen, held?.relabeled(it.modules), wanted))
+  await change(it => it.correct(seen, held?.relabeled(it.modules), wanted))
 }
 
 pub fn correct_and_release(seen: Module, held: Hold, wanted: Module) -> Outcome {
-  change(it => it.correct_and_release(seen, held.relabeled(it.modules), wanted))
+  await change(it => it.correct_and_release(seen, held.relabeled(it.modules), wanted))
 }
 
 // Why that would be turned down, if it would be, so that the clerk isn't asked in vain.
@@ -77,17 +82,40 @@ pub fn check_held(seen: Module, held: Hold, wanted: Module) -> Outcome? {
 // Saves the stock on show in place of what can't be read. It's refused if there's no longer any
 // need, as when another tab has carried on first.
 pub fn carry_on() -> Outcome {
+  turn = await take_turn() catch _ { return :unsaved }
+  if not catch_up(turn) { return :unsaved }
   text = read_again()
   if can_read(text) { return :refused }
-  save(text, @stock)
+
+  // If this tab hasn't heard yet that another has carried on, it keeps what that one saved.
+  missed = missed_save(turn).map(it => json.try_decode<Warehouse>(it.text)) else none
+  await save(turn, text, missed else @saved.value)
 }
 
 fn change(make_change: pure fn(edit Warehouse) -> Bool) -> Outcome {
+  turn = await take_turn() catch _ { return :unsaved }
+  if not catch_up(turn) { return :unsaved }
   text = read_again()
   if not can_read(text) { return :unreadable }
-  var changed = copy @stock
+  var changed = copy @saved.value
   if not make_change(edit changed) { return :refused }
-  save(text, changed)
+  await save(turn, text, changed)
+}
+
+// The last save, if this tab's Storage doesn't have it yet. A stamp is always stored after its
+// text, so a tab that has the stamp has the text, or one that was put there since by other means.
+fn missed_save(turn: Turn) -> Save? {
+  last = try turn.last
+  if Storage.get(area, stamp_key) == last.stamp { none } else { last }
+}
+
+// Stores any save that this tab has missed, though not over text that can't be read. Returns false
+// if the browser wouldn't store it.
+fn catch_up(turn: Turn) -> Bool {
+  missed = missed_save(turn) else return true
+  text = Storage.get(area, stock_key)
+  if text is not none and not can_read(text) { return true }
+  put(text, missed)
 }
 
 // Catches up with any writes that this tab didn't hear, and returns the text that's saved.
@@ -106,18 +134,44 @@ fn can_read(saved_text: Text?) -> Bool {
 
 // The slot is only read. If its own save fails, it shows the change anyway and stops following the
 // other tabs, which could then hold the same modules.
-fn save(text: Text?, changed: Warehouse) -> Outcome {
+fn save(turn: Turn, text: Text?, changed: Warehouse) -> Outcome {
   // Text that's spoiled, or that has a later version's fields, is put aside before it's replaced.
-  is_understood = text.map(it => @stock.is_written_as(it)) else true
-  was_aside = Storage.get(area, aside_key)
+  is_understood = text.map(it => @saved.value.is_written_as(it)) else true
+  (was_aside, was_stamped) = (Storage.get(area, aside_key), Storage.get(area, stamp_key))
   if not is_understood and not Storage.set(area, aside_key, text) { return :unsaved }
-  if not Storage.set_if_unchanged(area, stock_key, text, json.encode(changed)) {
+  next = Save { stamp: page.uuid(), text: json.encode(changed) }
+  before = copy @saved.value
+  if not put(text, next) {
     if not is_understood { _ = Storage.set(area, aside_key, was_aside) }
     return :unsaved
   }
 
+  @before_save = before
+  is_recorded = await turn.record(next)
+  @before_save = none
+  if not is_recorded {
+    _ = Storage.set(area, stock_key, text)
+    _ = Storage.set(area, stamp_key, was_stamped)
+    if not is_understood { _ = Storage.set(area, aside_key, was_aside) }
+    recover.restart()
+  }
+
   @saved.read_again()
-  :saved
+  if is_recorded { :saved } else { :unsaved }
+}
+
+fn put(replaced: Text?, next: Save) -> Bool {
+  if not Storage.set_if_unchanged(area, stock_key, replaced, next.text) { return false }
+
+  // If there's no room for the stamp, the next turn just stores the same text again.
+  _ = Storage.set(area, stamp_key, next.stamp)
+  true
+}
+
+// A killed browser, or a turn that's cut short, can leave Storage behind the last save for good.
+task recover {
+  turn = await take_turn() catch _ { return }
+  _ = catch_up(turn)
 }
 
 fn read_date() -> Date {

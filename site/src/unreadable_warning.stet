@@ -29,7 +29,7 @@ action carry_on() {
     accept: "Carry on",
     is_destructive: true,
   ) {
-    match store.carry_on() {
+    match await store.carry_on() {
       :saved => toasts.show("Changes can be made again.", kind: :success)
       :refused => toasts.show("The saved stock can be read again, so it wasn't replaced.")
       :unsaved | :unreadable => toasts.show(store.why_unsaved, kind: :error)

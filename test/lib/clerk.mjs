@@ -43,3 +43,15 @@ export async function sellHold(tab, number, customer) {
   await tab.click("Sell the set")
   await tab.shows(`modules to ${customer}.`)
 }
+
+// Waits for the hold form to close, or to say why it won't.
+export function outcomeOfHold(tab) {
+  return tab.until(() =>
+    document.querySelector("dialog[open]") ? document.querySelector("dialog .alert")?.textContent : "held")
+}
+
+// The customer and the number on each card of Held or Sold.
+export async function cards(tab, screen) {
+  await tab.click(screen)
+  return (await tab.texts(".hold hgroup")).map(text => text.split(" · ")[0])
+}

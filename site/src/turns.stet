@@ -1,0 +1,52 @@
+// Tabs take turns at changing the stock, and each turn starts from the last save.
+//
+// A tab has its own copy of Storage, which only catches up while the tab is idle, so reading that
+// again proves nothing. IndexedDB has one copy for all tabs, and runs one transaction at a time.
+import browser
+
+const database_name = "matched sets"
+const store_name = "saves"
+const last_key = "last"
+
+// The saved stock's text, and a stamp that no other save has.
+pub data Save { stamp: Text, text: Text }
+
+// A turn is over at its tab's next `await`, so nothing may wait between `take_turn` and `record`.
+// `last` is none until there has been a save.
+pub type Turn { pub readonly last: Save?, transaction: IDBTransaction }
+
+// Waits for any turn that's under way, however long that takes. Fails if the storage is blocked.
+pub fn take_turn() -> Turn {
+  database = await open_database()
+  transaction = database.transaction(store_name, :readwrite, durability: :strict)
+  database.close()
+  found = await transaction.object_store(store_name).get(last_key).finished()
+  Turn { last: found?.as_text().map(entry => read_save(entry)), transaction }
+}
+
+// Ends the turn with a save. Returns true once that's on disk, where every later turn will see it.
+pub fn Turn.record(self, save: Save) -> Bool {
+  store = @transaction.object_store(store_name)
+  _ = store.put("{save.stamp} {save.text}", last_key) catch _ { return false }
+
+  // Otherwise the other tabs would wait until this one was next idle.
+  @transaction.commit()
+  await @transaction.finished() catch _ { return false }
+  true
+}
+
+fn read_save(entry: Str) -> Save {
+  (stamp, text) = entry.cut(' ')
+  Save { stamp, text: text else panic("it was written by `record`") }
+}
+
+fn open_database() -> IDBDatabase {
+  opening = window.indexed_db.open(database_name)
+  opening.on_upgradeneeded(_ => _ = database_of(opening).create_object_store(store_name))
+  _ = await opening.finished()
+  database_of(opening)
+}
+
+fn database_of(opening: IDBOpenDBRequest) -> IDBDatabase {
+  opening.result?.as<IDBDatabase>() else panic("it has opened")
+}
