@@ -151,6 +151,43 @@ test "a quote that's never closed doesn't hide the rows after it" {
   expect places("\"" + usual_delivery) == ["1 "]
 }
 
+const dittos = """
+  Module,Model,Shelf,Note,Capacity,Resistance,Damage
+  N-1,Kestrel,E01,blue van,54.1,1.35,
+  N-2,Kestrel,E01,",31.0,2.90,Swollen
+  N-3,Kestrel,E01,",54.3,1.37,
+  N-4,Kestrel,E01,,54.4,1.38,
+  """
+
+const dittos_last = """
+  Module,Model,Shelf,Capacity,Resistance,Damage,Note
+  N-1,Kestrel,E01,54.1,1.35,,blue van
+  N-2,Kestrel,E01,31.0,2.90,Swollen,"
+  N-3,Kestrel,E01,54.3,1.37,,"
+  N-4,Kestrel,E01,54.4,1.38,,
+  """
+
+fn is_booked(text: Str) -> Bool {
+  var stock = Warehouse([])
+  book(edit stock, text, :keep, today) or not stock.modules.is_empty()
+}
+
+test "each ditto mark is a fault on its own line, in any column" {
+  in_shelf = dittos.replace(`E01,"`, `",`)
+  text = each(dittos, in_shelf, dittos_last).replace(",", each(",", ";", "\t"))
+  expect places(text) == ["3 ", "4 "] and not is_booked(text)
+  expect read_new(text).faults[0].advice
+    == "A quote opens a cell and isn't closed on this line. Write out any ditto marks, and remove line breaks from cells."
+}
+
+test "once the ditto marks are written out, each row has its own readings and damage" {
+  text = dittos.replace(`"`, each("blue van", `5" dent`, `"van, blue"`))
+  arrivals = read_new(text).arrivals
+  expect is_booked(text) and arrivals.map(it => it.serial) == ["N-1", "N-2", "N-3", "N-4"]
+  expect arrivals[1].damage == :swollen
+  expect arrivals[1].reading == Reading { capacity: 31.0, resistance: 2.9 }
+}
+
 test "a file is decoded from each encoding that spreadsheets write, but a workbook isn't" {
   expect sheet.decode("É1".bytes) == "É1" and sheet.decode([0xc9, '1']) == "É1"
   expect sheet.decode([0xff, 0xfe, 0xc9, 0, '1', 0]) == "É1"
