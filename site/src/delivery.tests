@@ -188,6 +188,39 @@ test "once the ditto marks are written out, each row has its own readings and da
   expect arrivals[1].reading == Reading { capacity: 31.0, resistance: 2.9 }
 }
 
+// Anything that might be typed in a cell, with plenty of quotes.
+table Scrawl | text: Str {
+  word       | "van"
+  ditto      | `"`
+  spaced     | ` " `
+  doubled    | `""`
+  opening    | `"van`
+  closing    | `van"`
+  inches     | `5" dent`
+  quoted     | `"van, blue"`
+}
+
+data Scrawled { shelf: Scrawl, note: Scrawl, has_a_gap_before: Bool }
+
+test "each line is read just as it would be if it were the only one" (rows: [Scrawled; 4]) {
+  (separator, ending) = (each(",", ";", "\t"), each("\n", "\r\n", "\r"))
+  top = "Module,Model,Shelf,Capacity,Resistance,Note".replace(",", separator)
+  var text = copy top, line = 1, arrivals = List<Arrival>(), faults = List<Fault>()
+  for number, row in rows {
+    cells: List<Text> = ["N-{number}", "Wren", row.shelf.text, "4{number}", "1.5", row.note.text]
+    gap = if row.has_a_gap_before { 2 } else { 1 }
+    text.add(ending.repeat(gap) + cells.join(separator))
+    line += gap
+
+    alone = read_new(top + ending + cells.join(separator))
+    expect alone.arrivals.size == if alone.faults.is_empty() { 1 } else { 0 }
+    arrivals += alone.arrivals
+    faults += alone.faults.map(it => Fault { ..it, line })
+  }
+
+  expect read_new(text).arrivals == arrivals and read_new(text).faults == faults
+}
+
 test "a file is decoded from each encoding that spreadsheets write, but a workbook isn't" {
   expect sheet.decode("É1".bytes) == "É1" and sheet.decode([0xc9, '1']) == "É1"
   expect sheet.decode([0xff, 0xfe, 0xc9, 0, '1', 0]) == "É1"
