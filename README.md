@@ -16,6 +16,7 @@ Besides the rules in SPEC.md:
 - A customer loses a set only after a yes to a question that names them.
 - A sold module is never offered, held, changed or sold again.
 - No two records share a serial, ignoring case.
+- Every line of a booked file, but for its headings and blank rows, becomes one record, made from that line's cells alone.
 - A delivery is booked whole or not at all. Unless it removes the made-up stock, it changes no earlier record, hold or sale.
 - A correction is saved whole or not at all, and changes no other module's record.
 - A pick list gives each module's serial and shelf as its record has them.
@@ -45,6 +46,7 @@ The first row has the headings, in any order and case, and the form has a templa
 | Damage (optional) | Blank, Swollen, Cracked case or Corroded terminals, in any case. |
 | Received (optional) | YYYY-MM-DD, from 2000 to today. Blank means today. |
 
+- **A row is one line,** whether that ends in LF, CR LF or CR. A quote that opens a cell and isn't closed on its line is a fault, in any column. So ditto marks have to be written out, and a cell can't have a line break. A note such as `5" dent` is taken.
 - The preview counts the modules, and lists each bad row by its line. Booking checks again, against the newest stock, and adds every row or none. A refusal keeps what was entered.
 - **A delivery can't leave more than 500 unsold, undamaged modules of a model,** since searches slow down beyond that. Held and untested ones count. Clearing damage on a record, or correcting its model, can take a model past that, and then no delivery is taken until it's back within it. A delivery with no modules is refused too.
 - **The first delivery has to keep or remove the made-up stock.** Removing drops its records and sales in the same change as the booking, and frees their serials. It asks first, naming the sales' customers, and is refused while any set is held, or if there has been another sale or delivery since the question. Hold numbers go on from where they were. No later delivery offers this.

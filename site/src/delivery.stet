@@ -46,18 +46,10 @@ pub fn book(edit stock: Warehouse, text: Str, choice: MadeUpChoice, today: Date)
 
 // `in_use` has the keys of the serials that are on record.
 pub fn read(text: Str, in_use: Set<Text>, today: Date) -> Delivery {
-  file = sheet.read(text, cell => column_named(cell) is not none)
-  var delivery = match file.rows.first() {
-    some(headings) => read_rows(headings, file.rows[1..], in_use, today)
-    none => Delivery {}
-  }
-
-  if file.fault is some(fault) {
-    advice = "The file can't be read from here on: {fault.kind.message()}."
-    delivery.faults.push(Fault { line: fault.line, column: "", advice })
-  }
-
-  delivery
+  rows = sheet.read(text, cell => column_named(cell) is not none)
+  headings = rows.first() else return Delivery {}
+  if headings.fault is some(kind) { return Delivery { faults: [misquoted(headings, kind)] } }
+  read_rows(headings, rows[1..], in_use, today)
 }
 
 fn column_named(cell: Str) -> Column? { Column.from_name(cell.lower_ascii()) }
@@ -82,6 +74,11 @@ fn read_rows(headings: Row, rows: [Row], in_use: Set<Text>, today: Date) -> Deli
   if not delivery.faults.is_empty() { return delivery }
   var first_lines = Map<Text, Int>()
   for row in rows {
+    if row.fault is some(kind) {
+      delivery.faults.push(misquoted(row, kind))
+      continue
+    }
+
     var checker = Checker { row, columns }
     if checker.arrival(in_use, edit first_lines, today) is some(arrival) {
       delivery.arrivals.push(arrival)
@@ -95,6 +92,16 @@ fn read_rows(headings: Row, rows: [Row], in_use: Set<Text>, today: Date) -> Deli
 
 fn fault(row: Row, column: Column, advice: Str) -> Fault {
   Fault { line: row.line, column: column.heading, advice }
+}
+
+fn misquoted(row: Row, kind: csv.ErrorKind) -> Fault {
+  advice = if kind == :unclosed_quote {
+    "A quote opens a cell and isn't closed on this line. Write out any ditto marks, and remove line breaks from cells."
+  } else {
+    "This line can't be read: {kind.message()}. Write out any ditto marks, and double any quote inside a quoted cell."
+  }
+
+  Fault { line: row.line, column: "", advice }
 }
 
 // Reads one row, and notes each cell that it refuses.

@@ -108,9 +108,9 @@ test "all of a row's faults are listed, and its serial still counts against late
     == ["2 Model", "2 Shelf", "2 Capacity", "2 Resistance", "3 Module"]
 }
 
-test "lines are counted through blank rows and through line breaks inside cells" {
-  text = "\n,,\nNote," + headings + "\"two\nlines\",N-1,Wren,E01\n\n ,\n,N-2,Dodo,E01\n"
-  expect places(text.replace("\n", each("\n", "\r\n"))) == ["8 Model"]
+test "lines are counted through blank rows, and a line break inside a cell is a fault" {
+  text = "\n,,\nNote," + headings + "\"two\nlines\",N-1,Wren,E01,,,,\n\n ,\n,N-2,Dodo,E01,,,,\n"
+  expect places(text.replace("\n", each("\n", "\r\n", "\r", "\r\r\n"))) == ["4 ", "8 Model"]
 }
 
 test "a missing or repeated heading is named, but other columns may repeat" {
@@ -149,6 +149,16 @@ test "a row that has been split at its decimal commas isn't booked with the wron
 test "a quote that's never closed doesn't hide the rows after it" {
   expect places(headings + "N-1,Wren,E01\nN-2,Wren,\"E01\nN-3,Wren,E01") == ["3 "]
   expect places("\"" + usual_delivery) == ["1 "]
+}
+
+test "a ditto mark is named among the headings, on a line of its own, or before a quoted cell" {
+  (text, place) = each(
+    (dittos_last.replace("Note", `"`), "1 "),
+    (headings + `"`, "2 "),
+    (headings + `N-1,Wren,",50,1.5,"Swollen",`, "2 "),
+  )
+  file = text.replace(",", each(",", ";", "\t"))
+  expect places(file) == [copy place] and read_new(file).faults[0].advice.contains("ditto marks")
 }
 
 const dittos = """

@@ -2,32 +2,38 @@
 import csv
 import unicode
 
-// `line` is where the row starts in the file. Its cells have no spaces around them.
-pub data Row { line: Int, cells: List<Text> }
-
-// `fault` is why the rest of the file couldn't be read.
-pub data Sheet { rows: List<Row>, fault: csv.ParseError? }
+// A row is one line of the file, since two ditto marks would look just like a quoted cell with a
+// line break in it. Its cells have no spaces around them, and are only a guess if it has a `fault`.
+pub data Row { line: Int, cells: List<Text>, fault: csv.ErrorKind? = none }
 
 const separators: List<csv.Separator> = [',', ';', '\t']
 
 // The separator is the one that finds the most headings in the first row. Blank rows are left out.
-pub fn read(text: Str, is_heading: fn(Str) -> Bool) -> Sheet {
-  sheets = separators.map(separator => split(text, separator))
-  sheets.max_by(sheet => (sheet.rows.first()?.cells.count(cell => is_heading(cell)) else 0))
+pub fn read(text: Str, is_heading: fn(Str) -> Bool) -> List<Row> {
+  // Lines end in LF, CR LF or CR, and some programs on Windows write CR CR LF.
+  plain = text.replace("\r\r\n", "\n").replace("\r\n", "\n").replace("\r", "\n")
+  sheets = separators.map(separator => split(plain.lines(), separator))
+  sheets.max_by(rows => (rows.first()?.cells.count(cell => is_heading(cell)) else 0))
     else panic("there are three separators")
 }
 
-fn split(text: Str, separator: csv.Separator) -> Sheet {
+fn split(lines: [Str], separator: csv.Separator) -> List<Row> {
+  rows = List.filled_by(lines.size, at => read_row(at + 1, lines[at], separator))
+  rows.filter(row => row.fault is not none or row.cells.any(cell => not cell.is_empty()))
+}
+
+fn read_row(line: Int, text: Str, separator: csv.Separator) -> Row {
   // Copied cells may have a stray quote, as in `5" dent`.
   leniency = csv.Leniency { quotes: :allow_stray, trim_around_quotes: true }
   repaired = csv.repair(text, separator, leniency)
-  var reader = csv.reader(repaired, separator), rows = List<Row>()
-  while (reader.next() catch fault { return Sheet { rows, fault } }) {
-    cells = reader.row.map(cell => Text(unicode.trim(cell)))
-    if cells.any(cell => not cell.is_empty()) { rows.push(Row { line: reader.line, cells }) }
+  var reader = csv.reader(repaired, separator)
+  _ = reader.next() catch fault {
+    // If these are the headings, they still have to show which separator the file has.
+    guess = text.replace(`"`, "").split(separator).list().map(cell => Text(unicode.trim(cell)))
+    return Row { line, cells: guess, fault: fault.kind }
   }
 
-  Sheet { rows, fault: none }
+  Row { line, cells: reader.row.map(cell => Text(unicode.trim(cell))) }
 }
 
 // Besides UTF-8, spreadsheets write UTF-16 with a byte-order mark, and on Windows an older Western
