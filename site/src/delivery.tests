@@ -146,6 +146,40 @@ test "a row that has been split at its decimal commas isn't booked with the wron
   expect places("Module,Model,Shelf,Capacity,Resistance\nN-1,Kestrel,E01,54,1,1,35") == ["2 "]
 }
 
+const five_headings = "Module,Model,Shelf,Capacity,Resistance"
+
+const too_many =
+  "Put quotes around a cell that has the separator in it, and remove any spare cells."
+
+const too_few = "Give it a cell for each heading, even a blank one. Check that the file isn't cut off, and write out any ditto marks."
+
+test "a row that doesn't line up with the headings is a fault, which says what to put right" {
+  (text, advice) = each(
+    (
+      five_headings + ",,\nN-1,Kestrel,E01,54,1,1,35",
+      "Cell 6 is filled, but has no heading. Put quotes around a cell that has the separator in it, or give the column a heading.",
+    ),
+    (
+      five_headings + ",Note\nN-1,Kestrel,E01,54,1,1.35,",
+      "This row has 7 cells, and the heading row has 6. {too_many}",
+    ),
+    (
+      headings + "N-2,Kestrel,E01,54.2,1",
+      "This row has 5 cells, and the heading row has 7. {too_few}",
+    ),
+    (
+      five_headings + ",Note,From,Damage\n" + `N-2,Kestrel,E01,31.0,2.90,",",Swollen`,
+      "This row has 7 cells, and the heading row has 8. {too_few}",
+    ),
+  )
+  expect read_new(text).faults == [Fault { line: 2, column: "", advice }] and not is_booked(text)
+}
+
+test "blank rows needn't line up, and blank cells may stand under blank headings" {
+  text = five_headings + ",,\n\n,,\n" + `N-1,Kestrel,E01,"54,1",1.35,,`
+  expect read_new(text) == Delivery { arrivals: [plain] } and is_booked(text)
+}
+
 test "a quote that's never closed doesn't hide the rows after it" {
   expect places(headings + "N-1,Wren,E01\nN-2,Wren,\"E01\nN-3,Wren,E01") == ["3 "]
   expect places("\"" + usual_delivery) == ["1 "]
