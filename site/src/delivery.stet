@@ -58,6 +58,15 @@ fn read_rows(headings: Row, rows: [Row], in_use: Set<Text>, today: Date) -> Deli
   // No row is dropped without a word.
   claim if result.faults.is_empty() { result.arrivals.size == rows.size }
 
+  // Every row that's taken lines up with the headings.
+  claim if result.faults.is_empty() {
+    every row in rows {
+      row.cells.size == headings.cells.size and every at, heading in headings.cells {
+        if heading.is_empty() { row.cells[at].is_empty() }
+      }
+    }
+  }
+
   columns = headings.cells.map(cell => column_named(cell))
   var delivery = Delivery {}
   for column in Column.all {

@@ -1,3 +1,4 @@
+import random
 import ./helpers { bad_delivery, days_ago, headings, record, today, usual_delivery, windows_file }
 
 fn read_new(text: Str) -> Delivery { read(text, Set(), today) }
@@ -173,6 +174,33 @@ test "a row that doesn't line up with the headings is a fault, which says what t
     ),
   )
   expect read_new(text).faults == [Fault { line: 2, column: "", advice }] and not is_booked(text)
+}
+
+type Place = Int where 0 <= it < 9
+type Slip = split(Place) | run_together(Place) | cut_off(Place) | blank_added(Place)
+
+test "whatever the order of the columns, no one slip in a row gets it booked" (
+  seed: u32,
+  slip: Slip,
+) {
+  var columns: List<(Text, Text)> = [
+    ("Module", "N-1"), ("Model", "Wren"), ("Shelf", "7"), ("Capacity", "45"), ("Resistance", "2"),
+    ("Damage", ""), ("Received", ""), ("Note", "3"), ("", ""),
+  ]
+  var rng = random.new(seed)
+  rng.shuffle(edit columns)
+  top = columns.map(column => copy column.0).join(",") + "\n"
+  var cells = columns.map(column => copy column.1)
+  expect is_booked(top + cells.join(","))
+
+  match slip {
+    :split(at) => cells.insert(at + 1, "5")
+    :run_together(at) => _ = cells.remove(at)
+    :cut_off(at) => cells.truncate(at)
+    :blank_added(at) => cells.insert(at, "")
+  }
+
+  expect not is_booked(top + cells.join(","))
 }
 
 test "blank rows needn't line up, and blank cells may stand under blank headings" {
