@@ -48,7 +48,12 @@ pub fn book(edit stock: Warehouse, text: Str, choice: MadeUpChoice, today: Date)
 pub fn read(text: Str, in_use: Set<Text>, today: Date) -> Delivery {
   rows = sheet.read(text, cell => column_named(cell) is not none)
   headings = rows.first() else return Delivery {}
-  if headings.fault is some(kind) { return Delivery { faults: [misquoted(headings, kind)] } }
+  if headings.fault is some(kind) {
+    return Delivery {
+      faults: [Fault { line: headings.line, column: "", advice: quote_advice(kind) }],
+    }
+  }
+
   read_rows(headings, rows[1..], in_use, today)
 }
 
@@ -83,8 +88,9 @@ fn read_rows(headings: Row, rows: [Row], in_use: Set<Text>, today: Date) -> Deli
   if not delivery.faults.is_empty() { return delivery }
   var first_lines = Map<Text, Int>()
   for row in rows {
-    if row.fault is some(kind) {
-      delivery.faults.push(misquoted(row, kind))
+    // Its cells may be under the wrong headings, so they aren't looked at.
+    if why_not_lined_up(row, headings) is some(advice) {
+      delivery.faults.push(Fault { line: row.line, column: "", advice })
       continue
     }
 
@@ -103,14 +109,36 @@ fn fault(row: Row, column: Column, advice: Str) -> Fault {
   Fault { line: row.line, column: column.heading, advice }
 }
 
-fn misquoted(row: Row, kind: csv.ErrorKind) -> Fault {
-  advice = if kind == :unclosed_quote {
+// An unquoted 54,1 between commas would otherwise be booked as 54 Ah and 1 mΩ, and a row that's cut
+// off would lose its damage.
+fn why_not_lined_up(row: Row, headings: Row) -> Text? {
+  if row.fault is some(kind) { return quote_advice(kind) }
+  (found, wanted) = (row.cells.size, headings.cells.size)
+  if found != wanted {
+    remedy = if found > wanted {
+      "Put quotes around a cell that has the separator in it, and remove any spare cells."
+    } else {
+      "Give it a cell for each heading, even a blank one. Check that the file isn't cut off, and write out any ditto marks."
+    }
+
+    return "This row has {found.with_noun("cell", "cells")}, and the heading row has {wanted}. {remedy}"
+  }
+
+  for at, heading in headings.cells {
+    if heading.is_empty() and not row.cells[at].is_empty() {
+      return "Cell {at + 1} is filled, but has no heading. Put quotes around a cell that has the separator in it, or give the column a heading."
+    }
+  }
+
+  none
+}
+
+fn quote_advice(kind: csv.ErrorKind) -> Text {
+  if kind == :unclosed_quote {
     "A quote opens a cell and isn't closed on this line. Write out any ditto marks, and remove line breaks from cells."
   } else {
     "This line can't be read: {kind.message()}. Write out any ditto marks, and double any quote inside a quoted cell."
   }
-
-  Fault { line: row.line, column: "", advice }
 }
 
 // Reads one row, and notes each cell that it refuses.
@@ -118,9 +146,7 @@ type Checker { row: read Row, columns: [Column?], faults: List<Fault> = [] }
 
 fn Checker.cell(self, column: Column) -> Text {
   position = @columns.find(column) else return ""
-
-  // A row may leave off its last cells.
-  @row.cells.get(position) else ""
+  @row.cells[position]
 }
 
 fn Checker.refuse(edit self, column: Column, advice: Str) {
@@ -141,14 +167,6 @@ fn Checker.arrival(
   reading = @reading()
   damage = @damage()
   received = @received(today)
-
-  // An unquoted 54,1 between commas would otherwise be booked as 54 Ah and 1 mΩ.
-  if @row.cells.size > @columns.size
-      and @row.cells[@columns.size..].any(cell => not cell.is_empty()) {
-    advice = "This row has more cells than the headings. Put quotes around a cell that has the separator in it."
-    @faults.push(Fault { line: @row.line, column: "", advice })
-  }
-
   if not @faults.is_empty() { return none }
   Arrival { serial: try serial, model: try model, received: try received, shelf, reading, damage }
 }

@@ -105,7 +105,7 @@ test "a bad cell is named, and its row isn't an arrival" {
 }
 
 test "all of a row's faults are listed, and its serial still counts against later rows" {
-  expect places(headings + "N-1,Dodo,,500,0\nn-1,Wren,E01")
+  expect places(headings + "N-1,Dodo,,500,0,,\nn-1,Wren,E01,,,,")
     == ["2 Model", "2 Shelf", "2 Capacity", "2 Resistance", "3 Module"]
 }
 
@@ -135,7 +135,7 @@ test "any separator and line end will do, with quotes, spaces and a byte-order m
   rows: List<List<Text>> = [
     ["", "", ""],
     [`"Module"`, ` "a, b; c" `, "model ", " Shelf", "Capacity", "Resistance", "Note"],
-    ["N-1", `"say ""hi"""`, ` "Kestrel" `, "E01", `"54,1"`, "1.35", `5" dent`, ""],
+    ["N-1", `"say ""hi"""`, ` "Kestrel" `, "E01", `"54,1"`, "1.35", `5" dent`],
   ]
 
   lines = rows.map(row => row.join(separator))
@@ -209,7 +209,7 @@ test "blank rows needn't line up, and blank cells may stand under blank headings
 }
 
 test "a quote that's never closed doesn't hide the rows after it" {
-  expect places(headings + "N-1,Wren,E01\nN-2,Wren,\"E01\nN-3,Wren,E01") == ["3 "]
+  expect places(headings + "N-1,Wren,E01,,,,\nN-2,Wren,\"E01,,,,\nN-3,Wren,E01,,,,") == ["3 "]
   expect places("\"" + usual_delivery) == ["1 "]
 }
 

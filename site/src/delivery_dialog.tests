@@ -156,7 +156,7 @@ test "the made-up stock can be removed once no set is held, and then never again
     tab.reload()
   }
 
-  preview(tab, headings + "KE-0001,Kestrel,E01,50,1.5")
+  preview(tab, headings + "KE-0001,Kestrel,E01,50,1.5,,")
   expect tab.count(css("dialog [type=radio]")) == 0
   tab.click(book_it)
   expect record_count(tab) == 5
@@ -166,7 +166,7 @@ test "a sold module's serial can't be booked, unless it goes with the made-up st
   tab = open_small_stock()
   hold_set(tab, 1, "Ada")
   sell_hold(tab, 1)
-  preview(tab, headings + "KE-0001,Kestrel,E01,50,1.5")
+  preview(tab, headings + "KE-0001,Kestrel,E01,50,1.5,,")
   keep_made_up_stock(tab)
   expect faults(tab, 2) == ["Module"] and tab.is_disabled(book_it)
   tab.click(remove_it)
@@ -178,7 +178,7 @@ test "a yes to removing the made-up stock doesn't remove a delivery that was boo
   preview(tab, usual_delivery)
   tab.click(remove_it)
   tab.click(book_it)
-  booked = book_while_frozen(tab, headings + "R-1,Wren,E01")
+  booked = book_while_frozen(tab, headings + "R-1,Wren,E01,,,,")
   tab.click("Remove it and book")
   expect tab.has_text(css(".problem"), "nothing was booked") and saved(tab) == booked
   expect tab.count(css("dialog [type=radio]")) == 0
@@ -189,7 +189,7 @@ test "a yes to removing the made-up stock doesn't remove a delivery that was boo
 test "the form fits a phone, with its counts and pages of faults" {
   tab = open_small_stock()
   tab.resize(360, 740)
-  preview(tab, bad_delivery + "\n{"W".repeat(20)},Wren,E01".repeat(30))
+  preview(tab, bad_delivery + "\n{"W".repeat(20)},Wren,E01,,,,".repeat(30))
   tab.click(css("dialog [aria-label='Next page']"))
   expect faults(tab, 1).last() == "Line 39" and tab.count(css(".problem")) == 0
   for part in ["html", "dialog", ".faults"] { expect not tab.overflows_horizontally(css(part)) }
@@ -198,7 +198,7 @@ test "the form fits a phone, with its counts and pages of faults" {
 // Removes the made-up stock, and books this many real modules with its first ones' readings.
 fn replace_stock_elsewhere(tab: BrowserTab, count: Int) -> Warehouse {
   rows: List<Text> = [
-    "R-1,Kestrel,E01,50.0,1.50", "R-2,Kestrel,E01,50.1,1.53", "R-3,Kestrel,E01,50.2,1.51",
+    "R-1,Kestrel,E01,50.0,1.50,,", "R-2,Kestrel,E01,50.1,1.53,,", "R-3,Kestrel,E01,50.2,1.51,,",
   ]
   var stock = saved(tab)
   expect delivery.book(
@@ -244,7 +244,7 @@ test "a made-up sale's pick list closes when the sale is removed" {
 
 test "a sale's pick list fits a phone, even with a long serial and shelf" {
   tab = open_small_stock()
-  preview(tab, headings + "{"W".repeat(20)},Kestrel,North hall aisle 12 top rack,54.1,1.35")
+  preview(tab, headings + "{"W".repeat(20)},Kestrel,North hall aisle 12 top rack,54.1,1.35,,")
   keep_made_up_stock(tab)
   tab.click(book_it)
   tab.click("Find sets")
@@ -259,7 +259,7 @@ test "a sale's pick list fits a phone, even with a long serial and shelf" {
 
 // These are all alike, which gives the search the most ways to place its window.
 fn kestrels(prefix: Str, count: Size) -> Text {
-  headings + List.filled_by(count, number => "{prefix}-{number},Kestrel,E01,48,1.7").join("\n")
+  headings + List.filled_by(count, number => "{prefix}-{number},Kestrel,E01,48,1.7,,").join("\n")
 }
 
 test "a model can be booked up to 500 and searched, and a sale makes room for more" {
