@@ -208,6 +208,14 @@ test "blank rows needn't line up, and blank cells may stand under blank headings
   expect read_new(text) == Delivery { arrivals: [plain] } and is_booked(text)
 }
 
+test "with no Damage heading, one that's nearly it is a fault" {
+  heading = each("Damaged", "Visible DAMAGE?")
+  text = "{five_headings},{heading}\nN-1,Kestrel,E01,54.1,1.35,Swollen"
+  advice = "If this column has the modules' damage, name it Damage. If not, rename or remove it."
+  expect read_new(text).faults == [Fault { line: 1, column: heading, advice }]
+  expect not is_booked(text)
+}
+
 test "a quote that's never closed doesn't hide the rows after it" {
   expect places(headings + "N-1,Wren,E01,,,,\nN-2,Wren,\"E01,,,,\nN-3,Wren,E01,,,,") == ["3 "]
   expect places("\"" + usual_delivery) == ["1 "]
