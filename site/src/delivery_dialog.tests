@@ -73,6 +73,23 @@ test "bad rows, a missing heading or no modules are explained, and can't be book
   expect record_count(tab) == 13
 }
 
+const as_undamaged = "There's no Damage column, so every module will be booked as undamaged."
+
+test "whatever its heading, damage is counted or refused, or else the clerk is warned" {
+  set_time_limit(120s)
+  tab = open_small_stock()
+  preview(tab, usual_delivery)
+  keep_made_up_stock(tab)
+  for heading in [
+    "", "dAMAGE", "Damages", "Un-damaged?", "Damge", "Condition", "Dégâts", "Received",
+  ] {
+    paste_delivery(tab, "{heading},Module,Model,Shelf,Capacity,Resistance\nSwollen,N-1,Wren,E01,,")
+    if tab.is_disabled(book_it) or tab.texts(css(".counts dd")).last() == "1" { continue }
+    shown = tab.texts(css("[aria-label=Preview]")).join("")
+    expect (heading, shown.contains(heading), shown.contains(as_undamaged)) == (heading, true, true)
+  }
+}
+
 test "a delivery can come from a file, and there's a template for one" {
   set_time_limit(120s)
   tab = open_small_stock()
