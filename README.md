@@ -49,6 +49,7 @@ The first row has the headings, in any order and case, and the form has a templa
 - **A row is one line,** whether that ends in LF, CR LF or CR. A quote that opens a cell and isn't closed on its line is a fault, in any column. So ditto marks have to be written out, and a cell can't have a line break. A note such as `5" dent` is taken.
 - **Each row must have exactly as many cells as the heading row,** counting blank ones, and nothing under a blank heading. Otherwise an unquoted `54,1` between commas would be booked as 54 Ah and 1 mΩ. Such a row's cells aren't checked until it lines up.
 - **A slip that leaves the count right can't be told from a good row.** So a file that's cut off inside its last cell or between two rows is booked as it stands, and so is a row with one cell split and another left off.
+- **If there's no Damage heading, any heading that contains "damage", in any case, is a fault.** Other words can't be guessed. So the preview names every heading that it ignores, and says so if every module will be booked as undamaged for want of that column.
 - The preview counts the modules, and lists each bad row by its line. Booking checks again, against the newest stock, and adds every row or none. A refusal keeps what was entered.
 - **A delivery can't leave more than 500 unsold, undamaged modules of a model,** since searches slow down beyond that. Held and untested ones count. Clearing damage on a record, or correcting its model, can take a model past that, and then no delivery is taken until it's back within it. A delivery with no modules is refused too.
 - **The first delivery has to keep or remove the made-up stock.** Removing drops its records and sales in the same change as the booking, and frees their serials. It asks first, naming the sales' customers, and is refused while any set is held, or if there has been another sale or delivery since the question. Hold numbers go on from where they were. No later delivery offers this.

@@ -25,7 +25,13 @@ pub data Fault { line: Int, column: Text, advice: Text }
 pub Fault is fields.Fields
 
 // Each row is an arrival, or else has at least one fault.
-pub data Delivery { arrivals: List<Arrival> = [], faults: List<Fault> = [] }
+pub data Delivery {
+  arrivals: List<Arrival> = [],
+  faults: List<Fault> = [],
+  // The headings of the columns that weren't read, each just once.
+  ignored: List<Text> = [],
+  is_damage_left_out: Bool = false,
+}
 
 pub fn template() -> Text {
   var file = csv.Writer.for_people(',')
@@ -85,7 +91,19 @@ fn read_rows(headings: Row, rows: [Row], in_use: Set<Text>, today: Date) -> Deli
     }
   }
 
+  others = headings.cells.filter(cell => not cell.is_empty() and column_named(cell) is none)
+  for heading in Set.of(others) {
+    if not columns.has(Column.damage) and heading.lower_ascii().contains("damage") {
+      advice =
+        "If this column has the modules' damage, name it Damage. If not, rename or remove it."
+      delivery.faults.push(Fault { line: headings.line, column: heading, advice })
+    } else {
+      delivery.ignored.push(heading)
+    }
+  }
+
   if not delivery.faults.is_empty() { return delivery }
+  delivery.is_damage_left_out = not columns.has(Column.damage)
   var first_lines = Map<Text, Int>()
   for row in rows {
     // Its cells may be under the wrong headings, so they aren't looked at.

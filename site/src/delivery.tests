@@ -127,7 +127,11 @@ test "the template has every heading, and no modules" {
 }
 
 test "a file in a European spreadsheet's form is read" {
-  expect read_new(windows_file) == Delivery { arrivals: [Arrival { ..plain, serial: "ab-7" }] }
+  expect read_new(windows_file) == Delivery {
+    arrivals: [Arrival { ..plain, serial: "ab-7" }],
+    ignored: ["Note"],
+    is_damage_left_out: true,
+  }
 }
 
 test "any separator and line end will do, with quotes, spaces and a byte-order mark" {
@@ -140,7 +144,8 @@ test "any separator and line end will do, with quotes, spaces and a byte-order m
 
   lines = rows.map(row => row.join(separator))
   text = each("", "\u{feff}") + lines[each(0, 1)..].join(each("\n", "\r\n", "\r"))
-  expect read_new(text) == Delivery { arrivals: [plain] }
+  expect read_new(text)
+    == Delivery { arrivals: [plain], ignored: ["a, b; c", "Note"], is_damage_left_out: true }
 }
 
 test "a row that has been split at its decimal commas isn't booked with the wrong readings" {
@@ -205,7 +210,8 @@ test "whatever the order of the columns, no one slip in a row gets it booked" (
 
 test "blank rows needn't line up, and blank cells may stand under blank headings" {
   text = five_headings + ",,\n\n,,\n" + `N-1,Kestrel,E01,"54,1",1.35,,`
-  expect read_new(text) == Delivery { arrivals: [plain] } and is_booked(text)
+  expect read_new(text) == Delivery { arrivals: [plain], is_damage_left_out: true }
+  expect is_booked(text)
 }
 
 test "with no Damage heading, one that's nearly it is a fault" {
@@ -214,6 +220,7 @@ test "with no Damage heading, one that's nearly it is a fault" {
   advice = "If this column has the modules' damage, name it Damage. If not, rename or remove it."
   expect read_new(text).faults == [Fault { line: 1, column: heading, advice }]
   expect not is_booked(text)
+  expect places("{five_headings},{heading},Note,{heading},damages") == ["1 {heading}", "1 damages"]
 }
 
 test "a quote that's never closed doesn't hide the rows after it" {

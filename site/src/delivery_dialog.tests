@@ -90,6 +90,27 @@ test "whatever its heading, damage is counted or refused, or else the clerk is w
   }
 }
 
+test "the preview names each heading that it ignores, and says if there's no Damage column" {
+  set_time_limit(120s)
+  tab = open_small_stock()
+  preview(tab, usual_delivery)
+  keep_made_up_stock(tab)
+  for (last_headings, last_cells, notes) in [
+    ("Damage", "", ""),
+    ("Condition", "Swollen", "The column “Condition” is ignored. {as_undamaged}"),
+    ("Van,,From,Van,Damage", "1,,Ayr,2,", "The columns “Van”, “From” are ignored."),
+    ("Damage,Damage notes", "Swollen,left side", "The column “Damage notes” is ignored."),
+  ] {
+    top = "Module,Model,Shelf,Capacity,Resistance,{last_headings}"
+    paste_delivery(tab, "{top}\nN-1,Kestrel,E01,54.1,1.35,{last_cells}")
+    expect tab.texts(css("[aria-label=Preview] .alert")).join(" ") == notes
+    expect not tab.is_disabled(book_it)
+  }
+
+  tab.click(book_it)
+  expect saved(tab).modules[13].damage == :swollen
+}
+
 test "a delivery can come from a file, and there's a template for one" {
   set_time_limit(120s)
   tab = open_small_stock()

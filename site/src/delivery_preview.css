@@ -1,5 +1,6 @@
 section { margin: 0; padding: 0; border: 0 }
 section > * { margin: 0 }
+.ignored { overflow-wrap: anywhere }
 
 .counts { display: grid; grid-template-columns: repeat(6, 1fr); gap: 0.5rem }
 .counts dt { color: var(--muted-foreground); font-size: 0.82rem; font-weight: normal; white-space: nowrap }

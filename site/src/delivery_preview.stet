@@ -11,6 +11,14 @@ pub view DeliveryPreview(found: Delivery, refusal: Refusal?) {
       if not found.arrivals.is_empty() { <h3>"The other rows"</h3> }
     }
     if not found.arrivals.is_empty() { <Counts arrivals={found.arrivals}/> }
+    if not found.ignored.is_empty() {
+      <p class="alert ignored" role="status">{name_ignored(found.ignored)}</p>
+    }
+    if found.is_damage_left_out {
+      <p class="alert warning" role="status">
+        "There's no Damage column, so every module will be booked as undamaged."
+      </p>
+    }
     if refusal is some(why) {
       <p class="alert refusal" class.danger={why != :undecided} role="status">{explain(why)}</p>
     }
@@ -49,6 +57,11 @@ view Faults(faults: List<Fault>) {
   if @table.page_count > 1 {
     <data_table.Footer table={@table} label="Pages of faults"/>
   }
+}
+
+fn name_ignored(headings: [Text]) -> Text {
+  names = headings.map(heading => "“{heading}”").join(", ")
+  if headings.size == 1 { "The column {names} is ignored." } else { "The columns {names} are ignored." }
 }
 
 fn explain(refusal: Refusal) -> Text {
