@@ -3,7 +3,7 @@ import time
 import ./helpers {
   Lot, Spot, alike_groups, crowd, ids, kestrel, order_of, subsets, tenths_used, today,
 }
-import ./modules { Model }
+import ./modules { AmpHours, Milliohms, Model }
 import ./sample
 import ./sets { Order, Spreads }
 
@@ -134,4 +134,35 @@ test "on the sample stock, a hold takes just its set off the list, and a release
   expect search(stock.pool(order), priority).sets == listed.filter(set => set != taken)
   expect stock.release(copy stock.holds[0])
   expect search(stock.pool(order), priority).sets == listed
+}
+
+// One model of the stock in test/full_stock.mjs.
+fn full_stock() -> List<Candidate> {
+  List.filled_by(
+    500,
+    id => kestrel(
+      id,
+      AmpHours.units(450 + 37 * id % 101),
+      Milliohms.units(100 + 53 * id % 97),
+      age: 500 - id,
+    ),
+  )
+}
+
+// This changes if any module is in another set, or in another place in the list.
+fn fingerprint(sets: [MatchedSet]) -> Int {
+  var sum = 0
+  for set in sets {
+    for member in set.members { sum = (sum * 503 + member.id) % 1_000_000_007 }
+  }
+
+  sum
+}
+
+test "oldest first, the full stock gives the sets that it always has, in the same order" {
+  set_time_limit(120s)
+  (size, count, expected) = each((12, 39, 595181351), (4, 124, 715573447), (2, 250, 254979746))
+  order = Order { ..order_of(size), spreads: Spreads { capacity: 5.0, resistance: 0.5 } }
+  sets = search(Pool(order, full_stock()), :oldest).sets
+  expect sets.size == count and fingerprint(sets) == expected
 }

@@ -1,0 +1,30 @@
+import assert from "node:assert/strict"
+
+// Times a tab's steps, each until the page has been drawn.
+export class Stopwatch {
+  tooSlow = []
+
+  // The tab has to have the full stock and the widest spreads, tightest first. A step may take three
+  // seconds, or on a slow or busy machine, three times as long as a search for sets of 12 does.
+  static async start(tab) {
+    const watch = new Stopwatch(tab)
+    await watch.time("sets of 11", () => tab.enter("Modules in a set", "11"))
+    const usual = await watch.time("sets of 12", () => tab.enter("Modules in a set", "12"))
+    watch.limit = Math.max(3, 3 * usual)
+    return watch
+  }
+
+  constructor(tab) { this.tab = tab }
+
+  async time(name, step) {
+    const start = performance.now()
+    await step()
+    await this.tab.run(() => new Promise(done => requestAnimationFrame(() => setTimeout(done))))
+    const seconds = (performance.now() - start) / 1000
+    console.log(`${seconds.toFixed(1)} s: ${name}`)
+    if (seconds > this.limit) this.tooSlow.push(name)
+    return seconds
+  }
+
+  finish() { assert.deepEqual(this.tooSlow, [], `over ${this.limit.toFixed(1)} s: ${this.tooSlow}`) }
+}
