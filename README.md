@@ -5,6 +5,7 @@ A page that searches a recycler's salvaged battery modules for groups that are a
     stet run --watch    # serves the page, and needs Node 22.15 or later
     stet prove          # proves the claims
     stet test           # runs the tests, those of the page in Chromium
+    stet test --scripts # also tries the built page with busy tabs and the full stock
     stet release        # writes the site to site/dist
 
 ## What must always hold
@@ -160,7 +161,7 @@ The rankings, holds and near misses are tested as well as proved, at generated s
 - No flag on the map overlaps another. Where there isn't room, a lit group's flag comes first, then the sets' by rank, and then the near misses'. A flag may still cover a module.
 - Each model has its own minimum, which starts at 70% of its capacity when new.
 - A kept order that can't be read, or is out of range, gives way to the usual one. The order can be changed when the storage is full or blocked, but a reload then brings back the last that was kept.
-- **At the limit, searches take a moment.** With 500 of every model and 12,000 sold, in Chromium on a four-core machine, a slider took about half a second at the usual spreads and nearly three at the widest, and a hold, sale, booking or correction about one.
+- **At the limit, searches take a moment.** These are the slowest times that slow/search_times.mjs gave, in Chromium on a four-core machine, with 500 of every model, both rankings, sets of 2 to 48 and the widest spreads. Changing the order took 2.2 seconds, a hold 1.9 and a reload 2.3. With 12,000 sold as well, they took 2.1, 3.9 and 2.5. At the usual spreads, a slider takes about half a second, and a change about one.
 - **Sold records are kept for good,** and Chromium gives a site about 5 MB. That's very roughly 18,000 sold modules, after which changes can't be saved.
 - A pick list's CSV has each serial as written, though a spreadsheet may take one such as 007 for a number.
 - The sample stock is dated from the first visit.

@@ -34,7 +34,11 @@ function addSales() {
     const hold = { number: stock.next_number++, customer: "Ben", since: date, set: { order, members } }
     stock.sales.push({ hold, date })
   }
-  localStorage[key] = JSON.stringify(stock)
+
+  // The page would put aside any text that isn't just as it writes it, and there's no room for that.
+  const places = { capacity: 1, minimum: 1, resistance: 2 }
+  localStorage[key] = JSON.stringify(stock, (name, value) =>
+    name in places ? JSON.rawJSON(value.toFixed(places[name])) : value)
 }
 
 async function timeSteps(openTab, describe, hasSales) {

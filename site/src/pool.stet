@@ -4,15 +4,31 @@ import ./ranking { Priority, cheapest_modules_make_cheapest_set }
 import ./sets { MatchedSet, Order, is_partial_match }
 import ./windows { Window, are_in_order, window_of }
 
-pub type Pool { pub readonly order: Order, pub readonly candidates: List<Candidate> }
+pub type Pool {
+  pub readonly order: Order,
+  pub readonly candidates: List<Candidate>,
+  // The same modules, with the oldest first.
+  by_age: List<Candidate>,
+}
   claim @candidates.all_distinct(candidate => candidate.id)
   // A stable sort then settles each tie by id, whichever other modules are there.
   claim is_in_id_order(@candidates)
   claim every candidate in @candidates { @order.accepts(candidate) }
+  claim every candidate: Candidate { @by_age.has(candidate) == @candidates.has(candidate) }
+  claim is_in_age_order(@by_age)
 
 pub spec fn is_in_id_order(group: [Candidate]) -> Bool {
   every later in 0..group.size {
     every earlier in 0..later { group[earlier].id < group[later].id }
+  }
+}
+
+spec fn is_in_age_order(group: [Candidate]) -> Bool {
+  every later in 0..group.size {
+    every earlier in 0..later {
+      (first, second) = (group[earlier].received.day_number(), group[later].received.day_number())
+      first < second or (first == second and group[earlier].id < group[later].id)
+    }
   }
 }
 
@@ -21,7 +37,9 @@ pub fn Pool.new(order: Order, stock: [Candidate]) -> Pool {
   claim result.order == order
   claim result.candidates == stock.filter(candidate => order.accepts(candidate))
 
-  Pool { order, candidates: stock.filter(candidate => order.accepts(candidate)) }
+  candidates = stock.filter(candidate => order.accepts(candidate))
+  by_age = candidates.sorted_by(candidate => candidate.received.day_number())
+  Pool { order, candidates, by_age }
 }
 
 pub spec fn Pool.can_make(self, set: MatchedSet) -> Bool {
@@ -66,6 +84,7 @@ pub fn Pool.without(self, group: [Candidate]) -> Pool {
   Pool {
     order: @order,
     candidates: @candidates.filter(candidate => not group.any(member => member.id == candidate.id)),
+    by_age: @by_age.filter(candidate => not group.any(member => member.id == candidate.id)),
   }
 }
 
@@ -122,25 +141,13 @@ pub fn Pool.best_inside(self, window: Window, priority: Priority) -> MatchedSet?
 
   claim if result is some(set) { @is_first_pick(set, window, priority) }
 
-  var group = @inside(window)
+  group = @first_inside(window, priority)
   if group.size < @order.size {
     prove every set: MatchedSet { not (@can_make(set) and window.covers_all(set.members)) } by {
-      fits_inside(self, window, set.members)
+      pigeonhole(set.members, member => member, group)
     }
 
     return none
-  }
-
-  group.sort_by(candidate => priority.module_cost(window, candidate))
-  prove every later in 0..group.size {
-    every earlier in 0..later { priority.picks_before(window, group[earlier], group[later]) }
-  }
-
-  group.truncate(@order.size)
-  prove every a in group {
-    every b in @candidates {
-      if window.covers(b) and not group.has(b) { priority.picks_before(window, a, b) }
-    }
   }
 
   prove every set: MatchedSet {
@@ -152,6 +159,40 @@ pub fn Pool.best_inside(self, window: Window, priority: Priority) -> MatchedSet?
   }
 
   MatchedSet(@order, group)
+}
+
+// As many of the window's modules as a set needs, or all that it has, in the order of picking.
+fn Pool.first_inside(self, window: Window, priority: Priority) -> List<Candidate> {
+  claim result.size <= @order.size and result.all_distinct(member => member.id)
+  claim every member in result { @candidates.has(member) and window.covers(member) }
+  claim every later in 0..result.size {
+    every earlier in 0..later { priority.picks_before(window, result[earlier], result[later]) }
+  }
+
+  claim every other in @candidates {
+    if window.covers(other) and not result.has(other) {
+      result.size == @order.size
+        and every member in result { priority.picks_before(window, member, other) }
+    }
+  }
+
+  if priority == :oldest { return @oldest_inside(window) }
+  var group = @inside(window)
+  group.sort_by(candidate => priority.module_cost(window, candidate))
+  group.truncate(@order.size)
+  group
+}
+
+// An old module is among the first picks of thousands of windows, and each is looked in again once
+// it's taken. So this stops as soon as it has enough.
+fn Pool.oldest_inside(self, window: Window) -> List<Candidate> {
+  var group = List<Candidate>()
+  for candidate in @by_age {
+    if window.covers(candidate) { group.push(candidate) }
+    if group.size == @order.size { break }
+  }
+
+  group
 }
 
 // A window that covers a group has at least as many modules as the group does.
