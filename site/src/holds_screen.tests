@@ -1,5 +1,9 @@
 import test_tabs { css, open_tab }
-import ./page_helpers { agree_to_carry_on, enter, headline, hold_set, open_small_stock }
+import ./helpers { headings }
+import ./page_helpers {
+  agree_to_carry_on, enter, headline, hold_set, keep_made_up_stock, open_small_stock, preview,
+  sell_hold, show_holds,
+}
 
 with test_tabs
 
@@ -68,4 +72,39 @@ test "a yes to releasing one customer's set doesn't release another's that has i
   first.click("Release the set")
   expect first.texts(css(".hold h3")) == ["Ben"]
   expect first.is_visible("The set for Ada is no longer held, so nothing was released.")
+}
+
+test "a pick list takes the shelves as Test records sorts them, whether it's held or sold" {
+  set_time_limit(120s)
+  shelves = [
+    (1, "R12-1"), (2, "R4-1"), (3, "R1-1"), (4, "R11-1"), (5, "e1"), (6, "F1"), (7, "E2"),
+    (9, "E10"), (10, "E10"),
+  ]
+  in_order = [5, 7, 9, 10, 6, 3, 2, 4, 1].map(number => "P-{number}")
+  rows = shelves.map(((number, shelf)) => "P-{number},Wren,{shelf},45.0,1.50,,")
+  tab = open_small_stock()
+  preview(tab, headings + rows.join("\n"))
+  keep_made_up_stock(tab)
+  tab.click("Book this delivery")
+  tab.click(css("th button", showing: "Shelf"))
+  expect tab.texts(css("tbody td:first-child"))[13..] == in_order
+
+  tab.click("Find sets")
+  tab.click(css(".model", showing: "Wren 50"))
+  enter(tab, "Modules in a set", "9")
+  hold_set(tab, 1, "Ada")
+  show_holds(tab)
+  for noun in ["hold", "sale"] {
+    if noun == "sale" {
+      sell_hold(tab, 1)
+      tab.click("Sold (1)")
+    }
+
+    tab.click("Pick list for {noun} 1")
+    expect tab.texts(css("dialog td:first-child")) == in_order
+    tab.click("Download CSV")
+    file = tab.downloads().last()?.text() else panic("it was downloaded")
+    expect file.lines()[1..].map(line => Text(line.split(',').list()[1])) == in_order
+    tab.click("Close")
+  }
 }
