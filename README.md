@@ -28,6 +28,7 @@ Besides the rules in SPEC.md:
 - **Find sets.** Choose a model, a set size, a minimum capacity and the two spreads. The counts, the map and the list follow as you slide. Point at the map to move the spreads across the stock by hand, or at a set to see where it lies. From the keyboard, tab to the map and use the arrow keys, with Shift for longer steps, or tab to a set.
 - **Rank them.** *Tightest first* goes by the larger of the shares that a set uses of its two spreads. *Oldest first* goes by its average time in stock.
 - **Hold a set** for a customer, and its modules leave every other search. **Held** has its pick list, and can release or sell it.
+- **A pick list** takes the shelves as Test records sorts them, with numbers by value and case ignored, and the serials on a shelf likewise. Its CSV is in the same order.
 - **Selling** asks first, and can't be undone. The sale keeps the hold's number, and its modules leave the searches, the near misses and the map. **Sold** lists the sales, last sold first, each with the pick list and CSV that its hold had.
 - **Near misses** are up to three of the fullest groups among the leftovers. Each says how many more it needs, and a range in which any would do. A module outside that range may fit too. If stretching it to the nearest spare modules would give more sets, one click does that. Point at its count, or tab to it, to see its modules.
 - **Test records** lists every module. Enter a new test there, note damage, or correct its serial, model or shelf, as below. A held module's readings are locked. Noting damage on one asks first, and then releases its whole set in the same change. A sold module's record can't be edited.
@@ -96,7 +97,7 @@ These rules are about the records as they're saved. **It isn't proved that a rec
 - A set can be held just when all of its modules are still sound and free, with the model and readings that they were matched on. A held module can't be retested.
 - A release or a sale takes just the hold that the clerk saw. If that has gone, nothing is done. A sale keeps the hold's number, customer and set.
 - A sold module is in no listed set, near miss, hold or other sale. Its record and its sale never change, unless they go with the made-up stock.
-- A pick list has one row for each module of its set, with the serial and shelf on its record and the readings that it was matched on. Writing that as CSV, and using the newest records, are only tested.
+- A pick list has one row for each module of its set, with the serial and shelf on its record and the readings that it was matched on. Its order, writing it as CSV, and using the newest records, are only tested.
 
 ### Deliveries
 

@@ -2,6 +2,7 @@
 import csv
 import fields
 import time { Date }
+import extra/text_order
 import ./modules { Capacity, Module, Resistance }
 import ./sets { MatchedSet }
 import ./warehouse { Hold }
@@ -36,7 +37,8 @@ pub fn picks(set: MatchedSet, records: [Module]) -> List<Pick> {
     received: member.received,
   })
 
-  rows.sorted_by(row => (row.shelf[..], row.serial[..]))
+  // This is how Test records sorts them.
+  rows.sorted_by(row => (text_order.sort_key(row.shelf), text_order.sort_key(row.serial)))
 }
 
 pub fn as_csv(hold: Hold, records: [Module]) -> Text {
