@@ -1,12 +1,12 @@
-#!/usr/bin/env node
 // A tab that's busy hears of a click before it hears of what another tab has saved meanwhile.
 import assert from "node:assert/strict"
-import { sleep, withBrowser } from "./lib/browser.mjs"
+import { sleep } from "./browser.mjs"
 import {
   bookStock, cards, fullStock, holdSet, openSet, outcomeOfHold, sellHold, widenSpreads,
-} from "./lib/clerk.mjs"
+} from "./clerk.mjs"
 
 // Tab A sells Ada's set and makes a second change. Two seconds later, tab B holds a pair for Cy.
+// `slowness` is how many times slower B runs.
 async function race(openTab, makeSecondChange, slowness) {
   const a = await openTab()
   await bookStock(a, fullStock)
@@ -44,7 +44,7 @@ async function openRecord(tab, serial) {
   await tab.click(`Edit ${serial}`)
 }
 
-async function secondSaleStands(openTab, slowness) {
+export async function secondSaleStands(openTab, slowness) {
   const { tabs, outcome } = await race(openTab, a => sellHold(a, 2, "Ben"), slowness)
   assert.equal(outcome, "held")
   for (const tab of tabs) {
@@ -53,13 +53,13 @@ async function secondSaleStands(openTab, slowness) {
   }
 }
 
-async function damageStands(openTab) {
+export async function damageStands(openTab, slowness) {
   const { tabs, serial, outcome } = await race(openTab, async (a, serial) => {
     await openRecord(a, serial)
     await a.enter("Damage", "swollen")
     await a.click("Save")
     await a.shows(`Saved the record of ${serial}.`)
-  }, 1)
+  }, slowness)
   assert.match(outcome, /^One of these modules has just been held, sold, retested/)
   for (const tab of tabs) {
     assert.deepEqual(await cards(tab, "Sold"), ["AdaSale 1"])
@@ -68,7 +68,3 @@ async function damageStands(openTab) {
     assert.match((await tab.texts("tbody tr")).find(row => row.startsWith(`${serial}Kestrel`)), /Swollen/)
   }
 }
-
-await withBrowser(openTab => secondSaleStands(openTab, 1))
-await withBrowser(openTab => secondSaleStands(openTab, 10))
-await withBrowser(damageStands)
