@@ -5,8 +5,9 @@ A page that searches a recycler's salvaged battery modules for groups that are a
     stet run --watch    # serves the page, and needs Node 22.15 or later
     stet prove          # proves the claims
     stet test           # runs the tests, those of the page in Chromium
-    stet test --scripts # also tries the built page with busy tabs and the full stock
     stet release        # writes the site to site/dist
+
+`stet test --scripts` also runs the scripts in test/, which drive the built page on the real clock. Those in slow/ take minutes, and each says how to run it.
 
 ## What must always hold
 
@@ -37,7 +38,7 @@ Besides the rules in SPEC.md:
 
 ## Deliveries
 
-The first row has the headings, in any order and case, and the form has a template. Cells are separated by commas, semicolons or tabs, and may be quoted. Other columns, blank rows and spaces around a cell are ignored.
+The first row has the headings, in any order and case, and the form has a template. Cells are separated by commas, semicolons or tabs, and may be quoted. Columns with other headings, blank rows and spaces around a cell are ignored.
 
 | Heading | What's allowed |
 |-|-|
@@ -73,7 +74,7 @@ The form that Edit opens has **Module**, **Model** and **Shelf**. One Save takes
 
 ## The rules, which are proved
 
-These rules are about the records as they're saved. **It isn't proved that a record says what the delivery's file or the clerk said,** and REVIEWS.md has files for which it doesn't. Below, a module is *sound* if it's tested and undamaged, and *free* if it's neither held nor sold.
+These rules are about the records as they're saved. **It isn't proved that a record says what the delivery's file or the clerk said.** Below, a module is *sound* if it's tested and undamaged, and *free* if it's neither held nor sold.
 
 ### Sets
 
@@ -102,7 +103,7 @@ These rules are about the records as they're saved. **It isn't proved that a rec
 ### Deliveries
 
 - No two records share a serial, ignoring case. For the made-up stock, that's checked each time that it's made.
-- A file is booked only if no fault was found in it. Reading it is only tested: finding its faults, missing no row, and giving each module its own cells.
+- A file is booked only if no fault was found in it. If none is found in its rows, there's a module for each, and each has as many cells as the heading row, with nothing under a blank heading. The rest of reading it is only tested: splitting it into rows and cells, finding its other faults, and giving each module its own cells.
 - A booking gives every module that was read a record with just what was read for it, or changes nothing. It changes no hold, and no earlier record or sale unless it removes the made-up stock.
 - A booking is allowed just when it has a module, repeats no serial, leaves no model with over 500 unsold, undamaged modules, and follows the next rule.
 - The first delivery has to keep or remove the made-up stock, and no later one can remove it. Removing needs no set to be held, and the sales to be those that the clerk saw.
@@ -131,27 +132,29 @@ These rules are about the records as they're saved. **It isn't proved that a rec
 - **A set or a hold counts as the one that the clerk saw even if a serial in it has been corrected since.** It's proved that updating its serials alters nothing else in a hold, and only tested that the hold, release, sale or correction then goes through.
 - No proof limits time or memory, or says that a change to the stock can't crash before it's done.
 
-For programmers: the claims are in site/src, and `stet prove --list-claims` lists them. promises.stet states the main ones against the test records themselves, and the longer lemmas are in site/src/proofs. The claims on asking first assume that the order and the date of the first visit are saved under keys of their own. The JSON reader silently skips a claim that calls `all_distinct`, so give any new claim on MatchedSet or Serial a fault in store.tests.
+For programmers: the claims are in site/src, and `stet prove --list-claims` lists them. promises.stet states the main ones against the test records themselves, and the longer lemmas are in site/src/proofs. The claims on asking first assume that the order and the date of the first visit are saved under keys of their own, and that a failed save puts back just the text that it replaced. The JSON reader silently skips a claim that calls `all_distinct`, so give any new claim on MatchedSet or Serial a fault in store.tests.
 
 ## What's only tested
 
 - Saved data that breaks a rule is refused, and data that's right on a limit is read. store.tests tries 29 faults, one at a time, on both the native reader and the page's, with the sets held, sold or saved by the version before sales. They include a repeated serial, a module in two sets, a member that's damaged, untested, of another model or below the minimum, and a set that's one step beyond a spread.
-- Saving, including from two tabs, from a tab that was frozen, and with the storage full. The scripts in test/ use real tabs that are busy, ten times slower, or saving at the same instant. The tests of a killed browser and a full disk only imitate them.
+- Saving, including from two tabs, from a tab that was frozen, and with the storage full. The scripts in test/ and slow/ use real tabs that are busy, ten times slower, or saving at the same instant. The tests of a killed browser and a full disk only imitate them.
 - That a change is refused with its reason while the saved stock can't be read, and that carrying on keeps the stock on show and puts the old text aside.
 - Keeping the order, and the message for a refused entry. Changing the order with the storage blocked was tried by hand.
 - A suggested widening gives as many sets as it promises.
 - That stock from before deliveries and sales opens with its serials and holds.
-- Reading a delivery's file, each column's rule, and the preview's counts, lines and advice.
+- Reading a delivery's file, each column's rule, and the preview's counts, lines, advice and warnings. That each line is read by itself is tried on generated files with stray quotes.
 - Reading the record form: that spaces are ignored, that a blank shelf is refused, and what each refusal says.
 - A sale's date, and which customers the question about removing the made-up stock names.
 - How a made-up module's serial is written.
 - A second and a third near miss are listed if they're at least half full.
+- How long each step takes with 500 of every model.
 - All that the page does with these rules: passing on what the clerk entered, and the counts, cards, map, tables and CSV.
 
 The rankings, holds and near misses are tested as well as proved, at generated spreads. The rankings are compared with trying every choice from up to 40 modules, and holds are tried on 60 and on the sample stock.
 
 ## Decisions and limits
 
+- **There's no backup.** Clearing the browser's site data loses every record, hold and sale, and the page then shows the made-up stock without a word.
 - **Each ranking's count is the number of sets that it makes, which may not be the most possible.** They can all be sold at once. The search takes the best set, then the best of what's left, and so on. Another grouping can fit more in, and a wider spread can even give fewer.
 - **Tabs take turns at saving.** Each change starts from the last that any tab confirmed, however busy its own tab has been, and is added to it or refused with its reason. It may have to wait for a busy tab to finish its turn. The owner accepts a loss if two tabs save within a fraction of a second, but no test has lost one. The page is for one clerk in one browser.
 - A tab that's still on an earlier version doesn't take turns, so reload every tab after an update.
@@ -169,6 +172,7 @@ The rankings, holds and near misses are tested as well as proved, at generated s
 - A change that the browser can't save isn't made, and the page says so. With no storage at all, or without IndexedDB, the page can only search.
 - Changes outlast a killed browser. The latest come back a moment after the page reopens.
 - While the saved stock can't be read, the page warns, and refuses every hold, release, sale, booking and record change. It can still search the stock on show, which is the last that this tab could read, or else the sample. Carrying on from that stock takes a yes, and puts the unreadable text aside as `warehouse.unread`, in place of any earlier one. That question can't name the customers whose holds or sales may be lost, and modules that were sold could then be offered again.
+- **A large unreadable stock may leave no room to carry on,** since its text has to be put aside. The page then says that the storage may be full, and nothing can be changed.
 - The stock is saved in Stet's `:unsent` area. While there's none there that can be read, the page uses any that an earlier version left in `:local`. It never writes that copy, so an earlier version doesn't see later holds.
 - Each save also goes into the IndexedDB database `matched sets`, from which a tab that's behind catches up. The key `last save` in `:unsent` tells a tab whether it's behind.
 - Once this version has saved, the version before sales finds the stock unreadable, so that it can't offer sold modules or drop the sales unasked. If an old tab warns of that, reload it, and don't carry on in it.

@@ -1,5 +1,7 @@
 # Reviews
 
+Bugs 1 to 4 below have been fixed, and the owner has answered the questions that come with them. README.md says what holds today.
+
 ## 2027-01-08, at 5e0c8ac
 
 I read the code and the claims, and tried the released page in Chromium.

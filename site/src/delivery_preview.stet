@@ -61,7 +61,11 @@ view Faults(faults: List<Fault>) {
 
 fn name_ignored(headings: [Text]) -> Text {
   names = headings.map(heading => "“{heading}”").join(", ")
-  if headings.size == 1 { "The column {names} is ignored." } else { "The columns {names} are ignored." }
+  if headings.size == 1 {
+    "The column {names} is ignored."
+  } else {
+    "The columns {names} are ignored."
+  }
 }
 
 fn explain(refusal: Refusal) -> Text {

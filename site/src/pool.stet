@@ -166,7 +166,9 @@ fn Pool.first_inside(self, window: Window, priority: Priority) -> List<Candidate
   claim result.size <= @order.size and result.all_distinct(member => member.id)
   claim every member in result { @candidates.has(member) and window.covers(member) }
   claim every later in 0..result.size {
-    every earlier in 0..later { priority.picks_before(window, result[earlier], result[later]) }
+    every earlier in 0..later {
+      priority.picks_before(window, result[earlier], result[later])
+    }
   }
 
   claim every other in @candidates {

@@ -14,8 +14,10 @@ import ./warehouse { Hold, MadeUpChoice, Warehouse }
 // Unlike :local, this area keeps its latest writes when the browser is killed.
 const area: page.StorageArea = :unsent
 const stock_key = "warehouse"
-const stamp_key = "last save"
 const aside_key = "warehouse.unread"
+
+// The stamp of the save that wrote the stock, by which a tab can tell that it's behind.
+const stamp_key = "last save"
 
 pub var today = read_date()
 
