@@ -29,7 +29,7 @@ test "a real module's serial is shown as written, wherever serials appear" {
   wait(1s)
   expect tab.texts(css(".serials")) == ["Cd-7, KE-0008"]
   tab.click("Hold set 1")
-  expect tab.texts(css("dialog td:first-child")) == ["KE-0002", "KE-0003", "ab-1"]
+  expect tab.texts(css("dialog td:first-child")) == ["ab-1", "KE-0002", "KE-0003"]
   tab.click("Cancel")
   tab.click("Test records")
   tab.click("Edit ab-1")
