@@ -156,7 +156,7 @@ The rankings, holds and near misses are tested as well as proved, at generated s
 
 - **There's no backup.** Clearing the browser's site data loses every record, hold and sale, and the page then shows the made-up stock without a word.
 - **Each ranking's count is the number of sets that it makes, which may not be the most possible.** They can all be sold at once. The search takes the best set, then the best of what's left, and so on. Another grouping can fit more in, and a wider spread can even give fewer.
-- **Tabs take turns at saving.** Each change starts from the last that any tab confirmed, however busy its own tab has been, and is added to it or refused with its reason. It may have to wait for a busy tab to finish its turn. The owner accepts a loss if two tabs save within a fraction of a second, but no test has lost one. The page is for one clerk in one browser.
+- **Tabs take turns at saving.** Each change starts from the last that any tab confirmed, however busy its own tab has been, and is added to it or refused with its reason. It may have to wait for a busy tab to finish its turn, and its form stays open until it has its answer. The owner accepts a loss if two tabs save within a fraction of a second, but no test has lost one. The page is for one clerk in one browser.
 - A tab that's still on an earlier version doesn't take turns, so reload every tab after an update.
 - **A near miss's range is enough, but isn't required.** It runs one spread up from the group's lowest readings. Beside 54.0 Ah, 1.30 mΩ and 54.2 Ah, 1.32 mΩ, in threes within 1 Ah and 0.1 mΩ, it's 54.0–55.0 Ah, 1.30–1.40 mΩ, though 53.3 Ah, 1.25 mΩ would fit too. In a wider range, two new modules might not match each other.
 - A module that completes a near miss doesn't always raise the count, since the search may put it in a better set and regroup the rest.

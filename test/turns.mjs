@@ -1,7 +1,7 @@
 #!/usr/bin/env node
 // What becomes of a change whose save overlaps another, or is cut short.
 import assert from "node:assert/strict"
-import { withBrowser } from "./lib/browser.mjs"
+import { sleep, withBrowser } from "./lib/browser.mjs"
 import { cards, holdSet, openSet, outcomeOfHold, sellHold } from "./lib/clerk.mjs"
 
 // Three tabs hold a set at the same instant, and two of them want the same one.
@@ -57,7 +57,45 @@ async function saveIsGivenUp(openTab, earlier) {
   assert.deepEqual(await a.texts(".hold h3"), ["Cy", ...earlier])
 }
 
+// Another tab has the turn, and the clerk tries to leave each form while its change is waiting.
+async function formsWaitForTheirAnswer(openTab) {
+  const [a, b] = [await openTab(), await openTab()]
+  const submitAndEscape = async (button, confirmation) => {
+    await b.run(takeTurn)
+    await a.click(button)
+    for (const type of ["keyDown", "keyUp", "keyDown", "keyUp"]) {
+      await a.send("Input.dispatchKeyEvent", { type, key: "Escape", windowsVirtualKeyCode: 27 })
+    }
+    await sleep(500)
+    assert.equal((await a.texts("dialog[open] footer :disabled")).length, 1)
+    await b.run(() => { window.isDone = true })
+    await a.shows(confirmation)
+    await a.until(() => !document.querySelector("dialog[open]"))
+  }
+
+  await openSet(a, "Ada")
+  await submitAndEscape("Hold this set", "Held 12 modules for Ada.")
+  await a.click("Test records")
+  await a.click("Edit OR-0001")
+  await submitAndEscape("Save", "Saved the record of OR-0001.")
+  await a.click("Book a delivery…")
+  await a.enter("Or paste its text", "Module,Model,Shelf,Capacity,Resistance\nN-1,Wren,E01,,")
+  await a.click("Keep it")
+  await submitAndEscape("Book this delivery", "Booked 1 module.")
+}
+
+// This runs in the page. It keeps the turn until `isDone`.
+function takeTurn() {
+  window.isDone = false
+  return new Promise(taken => indexedDB.open("matched sets").onsuccess = ({ target }) => {
+    const store = target.result.transaction("saves", "readwrite").objectStore("saves")
+    const keep = () => store.count().onsuccess = () => { taken(); if (!window.isDone) keep() }
+    keep()
+  })
+}
+
 await withBrowser(holdsAtOnce)
 await withBrowser(saleDuringASlowSave)
+await withBrowser(formsWaitForTheirAnswer)
 await withBrowser(openTab => saveIsGivenUp(openTab, []))
 await withBrowser(openTab => saveIsGivenUp(openTab, ["Ada"]))

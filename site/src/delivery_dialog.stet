@@ -71,7 +71,12 @@ pub view DeliveryDialog(on.close) {
     }
   }
 
-  <dialog.AlertDialog aria-label="Delivery" class="delivery-dialog" on.close={on.close()}>
+  // It stays open while the booking waits its turn, to say how that went.
+  <dialog.AlertDialog
+    aria-label="Delivery"
+    class="delivery-dialog"
+    on.close={if not book.running { on.close() }}
+  >
     <form on.submit={book(@text, @choice, @found.arrivals.size)}>
       <hgroup>
         <h2>"Book a delivery"</h2>
@@ -93,7 +98,12 @@ pub view DeliveryDialog(on.close) {
       </div>
       <label>
         "Or paste its text"
-        <textarea wrap="off" spellcheck="false" value={edit @text}></textarea>
+        <textarea
+          readonly={book.running}
+          wrap="off"
+          spellcheck="false"
+          value={edit @text}
+        ></textarea>
       </label>
       if not @text.is_blank() {
         if @is_first { <MadeUpQuestion/> }
@@ -103,7 +113,7 @@ pub view DeliveryDialog(on.close) {
         <p class="alert danger problem" role="alert">{@problem}</p>
       }
       <footer>
-        <button type="button" on.click={on.close()}>"Close"</button>
+        <button type="button" disabled={book.running} on.click={on.close()}>"Close"</button>
         <button class="primary" disabled={not @found.faults.is_empty() or @refusal is not none}>
           "Book this delivery"
         </button>

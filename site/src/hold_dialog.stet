@@ -29,9 +29,7 @@ fn close() {
 pub view HoldDialog() {
   Review { rank, set, picks } = @review else return
 
-  <dialog.Dialog aria-label="Hold set {rank}" class="set-dialog" on.close={close()}>
-    <HoldForm rank={rank} set={set} picks={picks}/>
-  </dialog.Dialog>
+  <HoldForm rank={rank} set={set} picks={picks}/>
 }
 
 view HoldForm(rank: Int, set: MatchedSet, picks: List<Pick>) {
@@ -44,7 +42,9 @@ view HoldForm(rank: Int, set: MatchedSet, picks: List<Pick>) {
     picks
   }
 
-  fn hold() {
+  action hold() {
+    skip if running
+
     name = @customer.trim()
     if name.is_empty() { return }
     match await store.hold(set, name) {
@@ -58,14 +58,23 @@ view HoldForm(rank: Int, set: MatchedSet, picks: List<Pick>) {
     }
   }
 
-  <form class="tinted" style.--hue={hue(rank)} on.submit={await hold()}>
-    <h2>"Set {rank}: {set.order.size} × {set.order.model.label}"</h2>
-    <SetDetails set={set} picks={@rows}/>
-    <label>"Customer" <input autofocus placeholder="Who is it for?" value={edit @customer}/></label>
-    if not @problem.is_empty() { <p class="alert danger" role="alert">{@problem}</p> }
-    <footer>
-      <button type="button" on.click={close()}>"Cancel"</button>
-      <button class="primary" disabled={@customer.is_blank()}>"Hold this set"</button>
-    </footer>
-  </form>
+  // It stays open while the hold waits its turn, to say how that went.
+  <dialog.Dialog
+    aria-label="Hold set {rank}"
+    class="set-dialog"
+    on.close={if not hold.running { close() }}
+  >
+    <form class="tinted" style.--hue={hue(rank)} on.submit={hold()}>
+      <h2>"Set {rank}: {set.order.size} × {set.order.model.label}"</h2>
+      <SetDetails set={set} picks={@rows}/>
+      <label>
+        "Customer" <input autofocus placeholder="Who is it for?" value={edit @customer}/>
+      </label>
+      if not @problem.is_empty() { <p class="alert danger" role="alert">{@problem}</p> }
+      <footer>
+        <button type="button" disabled={hold.running} on.click={close()}>"Cancel"</button>
+        <button class="primary" disabled={@customer.is_blank()}>"Hold this set"</button>
+      </footer>
+    </form>
+  </dialog.Dialog>
 }

@@ -89,8 +89,9 @@ pub view RecordDialog(module: Module, on.close) {
     outcome == :saved
   }
 
-  // This kind of dialog ignores a click outside it, which would lose the entries.
-  <dialog.AlertDialog aria-label="Test record" on.close={on.close()}>
+  // This kind of dialog ignores a click outside it, which would lose the entries. It stays open
+  // while the change waits its turn, to say how that went.
+  <dialog.AlertDialog aria-label="Test record" on.close={if not save.running { on.close() }}>
     <form on.submit={save()}>
       <hgroup>
         <h2>{@name}</h2>
@@ -146,7 +147,7 @@ pub view RecordDialog(module: Module, on.close) {
       </label>
       if not @problem.is_empty() { <p class="alert danger" role="alert">{@problem}</p> }
       <footer>
-        <button type="button" on.click={on.close()}>"Cancel"</button>
+        <button type="button" disabled={save.running} on.click={on.close()}>"Cancel"</button>
         <button class="primary">"Save"</button>
       </footer>
     </form>
