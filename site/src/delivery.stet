@@ -71,14 +71,39 @@ fn read_rows(headings: Row, rows: [Row], in_use: Set<Text>, today: Date) -> Deli
 
   // Every row that's taken lines up with the headings.
   claim if result.faults.is_empty() {
-    every row in rows {
-      row.cells.size == headings.cells.size and every at, heading in headings.cells {
-        if heading.is_empty() { row.cells[at].is_empty() }
-      }
-    }
+    every row in rows { lines_up(row, headings) }
   }
 
   columns = headings.cells.map(cell => column_named(cell))
+  var delivery = read_headings(headings, columns)
+  if not delivery.faults.is_empty() { return delivery }
+  var first_lines = Map<Text, Int>()
+  for at, row in rows {
+    invariant if delivery.faults.is_empty() {
+      delivery.arrivals.size == at and every earlier in 0..at { lines_up(rows[earlier], headings) }
+    }
+
+    // Its cells may be under the wrong headings, so they aren't looked at.
+    if why_not_lined_up(row, headings) is some(advice) {
+      delivery.faults.push(Fault { line: row.line, column: "", advice })
+      continue
+    }
+
+    var checker = Checker { row, columns }
+    if checker.arrival(in_use, edit first_lines, today) is some(arrival) {
+      delivery.arrivals.push(arrival)
+    }
+
+    delivery.faults += checker.faults
+  }
+
+  delivery
+}
+
+// A delivery with no modules yet, and all that there is to say about its headings.
+fn read_headings(headings: Row, columns: [Column?]) -> Delivery {
+  claim result.arrivals.is_empty()
+
   var delivery = Delivery {}
   for column in Column.all {
     count = columns.count(found => found == column)
@@ -102,24 +127,7 @@ fn read_rows(headings: Row, rows: [Row], in_use: Set<Text>, today: Date) -> Deli
     }
   }
 
-  if not delivery.faults.is_empty() { return delivery }
-  delivery.is_damage_left_out = not columns.has(Column.damage)
-  var first_lines = Map<Text, Int>()
-  for row in rows {
-    // Its cells may be under the wrong headings, so they aren't looked at.
-    if why_not_lined_up(row, headings) is some(advice) {
-      delivery.faults.push(Fault { line: row.line, column: "", advice })
-      continue
-    }
-
-    var checker = Checker { row, columns }
-    if checker.arrival(in_use, edit first_lines, today) is some(arrival) {
-      delivery.arrivals.push(arrival)
-    }
-
-    delivery.faults += checker.faults
-  }
-
+  delivery.is_damage_left_out = delivery.faults.is_empty() and not columns.has(Column.damage)
   delivery
 }
 
@@ -127,9 +135,17 @@ fn fault(row: Row, column: Column, advice: Str) -> Fault {
   Fault { line: row.line, column: column.heading, advice }
 }
 
+spec fn lines_up(row: Row, headings: Row) -> Bool {
+  row.cells.size == headings.cells.size and every at, heading in headings.cells {
+    if heading.is_empty() { row.cells[at].is_empty() }
+  }
+}
+
 // An unquoted 54,1 between commas would otherwise be booked as 54 Ah and 1 mΩ, and a row that's cut
 // off would lose its damage.
 fn why_not_lined_up(row: Row, headings: Row) -> Text? {
+  claim (result is none) == (row.fault is none and lines_up(row, headings))
+
   if row.fault is some(kind) { return quote_advice(kind) }
   (found, wanted) = (row.cells.size, headings.cells.size)
   if found != wanted {
@@ -178,6 +194,8 @@ fn Checker.arrival(
   edit first_lines: Map<Text, Int>,
   today: Date,
 ) -> Arrival? {
+  claim result is not none or not @faults.is_empty()
+
   serial = @serial(in_use, edit first_lines)
   model = @model()
   shelf = @cell(:shelf)
