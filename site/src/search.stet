@@ -43,6 +43,8 @@ pub fn search(pool: Pool, priority: Priority) -> Plan {
   var sets = List<MatchedSet>(), spare = pool
   while best_set(spare, priority, places, edit sightings) is some(set) {
     decreases spare.candidates.size
+
+    // The prover can find these by itself, but they say why the list comes out right.
     invariant is_remainder(spare, pool, sets)
     invariant are_sightings_true(spare, priority, places, sightings)
     invariant every position, listed in sets {
