@@ -165,7 +165,7 @@ The rankings, holds and near misses are tested as well as proved, at generated s
 - No flag on the map overlaps another. Where there isn't room, a lit group's flag comes first, then the sets' by rank, and then the near misses'. A flag may still cover a module.
 - Each model has its own minimum, which starts at 70% of its capacity when new.
 - A kept order that can't be read, or is out of range, gives way to the usual one. The order can be changed when the storage is full or blocked, but a reload then brings back the last that was kept.
-- **At the limit, searches take a moment.** These are the slowest times that slow/search_times.mjs gave, in Chromium on a four-core machine, with 500 of every model, both rankings, sets of 2 to 48 and the widest spreads. Changing the order took 2.2 seconds, a hold 1.9 and a reload 2.3. With 12,000 sold as well, they took 2.1, 3.9 and 2.5. At the usual spreads, a slider takes about half a second, and a change about one.
+- **At the limit, searches take a moment.** These are the slowest times that slow/search_times.mjs gave, in Chromium on a four-core machine, with 500 of every model, both rankings, sets of 2 to 48 and the widest spreads. Changing the order took 2.2 seconds, a hold 1.9 and a reload 2.3. With 12,000 sold as well, they took 2.1, 3.9 and 2.5. At the usual spreads, a slider or a hold took under a second, though a hold took 1.3 with 12,000 sold.
 - **Sold records are kept for good,** and Chromium gives a site about 5 MB. That's very roughly 18,000 sold modules, after which changes can't be saved.
 - A pick list's CSV has each serial as written, though a spreadsheet may take one such as 007 for a number.
 - The sample stock is dated from the first visit.
