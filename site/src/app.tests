@@ -1,8 +1,25 @@
 import test_tabs { css, open_tab, role, wait }
-import ./page_helpers { enter, headline, open_small_stock, save_elsewhere, sell_hold, small_stock }
+import ./page_helpers {
+  enter, headline, hold_set, open_small_stock, save_elsewhere, sell_hold, small_stock,
+}
 import ./warehouse { Warehouse }
 
 with test_tabs
+
+test "on a first visit, a set is found, held and sold" {
+  set_time_limit(120s)
+  tab = open_tab("/")
+  expect headline(tab) == "4 full sets of 12 × Kestrel 60"
+  expect tab.texts(css(".tally")) == ["154 modules qualify: 48 in sets, and 106 left over."]
+  expect tab.texts(css(".model .count")) == ["4 sets", "3 sets", "3 sets", "1 set"]
+  hold_set(tab, 1, "Ada")
+  expect headline(tab) == "3 full sets of 12 × Kestrel 60"
+  expect tab.texts(css(".tally")) == ["142 modules qualify: 36 in sets, and 106 left over."]
+  sell_hold(tab, 1)
+  expect tab.is_visible("Held (0)") and tab.is_visible("Sold (1)")
+  tab.click("Find sets")
+  expect headline(tab) == "3 full sets of 12 × Kestrel 60"
+}
 
 test "the sets are listed with their ranges, spreads and ages" {
   tab = open_small_stock()

@@ -73,6 +73,17 @@ test "bad rows, a missing heading or no modules are explained, and can't be book
   expect record_count(tab) == 13
 }
 
+test "all of a row's faults are listed at once, column by column" {
+  tab = open_small_stock()
+  preview(tab, "Module;Model;Shelf;Capacity;Resistance\nN 1;Kestrel; ;;1,350")
+  expect faults(tab, 1) == ["2", "2", "2", "2"]
+  expect faults(tab, 2) == ["Module", "Shelf", "Capacity", "Resistance"]
+  expect faults(tab, 3)[2..] == [
+    "Enter both readings, or leave both blank if it hasn't been tested.",
+    "Enter 0.01 to 20 mΩ.",
+  ]
+}
+
 const as_undamaged = "There's no Damage column, so every module will be booked as undamaged."
 
 test "whatever its heading, damage is counted or refused, or else the clerk is warned" {
@@ -129,6 +140,21 @@ test "a delivery can come from a file, and there's a template for one" {
     == ["ab-7", "Kestrel 60", "Available", "54.1", "1.35", "E01", "2027-03-01"]
   tab.click("Find sets")
   expect headline(tab) == "3 full sets of 3 × Kestrel 60" and saved(tab).modules.size == 14
+}
+
+test "a Latin-1 file is booked, though each of its lines ends differently" {
+  tab = open_small_stock()
+  open_delivery_form(tab)
+  var file = concat(["Module,Model,Shelf,Capacity,Resistance\r", "N-1,Wren,"])
+  file.push(0xc9)
+  file.extend("tage 2,45,1.5\nN-2,Wren,E01,,\r\n")
+  tab.add_file("lorry.csv", "text/csv", file)
+  tab.type(css("input[type=file]"), "lorry.csv")
+  keep_made_up_stock(tab)
+  tab.click(book_it)
+  expect tab.texts(css("tr:has([aria-label='Edit N-1']) td"))[..6]
+    == ["N-1", "Wren 50", "Available", "45.0", "1.50", "Étage 2"]
+  expect tab.texts(css("tr:has([aria-label='Edit N-2']) td"))[2] == "Untested"
 }
 
 test "a booking that can't be saved keeps its text, and of two tabs only the first can make it" {

@@ -57,6 +57,17 @@ test "the pick list can be downloaded" {
   ]
 }
 
+test "a customer's name that looks like a formula is shown as it is, but defused in the CSV" {
+  tab = open_small_stock()
+  hold_set(tab, 1, "=Ada")
+  show_holds(tab)
+  expect tab.texts(css(".hold h3")) == ["=Ada"]
+  tab.click("Pick list for hold 1")
+  tab.click("Download CSV")
+  expect tab.downloads()[0].text().lines()[1..].map(line => line.cut(',').0)
+    == [`"'=Ada"`, `"'=Ada"`, `"'=Ada"`]
+}
+
 test "a yes to releasing one customer's set doesn't release another's that has its number" {
   first = open_small_stock()
   hold_set(first, 1, "Ada")

@@ -299,3 +299,74 @@ test "a refusal is in sight on a phone" {
   expect refusal.y + refusal.height <= buttons.y and buttons.y < 740.0
   expect not tab.overflows_horizontally(css("dialog"))
 }
+
+test "the form gives one refusal at a time, and a wrong reading comes before a missing one" {
+  tab = open_with_a_delivery()
+  fill_in_record(tab, "N-1", [
+    ("Module", "N 1"),
+    ("Shelf", "  "),
+    (capacity, ""),
+    (resistance, "1,350"),
+  ])
+  tab.click("Save")
+  expect problem(tab).starts_with("Module: ")
+  for (field, entry, advice) in [
+    ("Module", "N-1", "Shelf: Enter the shelf that it's on."),
+    ("Shelf", "E01", "Resistance: Enter 0.01 to 20 mΩ."),
+    (resistance, "1,35", "Enter both readings, or leave both blank if it hasn't been tested."),
+  ] {
+    tab.type(field, entry)
+    tab.click("Save")
+    expect problem(tab) == advice
+  }
+}
+
+test "two serials are swapped by way of a spare, and the held module stays in its hold" {
+  set_time_limit(120s)
+  tab = open_with_a_delivery()
+  hold_set(tab, 2, "Ada")
+  for (was, now) in [("N-1", "X-1"), ("N-3", "N-1"), ("X-1", "N-3")] {
+    fill_in_record(tab, was, [("Module", now)])
+    tab.click("Save")
+  }
+
+  tab.reload()
+  tab.click("Test records")
+  for (serial, status, shelf) in [("N-3", "Held Ada", "E01"), ("N-1", "Untested", "E02")] {
+    row = tab.texts(css("tr:has([aria-label='Edit {serial}']) td"))
+    expect row[2] == status and row[5] == shelf
+  }
+
+  show_holds(tab)
+  expect downloaded_rows(tab, "Pick list for hold 1")
+    == ["Ada,KE-0007,A-01,54.0,1.30", "Ada,KE-0008,A-01,54.2,1.32", "Ada,N-3,E01,54.1,1.35"]
+  expect tab.stored(:unsent, "warehouse.unread") is none
+}
+
+test "a record that has changed elsewhere is refused for that, even if its new serial is taken" {
+  set_time_limit(120s)
+  (first, second) = (open_with_a_delivery(), open_tab("/"))
+  fill_in_record(first, "N-1", [("Module", "n-2")])
+  fill_in_record(second, "N-1", [("Shelf", "F02")])
+  second.click("Save")
+  first.click("Save")
+  expect problem(first) == "This record has just been changed elsewhere. Cancel, and open it again."
+  record = saved_stock(first).modules[13]
+  expect record.serial() == "N-1" and record.shelf == "F02"
+}
+
+test "clearing damage completes a set, and blanking both readings breaks one up" {
+  set_time_limit(120s)
+  tab = open_small_stock()
+  fill_in_record(tab, "KE-0010", [("Damage", "None")])
+  tab.click("Save")
+  tab.click("Find sets")
+  expect headline(tab) == "3 full sets of 3 × Kestrel 60"
+  expect serials_of_set(tab, 1) == ["KE-0007", "KE-0008", "KE-0010"]
+  fill_in_record(tab, "KE-0002", [(capacity, ""), (resistance, "")])
+  tab.click("Save")
+  expect tab.texts(css("tbody td:nth-child(3)"))[1] == "Untested"
+  tab.click("Find sets")
+  expect headline(tab) == "2 full sets of 3 × Kestrel 60"
+  expect tally(tab) == "9 modules qualify: 6 in sets, and 3 left over."
+}
