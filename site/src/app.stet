@@ -9,6 +9,7 @@ import ./desk
 import ./holds_screen { HoldsScreen, SoldScreen }
 import ./records_screen { RecordsScreen }
 import ./search_screen { SearchScreen }
+import ./stock_keys
 import ./store
 import ./turns
 import ./unreadable_warning { UnreadableWarning, carry_on_question }
@@ -30,15 +31,23 @@ claim before Warehouse.book(_, _, choice) {
 }
 
 // Saved stock that can't be read is never replaced without a yes to carrying on without it.
-claim before store.put(replaced, _) {
+claim before stock_keys.replace_text(replaced, _) {
   if replaced is some(text) and json.try_decode<Warehouse>(text) is none {
     dialog.confirm(title: carry_on_question) returned true
   }
 }
 
+// Undoing a save puts back just the text that it replaced.
+claim before stock_keys.restore_text(restored) {
+  stock_keys.replace_text(restored, _) returned true
+}
+
+// There's no way round those two. List nothing here that decides what to write to the stock's key.
 claim never uses Storage.set except [
-  store.save,
-  store.put,
+  stock_keys.replace_text,
+  stock_keys.restore_text,
+  stock_keys.set_stamp,
+  stock_keys.set_aside,
   turns.take_turn,
   turns.Turn.record,
   store.note_first_visit,

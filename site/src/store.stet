@@ -8,16 +8,9 @@ import ./delivery
 import ./modules { Module }
 import ./sample
 import ./sets { MatchedSet }
+import ./stock_keys { area, stock_key }
 import ./turns { Save, Turn, take_turn }
 import ./warehouse { Hold, MadeUpChoice, Warehouse }
-
-// Unlike :local, this area keeps its latest writes when the browser is killed.
-const area: page.StorageArea = :unsent
-const stock_key = "warehouse"
-const aside_key = "warehouse.unread"
-
-// The stamp of the save that wrote the stock, by which a tab can tell that it's behind.
-const stamp_key = "last save"
 
 pub var today = read_date()
 
@@ -27,6 +20,9 @@ live sample_stock = sample.stock(@first_visit.value)
 
 // Earlier versions saved in :local. What they left there stands until the first change.
 live earlier = storage.slot(stock_key, @sample_stock)
+
+// This slot is only read. If a slot's own save fails, it shows the change anyway and stops
+// following the other tabs, which could then hold the same modules.
 live saved = storage.slot(stock_key, @earlier.value, area: area)
 
 // A change isn't shown until it's sure to stand.
@@ -108,21 +104,21 @@ fn change(make_change: pure fn(edit Warehouse) -> Bool) -> Outcome {
 // text, so a tab that has the stamp has the text, or one that was put there since by other means.
 fn missed_save(turn: Turn) -> Save? {
   last = try turn.last
-  if Storage.get(area, stamp_key) == last.stamp { none } else { last }
+  if stock_keys.read_stamp() == last.stamp { none } else { last }
 }
 
 // Stores any save that this tab has missed, though not over text that can't be read. Returns false
 // if the browser wouldn't store it.
 fn catch_up(turn: Turn) -> Bool {
   missed = missed_save(turn) else return true
-  text = Storage.get(area, stock_key)
+  text = stock_keys.read_text()
   if text is not none and not can_read(text) { return true }
   put(text, missed)
 }
 
 // Catches up with any writes that this tab didn't hear, and returns the text that's saved.
 fn read_again() -> Text? {
-  text = Storage.get(area, stock_key)
+  text = stock_keys.read_text()
   @earlier.read_again()
   @saved.read_again()
   text
@@ -134,39 +130,38 @@ fn can_read(saved_text: Text?) -> Bool {
   json.try_decode<Warehouse>(text) is not none
 }
 
-// The slot is only read. If its own save fails, it shows the change anyway and stops following the
-// other tabs, which could then hold the same modules.
+// Text that's spoiled, or that has a later version's fields, is put aside before it's replaced.
 fn save(turn: Turn, text: Text?, changed: Warehouse) -> Outcome {
-  // Text that's spoiled, or that has a later version's fields, is put aside before it's replaced.
   is_understood = text.map(it => @saved.value.is_written_as(it)) else true
-  (was_aside, was_stamped) = (Storage.get(area, aside_key), Storage.get(area, stamp_key))
-  if not is_understood and not Storage.set(area, aside_key, text) { return :unsaved }
+  was_aside = stock_keys.read_aside()
+  if not is_understood and not stock_keys.set_aside(text) { return :unsaved }
+  if await write_and_record(turn, text, changed) { return :saved }
+  if not is_understood { _ = stock_keys.set_aside(was_aside) }
+  :unsaved
+}
+
+// The change goes into Storage and then into the turn. If the turn won't take it, it's undone.
+fn write_and_record(turn: Turn, text: Text?, changed: Warehouse) -> Bool {
   next = Save { stamp: page.uuid(), text: json.encode(changed) }
-  before = copy @saved.value
-  if not put(text, next) {
-    if not is_understood { _ = Storage.set(area, aside_key, was_aside) }
-    return :unsaved
-  }
+  (before, was_stamped) = (copy @saved.value, stock_keys.read_stamp())
+  if not put(text, next) { return false }
 
   @before_save = before
   is_recorded = await turn.record(next)
   @before_save = none
   if not is_recorded {
-    _ = Storage.set(area, stock_key, text)
-    _ = Storage.set(area, stamp_key, was_stamped)
-    if not is_understood { _ = Storage.set(area, aside_key, was_aside) }
+    stock_keys.restore_text(text)
+    stock_keys.set_stamp(was_stamped)
     recover.restart()
   }
 
   @saved.read_again()
-  if is_recorded { :saved } else { :unsaved }
+  is_recorded
 }
 
 fn put(replaced: Text?, next: Save) -> Bool {
-  if not Storage.set_if_unchanged(area, stock_key, replaced, next.text) { return false }
-
-  // If there's no room for the stamp, the next turn just stores the same text again.
-  _ = Storage.set(area, stamp_key, next.stamp)
+  if not stock_keys.replace_text(replaced, next.text) { return false }
+  stock_keys.set_stamp(next.stamp)
   true
 }
 
