@@ -49,7 +49,7 @@ claim never uses Storage.set except [
   stock_keys.set_stamp,
   stock_keys.set_aside,
   turns.take_turn,
-  turns.Turn.record,
+  turns.Turn.commit,
   store.note_first_visit,
   desk.choose,
 ]

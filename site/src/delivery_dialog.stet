@@ -4,8 +4,11 @@ import icons { Icon }
 import uploads
 import widgets/dialog
 import widgets/toasts
+import ./calendar
+import ./commands
 import ./delivery
 import ./delivery_preview { DeliveryPreview }
+import ./saving
 import ./sheet
 import ./store
 import ./warehouse { MadeUpChoice, Sale }
@@ -26,7 +29,7 @@ pub view DeliveryDialog(on.close) {
     some(true) => MadeUpChoice.remove(store.stock.sales)
   }
 
-  live found = delivery.read(@text, store.stock.serials_in_use(@choice), store.today)
+  live found = delivery.read(@text, store.stock.serials_in_use(@choice), calendar.today)
   live refusal = if @found.faults.is_empty() {
     store.stock.why_not_book(@found.arrivals, @choice)
   } else {
@@ -59,15 +62,15 @@ pub view DeliveryDialog(on.close) {
     skip if running
 
     if chosen is :remove(sales) and not await agrees_to_remove(sales) { return }
-    match await store.book(entered, chosen) {
+    match await commands.book(entered, chosen) {
       :saved => {
         toasts.show("Booked {count.with_noun("module", "modules")}.", kind: :success)
         (@text, @is_removing) = ("", none)
         await on.close()
       }
       :refused => @problem = "The stock has just been changed elsewhere, so nothing was booked. The preview is now up to date."
-      :unsaved => @problem = store.why_unsaved
-      :unreadable => @problem = store.why_unreadable
+      :unsaved => @problem = saving.why_unsaved
+      :unreadable => @problem = saving.why_unreadable
     }
   }
 

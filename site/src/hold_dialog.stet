@@ -1,9 +1,11 @@
 // Where the clerk looks a set over, and holds it for a customer.
 import widgets/dialog
 import widgets/toasts
+import ./commands
 import ./group_parts { hue }
 import ./groups
 import ./pick_list { Pick }
+import ./saving
 import ./set_details { SetDetails }
 import ./sets { MatchedSet }
 import ./store
@@ -47,14 +49,14 @@ view HoldForm(rank: Int, set: MatchedSet, picks: List<Pick>) {
 
     name = @customer.trim()
     if name.is_empty() { return }
-    match await store.hold(set, name) {
+    match await commands.hold(set, name) {
       :saved => {
         toasts.show("Held {set.order.size} modules for {name}.", kind: :success)
         close()
       }
       :refused => @problem = "One of these modules has just been held, sold, retested, given another model or removed elsewhere. Cancel, and choose another set."
-      :unsaved => @problem = store.why_unsaved
-      :unreadable => @problem = store.why_unreadable
+      :unsaved => @problem = saving.why_unsaved
+      :unreadable => @problem = saving.why_unreadable
     }
   }
 

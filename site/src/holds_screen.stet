@@ -6,8 +6,10 @@ import locale
 import time { Date }
 import widgets/dialog
 import widgets/toasts
+import ./commands
 import ./group_parts { Batteries, SpreadGauges, hue }
 import ./pick_list
+import ./saving
 import ./set_details { SetDetails }
 import ./store
 import ./warehouse { Hold }
@@ -63,14 +65,14 @@ action release(hold: Hold) {
     detail: detail,
     accept: "Release the set",
   ) {
-    match await store.release(hold) {
+    match await commands.release(hold) {
       :saved => toasts.show("{hold.set.order.size} modules are back in the search.", kind: :success)
       :refused => toasts.show(
         "The set for {hold.customer} is no longer held, so nothing was released.",
         kind: :warning,
       )
-      :unsaved => toasts.show(store.why_unsaved, kind: :error)
-      :unreadable => toasts.show(store.why_unreadable, kind: :error)
+      :unsaved => toasts.show(saving.why_unsaved, kind: :error)
+      :unreadable => toasts.show(saving.why_unreadable, kind: :error)
     }
   }
 }
@@ -84,15 +86,15 @@ action sell(hold: Hold) {
     accept: "Sell the set",
     is_destructive: true,
   ) {
-    match await store.sell(hold) {
+    match await commands.sell(hold) {
       :saved =>
         toasts.show("Sold {hold.set.order.size} modules to {hold.customer}.", kind: :success)
       :refused => toasts.show(
         "The set for {hold.customer} is no longer held, so nothing was sold.",
         kind: :warning,
       )
-      :unsaved => toasts.show(store.why_unsaved, kind: :error)
-      :unreadable => toasts.show(store.why_unreadable, kind: :error)
+      :unsaved => toasts.show(saving.why_unsaved, kind: :error)
+      :unreadable => toasts.show(saving.why_unreadable, kind: :error)
     }
   }
 }

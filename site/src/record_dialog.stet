@@ -2,9 +2,11 @@
 import unicode
 import widgets/dialog
 import widgets/toasts
+import ./commands
 import ./entries { Scale, both_or_neither, serial_advice, shelf_advice }
 import ./modules { AmpHours, Damage, Milliohms, Model, Module, Reading, Serial }
-import ./store { Outcome }
+import ./saving { Outcome }
+import ./store
 import ./warehouse { Hold, breaks_its_set }
 
 // `module` is the record as it was when the form opened.
@@ -44,19 +46,19 @@ pub view RecordDialog(module: Module, on.close) {
 
     if @hold_as_opened is some(hold) {
       await save_held(hold, wanted)
-    } else if report(await store.correct(module, none, wanted), wanted) {
+    } else if report(await commands.correct(module, none, wanted), wanted) {
       await on.close()
     }
   }
 
   fn save_held(hold: Hold, wanted: Module) {
-    if store.check_held(module, hold, wanted) is some(refusal) {
+    if commands.check_held(module, hold, wanted) is some(refusal) {
       _ = report(refusal, wanted)
       return
     }
 
     if not breaks_its_set(module, wanted) {
-      if wanted == module or report(await store.correct(module, copy hold, wanted), wanted) {
+      if wanted == module or report(await commands.correct(module, copy hold, wanted), wanted) {
         await on.close()
       }
 
@@ -73,7 +75,9 @@ pub view RecordDialog(module: Module, on.close) {
       },
       is_destructive: true,
     ) {
-      if report(await store.correct_and_release(module, hold, wanted), wanted) { await on.close() }
+      if report(await commands.correct_and_release(module, hold, wanted), wanted) {
+        await on.close()
+      }
     }
   }
 
@@ -82,8 +86,8 @@ pub view RecordDialog(module: Module, on.close) {
     match outcome {
       :saved => toasts.show("Saved the record of {wanted.serial()}.", kind: :success)
       :refused => @problem = why_refused(module, @hold_as_opened, wanted)
-      :unsaved => @problem = store.why_unsaved
-      :unreadable => @problem = store.why_unreadable
+      :unsaved => @problem = saving.why_unsaved
+      :unreadable => @problem = saving.why_unreadable
     }
 
     outcome == :saved

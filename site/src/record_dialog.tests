@@ -181,7 +181,7 @@ test "a correction that can't be saved keeps its entry, and of two tabs only the
   fill_in_record(second, "N-1", [("Module", "N-10")])
   first.set_storage_full(true)
   first.click("Save")
-  expect problem(first) == store.why_unsaved and first.value("Shelf") == "F02"
+  expect problem(first) == saving.why_unsaved and first.value("Shelf") == "F02"
   expect saved_stock(first) == before
   first.set_storage_full(false)
   first.click("Save")

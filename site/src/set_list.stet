@@ -1,11 +1,11 @@
 // The sets that the search found, in the order of the chosen ranking.
+import ./calendar
 import ./desk
 import ./group_parts { SpreadGauges, hue }
 import ./groups
 import ./hold_dialog
 import ./ranking { Priority }
 import ./sets { MatchedSet }
-import ./store
 
 table title(priority: Priority) -> Str {
   :tightest => "Tightest first"
@@ -69,7 +69,7 @@ view SetCard(rank: Int, set: MatchedSet) {
       <div>
         <group_parts.Batteries filled={set.members.size}/>
         <small class="muted age">
-          "{set.average_age(store.today).with_noun("day", "days")} in stock on average"
+          "{set.average_age(calendar.today).with_noun("day", "days")} in stock on average"
         </small>
       </div>
       <button class="small" aria-label="Hold set {rank}" on.click={hold_dialog.open(rank, set)}>

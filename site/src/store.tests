@@ -3,6 +3,7 @@
 // a Warehouse has a fault here that breaks it and no other. A new claim needs one too.
 import json { Json }
 import test_tabs { BrowserTab, css, open_blank_tab, open_tab }
+import time { Date }
 import ./helpers { kestrel, record }
 import ./modules { AmpHours, Candidate, Capacity, Damage, Milliohms, Model, Resistance, Serial }
 import ./page_helpers { agree_to_carry_on, hold_set }
