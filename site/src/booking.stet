@@ -28,7 +28,7 @@ pub type Refusal =
   | unseen_sale
 
 // A delivery has at least one module, so this is true just until the first has been booked.
-pub fn Warehouse.is_made_up(self) -> Bool { @modules.all(module => module.booked_as is none) }
+pub fn Warehouse.is_made_up(self) -> Bool { @modules.all(module => module.is_made_up()) }
 
 // The keys of the serials that a delivery can't use.
 pub fn Warehouse.serials_in_use(self, choice: MadeUpChoice) -> Set<Text> {

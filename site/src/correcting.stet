@@ -25,8 +25,8 @@ pub fn breaks_its_set(seen: Module, wanted: Module) -> Bool {
 fn is_same_module(seen: Module, wanted: Module) -> Bool {
   wanted.id == seen.id
     and wanted.received == seen.received
-    and (wanted.booked_as is none) == (seen.booked_as is none)
-    and (seen.booked_as is not none or wanted.model == seen.model)
+    and wanted.is_made_up() == seen.is_made_up()
+    and (not seen.is_made_up() or wanted.model == seen.model)
 }
 
 // A held module's readings are what its customer has been promised.

@@ -52,6 +52,8 @@ pub data Candidate {
   booked_as: Serial? = none,
 }
 
+pub fn Module.is_made_up(self) -> Bool { @booked_as is none }
+
 pub fn Module.candidate(self) -> Candidate? {
   claim (result is none) == (@reading is none or @damage is not none)
 
@@ -70,7 +72,7 @@ pub fn Module.candidate(self) -> Candidate? {
 // This is none once a made-up module has been removed, even if a real one has taken its id.
 pub fn Candidate.record_in(self, records: [Module]) -> read Module? {
   record = try records.get(@id)
-  if (record.booked_as is none) == (@booked_as is none) { record } else { none }
+  if record.is_made_up() == (@booked_as is none) { record } else { none }
 }
 
 // The same module, with the serial that its record has now.

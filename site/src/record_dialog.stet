@@ -22,12 +22,11 @@ pub view RecordDialog(module: Module, on.close) {
 
   live name = module.serial()
   live is_locked = @hold_as_opened is not none
-  live is_made_up = module.booked_as is none
 
   fn entered() -> Module {
     Module {
       ..module,
-      booked_as: if @is_made_up { none } else { read_serial(@serial) },
+      booked_as: if module.is_made_up() { none } else { read_serial(@serial) },
       model: @model,
       shelf: read_shelf(@shelf),
       reading: read_entries(@capacity, @resistance),
@@ -104,7 +103,7 @@ pub view RecordDialog(module: Module, on.close) {
       if @hold_as_opened is some(hold) {
         <p class="muted">"It's held for {hold.customer}, so its readings are locked."</p>
       }
-      if @is_made_up {
+      if module.is_made_up() {
         <p class="muted">"It's made up, so its serial and model can't be changed."</p>
       }
       <div class="pair">
@@ -113,13 +112,13 @@ pub view RecordDialog(module: Module, on.close) {
           <input
             spellcheck="false"
             autocapitalize="off"
-            disabled={@is_made_up}
+            disabled={module.is_made_up()}
             value={edit @serial}
           />
         </label>
         <label>
           "Model"
-          <select disabled={@is_made_up} value={edit @model}>
+          <select disabled={module.is_made_up()} value={edit @model}>
             for choice in Model.all { <option value={choice.name}>{choice.label}</option> }
           </select>
         </label>
