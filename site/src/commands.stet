@@ -7,18 +7,16 @@ import ./sets { MatchedSet }
 import ./store
 import ./warehouse { Hold, MadeUpChoice }
 
-// Another tab may have corrected a serial since the clerk saw a set or a hold. It's still the same
-// one, so each change here relabels it first.
 pub fn hold(set: MatchedSet, customer: Str) -> Outcome {
   since = read_date()
-  await change(it => it.hold(set.relabeled(it.modules), customer, since))
+  await change(it => it.hold(set, customer, since))
 }
 
-pub fn release(seen: Hold) -> Outcome { await change(it => it.release(seen.relabeled(it.modules))) }
+pub fn release(seen: Hold) -> Outcome { await change(it => it.release(seen)) }
 
 pub fn sell(seen: Hold) -> Outcome {
   date = read_date()
-  await change(it => it.sell(seen.relabeled(it.modules), date))
+  await change(it => it.sell(seen, date))
 }
 
 // The file is read again, since its serials and dates may have gone wrong since the preview.
@@ -28,19 +26,15 @@ pub fn book(text: Str, choice: MadeUpChoice) -> Outcome {
 }
 
 pub fn correct(seen: Module, held: Hold?, wanted: Module) -> Outcome {
-  await change(it => it.correct(seen, held?.relabeled(it.modules), wanted))
+  await change(it => it.correct(seen, held, wanted))
 }
 
 pub fn correct_and_release(seen: Module, held: Hold, wanted: Module) -> Outcome {
-  await change(it => it.correct_and_release(seen, held.relabeled(it.modules), wanted))
+  await change(it => it.correct_and_release(seen, held, wanted))
 }
 
 // Why that would be turned down, if it would be, so that the clerk isn't asked in vain.
 pub fn check_held(seen: Module, held: Hold, wanted: Module) -> Outcome? {
   if not store.can_read(store.read_again()) { return :unreadable }
-  if store.stock.can_correct(seen, held.relabeled(store.stock.modules), wanted) {
-    none
-  } else {
-    :refused
-  }
+  if store.stock.can_correct(seen, copy held, wanted) { none } else { :refused }
 }

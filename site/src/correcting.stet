@@ -45,21 +45,11 @@ pub fn Warehouse.correct(edit self, seen: Module, hold: Hold?, wanted: Module) -
 
   claim result or identical(self, old self)
   claim if result { @modules == (old @modules).with_item_at(seen.id, wanted) }
-  claim if hold is none { @holds == old @holds }
-  claim @holds.size == old @holds.size and every position, held in old @holds {
-    if held.set.has(seen.id) {
-      is_same_but_for_serials(@holds[position], held)
-    } else {
-      @holds[position] == held
-    }
-  }
-
-  claim @sales == old @sales and @next_number == old @next_number
+  claim @holds == old @holds and @sales == old @sales and @next_number == old @next_number
 
   if not @can_correct(seen, hold, wanted) { return false }
   if hold is not none and breaks_its_set(seen, wanted) { return false }
   @modules[seen.id] = wanted
-  @holds = @holds.map(held => held.relabeled(@modules))
   true
 }
 
@@ -103,23 +93,5 @@ spec fn Warehouse.allows(self, seen: Module, hold: Hold?, wanted: Module) -> Boo
     and is_label_allowed
     and every other in @modules {
       other.id == seen.id or other.serial_key() != wanted.serial_key()
-    }
-}
-
-// The same hold, with the serials that its modules' records have now.
-pub fn Hold.relabeled(self, records: [Module]) -> Hold {
-  claim is_same_but_for_serials(result, self)
-
-  Hold { ..self, set: @set.relabeled(records) }
-}
-
-spec fn is_same_but_for_serials(one: Hold, other: Hold) -> Bool {
-  one.number == other.number
-    and one.customer == other.customer
-    and one.since == other.since
-    and one.set.order == other.set.order
-    and one.set.members.size == other.set.members.size
-    and every seat, member in one.set.members {
-      member == Candidate { ..other.set.members[seat], booked_as: member.booked_as }
     }
 }

@@ -9,7 +9,7 @@ pub const today = Date { year: 2027, month: 3, day: 1 }
 pub fn days_ago(days: Int) -> Date { today.plus_days(-days) else panic("that's a date") }
 
 pub fn kestrel(id: Int, capacity: Capacity, resistance: Resistance, age: Int = 0) -> Candidate {
-  Candidate { id, model: :kestrel, received: days_ago(age), capacity, resistance }
+  Candidate { id, model: :kestrel, received: days_ago(age), capacity, resistance, is_made_up: true }
 }
 
 // Kestrels of at least 42 Ah, within 1 Ah and 0.1 mΩ of one another.

@@ -42,14 +42,16 @@ pub data Module {
   booked_as: Serial? = none,
 }
 
-// A module that's tested and undamaged. Sets are made only of these.
+// A module that's tested and undamaged. Sets are made only of these. It has no serial or shelf, so
+// a set, a hold or a sale stays equal to itself when those are corrected on the record.
 pub data Candidate {
   key id: Int,
   model: Model,
   received: Date,
   capacity: Capacity,
   resistance: Resistance,
-  booked_as: Serial? = none,
+  // A real module may take a made-up one's id, once that has been removed.
+  is_made_up: Bool,
 }
 
 pub fn Module.is_made_up(self) -> Bool { @booked_as is none }
@@ -65,24 +67,17 @@ pub fn Module.candidate(self) -> Candidate? {
     received: @received,
     capacity,
     resistance,
-    booked_as: @booked_as,
+    is_made_up: @is_made_up(),
   }
 }
 
 // This is none once a made-up module has been removed, even if a real one has taken its id.
 pub fn Candidate.record_in(self, records: [Module]) -> read Module? {
   record = try records.get(@id)
-  if record.is_made_up() == (@booked_as is none) { record } else { none }
-}
-
-// The same module, with the serial that its record has now.
-pub fn Candidate.relabeled(self, records: [Module]) -> Candidate {
-  record = @record_in(records) else return self
-  Candidate { ..self, booked_as: record.booked_as }
+  if record.is_made_up() == @is_made_up { record } else { none }
 }
 
 pub fn Module.serial(self) -> Text { @booked_as else made_up_serial(@model, @id) }
-pub fn Candidate.serial(self) -> Text { @booked_as else made_up_serial(@model, @id) }
 
 // Ids count from 0, and labels from 1.
 fn made_up_serial(model: Model, id: Int) -> Text { "{model.code}-{(id + 1).zero_pad(4)}" }

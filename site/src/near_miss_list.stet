@@ -4,6 +4,7 @@ import ./desk
 import ./group_parts { Batteries, near_miss_hue }
 import ./groups
 import ./near_misses { NearMiss, Widening }
+import ./store
 
 pub view NearMissList() {
   if desk.misses.is_empty() { return }
@@ -21,7 +22,7 @@ view MissCard(label: Str, miss: NearMiss) {
   live widening = miss.widening(desk.pool, desk.plan, desk.priority)
 
   window = miss.window
-  serials = miss.members.map(member => member.serial())
+  serials = miss.members.map(member => store.stock.modules[member.id].serial())
 
   <li
     class="card miss tinted"

@@ -1,5 +1,7 @@
-import test_tabs { css, open_tab }
-import ./page_helpers { enter, headline, open_small_stock }
+import test_tabs { css, open_tab, wait }
+import ./modules { Serial }
+import ./page_helpers { enter, headline, open_small_stock, save_elsewhere, small_stock }
+import ./warehouse { Warehouse }
 
 with test_tabs
 
@@ -47,5 +49,17 @@ test "each offer on the sample stock gives more sets, and as many as it says, ev
     expect tab.count(css(".set")) > before and offer.ends_with("→ {tab.count(css(".set"))} sets")
     enter(tab, "Capacity spread", "1.2")
     enter(tab, "Resistance spread", "0.12")
+  }
+}
+
+test "a near miss names its modules by the serials that they have now" {
+  tab = open_small_stock()
+  var records = small_stock
+  for serial in ["N-1", "N-10"] {
+    records[6].booked_as = Serial.of(serial)
+    save_elsewhere(tab, Warehouse(records))
+    tab.hover(css(".miss small"))
+    wait(1s)
+    expect tab.texts(css(".serials")) == ["{serial}, KE-0008"]
   }
 }

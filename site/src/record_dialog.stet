@@ -201,8 +201,7 @@ fn what_breaks_the_set(seen: Module, wanted: Module) -> Text {
 }
 
 fn why_refused(seen: Module, hold: Hold?, wanted: Module) -> Text {
-  if store.stock.is_as_seen(seen, hold?.relabeled(store.stock.modules))
-      and store.stock.is_serial_taken(wanted) {
+  if store.stock.is_as_seen(seen, hold) and store.stock.is_serial_taken(wanted) {
     "Module: {wanted.serial()} is already on another record. Each module needs its own serial, ignoring case."
   } else if store.stock.is_sold(seen.id) {
     "This module has just been sold, so nothing was done. Its record can no longer be edited."

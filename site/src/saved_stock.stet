@@ -2,7 +2,26 @@
 // the stock once, where the claims compare it in pairs.
 part of warehouse
 
-data SavedStock { modules: List<Module>, holds: List<Hold>, sales: List<Sale>, next_number: Int }
+data SavedStock {
+  modules: List<Module>,
+  holds: List<SavedHold>,
+  sales: List<SavedSale>,
+  next_number: Int,
+}
+
+data SavedSale { hold: SavedHold, date: Date }
+data SavedHold { number: Int, customer: Text, since: Date, set: SavedSet }
+data SavedSet { order: Order, members: List<SavedMember> }
+
+// Unlike a Candidate, this has a copy of the serial on its record.
+data SavedMember {
+  id: Int,
+  model: Model,
+  received: Date,
+  capacity: Capacity,
+  resistance: Resistance,
+  booked_as: Serial? = none,
+}
 
 // A tab that's still on version 1 would offer sold modules, and drop the sales at its next save.
 // The version makes it refuse this stock instead.
@@ -13,48 +32,110 @@ pub SavedStock is Json {
   }
 }
 
-data SavedStockV1 { modules: List<Module>, holds: List<Hold>, next_number: Int }
+data SavedStockV1 { modules: List<Module>, holds: List<SavedHold>, next_number: Int }
 
 pub SavedStockV1 is Json
 
 pub Warehouse is StandIn {
   fn stand_in(self) -> SavedStock {
-    SavedStock { modules: @modules, holds: @holds, sales: @sales, next_number: @next_number }
+    SavedStock {
+      modules: @modules,
+      holds: @holds.map(hold => write_hold(hold, @modules)),
+      sales: @sales.map(sale => SavedSale {
+        hold: write_hold(sale.hold, @modules),
+        date: sale.date,
+      }),
+      next_number: @next_number,
+    }
   }
 
   fn from_stand_in(take saved: SavedStock) -> Warehouse? {
+    // What's read says just what was saved, down to each member's serial.
     claim if result is some(stock) {
-      stock.modules == old saved.modules
-        and stock.holds == old saved.holds
-        and stock.sales == old saved.sales
+      if stock.stand_in() returns written { written == old saved }
+    }
+
+    // The check refuses no stock that the page could have saved, and gives it back as it was.
+    claim every stock: Warehouse {
+      if stock.stand_in() returns written {
+        if written == old saved { result == stock }
+      }
     }
 
     SavedStock { modules, holds, sales, next_number } = take saved
-    for position, module in modules {
-      if module.id != position { return none }
-    }
-
-    if not has_no_repeated_serial(modules) or not has_no_double_promise(holds, sales) {
-      return none
-    }
-
-    if not holds.all(hold => is_on_record(hold, modules, next_number)) { return none }
-    if not sales.all(sale => is_on_record(sale.hold, modules, next_number)) { return none }
-    Warehouse { modules, holds, sales, next_number }
+    if not holds.all(hold => hold.set.can_be_read(modules)) { return none }
+    if not sales.all(sale => sale.hold.set.can_be_read(modules)) { return none }
+    checked(
+      modules,
+      holds.map(hold => read_hold(hold)),
+      sales.map(sale => Sale { hold: read_hold(sale.hold), date: sale.date }),
+      next_number,
+    )
   }
 }
 
-// The check refuses no stock that the page could have saved.
-pub proof fn passes_its_own_check(stock: Warehouse) {
-  claim if stock.stand_in() returns saved {
-    if Warehouse.from_stand_in(saved) returns read_back { read_back is not none }
+// A Warehouse of these parts, if they keep its claims.
+fn checked(
+  take modules: List<Module>,
+  take holds: List<Hold>,
+  take sales: List<Sale>,
+  next_number: Int,
+) -> Warehouse? {
+  for position, module in modules {
+    if module.id != position { return none }
   }
+
+  if not has_no_repeated_serial(modules) or not has_no_double_promise(holds, sales) { return none }
+  if not holds.all(hold => is_on_record(hold, modules, next_number)) { return none }
+  if not sales.all(sale => is_on_record(sale.hold, modules, next_number)) { return none }
+  Warehouse { modules, holds, sales, next_number }
+}
+
+fn write_hold(hold: Hold, records: [Module]) -> SavedHold {
+  members = hold.set.members.map(member => SavedMember {
+    id: member.id,
+    model: member.model,
+    received: member.received,
+    capacity: member.capacity,
+    resistance: member.resistance,
+    booked_as: records[member.id].booked_as,
+  })
+
+  set = SavedSet { order: hold.set.order, members }
+  SavedHold { number: hold.number, customer: hold.customer, since: hold.since, set }
+}
+
+fn read_hold(saved: SavedHold) -> Hold {
+  proved require if saved.set.candidates() returns members { is_match(saved.set.order, members) }
+
+  set = MatchedSet(saved.set.order, saved.set.candidates())
+  Hold { number: saved.number, customer: saved.customer, since: saved.since, set }
+}
+
+// Whether its members make a set, and each has the serial on its record.
+fn SavedSet.can_be_read(self, records: [Module]) -> Bool {
+  makes_a_set(@order, @candidates())
+    and @members.all(
+      member => records.get(member.id) is some(record) and record.booked_as == member.booked_as
+    )
+}
+
+fn SavedSet.candidates(self) -> List<Candidate> {
+  @members.map(member => Candidate {
+    id: member.id,
+    model: member.model,
+    received: member.received,
+    capacity: member.capacity,
+    resistance: member.resistance,
+    is_made_up: member.booked_as is none,
+  })
 }
 
 // Whether this stock has all that the saved text says, as either version would write it.
 pub fn Warehouse.is_written_as(self, text: Str) -> Bool {
   if text == json.encode(self) { return true }
-  text == json.encode(SavedStockV1 { modules: @modules, holds: @holds, next_number: @next_number })
+  SavedStock { modules, holds, next_number, .. } = @stand_in()
+  text == json.encode(SavedStockV1 { modules, holds, next_number })
 }
 
 fn has_no_repeated_serial(records: [Module]) -> Bool {

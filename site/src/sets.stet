@@ -1,7 +1,6 @@
 // What a customer asks for, and the sets that answer it.
-import json { Json }
 import time { Date }
-import ./modules { AmpHours, Candidate, Capacity, Milliohms, Model, Module, Reading }
+import ./modules { AmpHours, Candidate, Capacity, Milliohms, Model, Reading }
 
 pub type SetSize = Int where 2 <= it <= 48, "Enter 2 to 48 modules."
 pub type CapacitySpread = AmpHours where 0.1 <= it <= 5, "Enter 0.1 to 5 Ah."
@@ -37,17 +36,24 @@ pub type MatchedSet { pub readonly order: Order, pub readonly members: List<Cand
     }
   }
 
-pub MatchedSet is Json
-
 pub fn MatchedSet.new(order: Order, take members: List<Candidate>) -> MatchedSet {
   proved require is_match(order, members)
 
   MatchedSet { order, members }
 }
 
-// The same set, with the serials that its modules' records have now.
-pub fn MatchedSet.relabeled(self, records: [Module]) -> MatchedSet {
-  MatchedSet { order: @order, members: @members.map(member => member.relabeled(records)) }
+// This is for a group that comes from outside the proofs, as a saved one does.
+pub fn makes_a_set(order: Order, group: [Candidate]) -> Bool {
+  claim result == is_match(order, group)
+
+  if group.size != order.size or not group.all(member => order.accepts(member)) { return false }
+  for at, member in group {
+    if group[..at].any(earlier => earlier.id == member.id) { return false }
+  }
+
+  span = extremes(group)
+  span.capacity_spread() <= order.spreads.capacity
+    and span.resistance_spread() <= order.spreads.resistance
 }
 
 pub spec fn is_match(order: Order, group: [Candidate]) -> Bool {

@@ -1,18 +1,18 @@
 // Saved data is the one way round the proofs: they take it on trust that the JSON reader tests each
-// claim of a MatchedSet, and it has skipped one before without a warning. So each claim of a set or
-// a Warehouse has a fault here that breaks it and no other. A new claim needs one too.
+// `where`, and it has skipped a check before without a warning. So each rule of a set or a
+// Warehouse has a fault here that breaks it and no other. A new rule needs one too.
 import json { Json }
 import test_tabs { BrowserTab, css, open_blank_tab, open_tab }
 import time { Date }
-import ./helpers { kestrel, record }
-import ./modules { AmpHours, Candidate, Capacity, Damage, Milliohms, Model, Resistance, Serial }
+import ./helpers
+import ./modules { AmpHours, Capacity, Damage, Milliohms, Model, Resistance, Serial }
 import ./page_helpers { agree_to_carry_on, hold_set }
 import ./warehouse { Warehouse }
 
 // These are written as a Warehouse is, but have none of its rules.
 data Pair is Json { capacity: AmpHours, resistance: Milliohms }
 data SavedOrder is Json { model: Model, size: Int, minimum: AmpHours, spreads: Pair }
-data SavedSet is Json { order: SavedOrder, members: List<Candidate> }
+data SavedSet is Json { order: SavedOrder, members: List<SavedMember> }
 data SavedHold is Json { number: Int, customer: Text, since: Date, set: SavedSet }
 data SavedSale is Json { hold: SavedHold, date: Date }
 
@@ -32,6 +32,19 @@ data SavedModule is Json {
   reading: Pair?,
   damage: Damage?,
   booked_as: Text? = none,
+}
+
+data SavedMember is Json {
+  id: Int,
+  model: Model,
+  received: Date,
+  capacity: Capacity,
+  resistance: Resistance,
+  booked_as: Serial? = none,
+}
+
+fn kestrel(id: Int, capacity: Capacity, resistance: Resistance) -> SavedMember {
+  SavedMember { id, model: :kestrel, received: helpers.today, capacity, resistance }
 }
 
 // Three holds of three like modules, and a tenth that's free.
@@ -115,6 +128,7 @@ type Fault =
   | repeats_a_made_up_serial
   | repeats_a_booked_serial
   | record_has_other_serial
+  | booked_under_another_serial
   | malformed_serial
 
 // Sound data, but for one fault at the held module `id`. Each limit is missed by a single step.
@@ -166,6 +180,10 @@ fn data_with(fault: Fault, id: Int, age: Age = :sold(0)) -> Text {
       it.modules[9].booked_as = "n-1"
     }
     :record_has_other_serial => it.modules[id].booked_as = "N-1"
+    :booked_under_another_serial => {
+      it.relabel(id, "N-1")
+      it.modules[id].booked_as = ["N-2", "n-1"][id % 2]
+    }
     :malformed_serial => it.modules[9].booked_as = ["", "-1", "N 1", "N".repeat(21)][id % 4]
   }
 
@@ -194,7 +212,41 @@ test "what was saved before there were sales reads back whole too" {
     == data_on_the_limits(id)
 }
 
-// This is how that version declared what it read.
+// The page wrote this while each member of a set still had its own copy of its serial.
+const written_by_version_2: List<Text> = [
+  `{"stet_version":2,"modules":[`,
+  `{"id":0,"model":"kestrel","received":"2027-03-01","shelf":"A-01",`,
+  `"reading":{"capacity":50.0,"resistance":1.50}},`,
+  `{"id":1,"model":"kestrel","received":"2027-02-26","shelf":"A-01",`,
+  `"reading":{"capacity":50.1,"resistance":1.52}},`,
+  `{"id":2,"model":"kestrel","received":"2027-03-01","shelf":"E01",`,
+  `"reading":{"capacity":50.0,"resistance":1.50},`,
+  `"booked_as":"N-1"},`,
+  `{"id":3,"model":"kestrel","received":"2027-03-01","shelf":"E01",`,
+  `"reading":{"capacity":50.0,"resistance":1.50},`,
+  `"booked_as":"n-2"}],`,
+  `"holds":[{"number":2,"customer":"Ben","since":"2027-03-01","set":{`,
+  `"order":{"model":"kestrel","size":2,"minimum":42.0,"spreads":{"capacity":1.0,"resistance":0.10}},`,
+  `"members":[`,
+  `{"id":3,"model":"kestrel","received":"2027-03-01","capacity":50.0,"resistance":1.50,`,
+  `"booked_as":"n-2"},`,
+  `{"id":1,"model":"kestrel","received":"2027-02-26","capacity":50.1,"resistance":1.52}]}}],`,
+  `"sales":[{"hold":{"number":1,"customer":"Ada","since":"2027-02-27","set":{`,
+  `"order":{"model":"kestrel","size":2,"minimum":42.0,"spreads":{"capacity":1.0,"resistance":0.10}},`,
+  `"members":[`,
+  `{"id":0,"model":"kestrel","received":"2027-03-01","capacity":50.0,"resistance":1.50},`,
+  `{"id":2,"model":"kestrel","received":"2027-03-01","capacity":50.0,"resistance":1.50,`,
+  `"booked_as":"N-1"}]}},"date":"2027-03-01"}],"next_number":3}`,
+]
+
+test "stock that version 2 wrote is read, and written again byte for byte" {
+  text = written_by_version_2.join("")
+  found = json.decode<Warehouse>(text)
+  expect found.hold_of(3)?.customer == "Ben" and found.buyers().get(2) == "Ada"
+  expect json.encode(found) == text and found.is_written_as(text)
+}
+
+// This is how the version without sales declared what it read.
 data VersionOne is Json { modules: List<SavedModule>, holds: List<SavedHold>, next_number: Int }
 
 test "a tab that's still on the version without sales can't read today's stock" {

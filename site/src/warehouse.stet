@@ -1,9 +1,9 @@
 // The stock, and the sets that are held for customers or sold to them. This is what the page saves.
 import json { Json }
 import time { Date }
-import ./modules { Candidate, Damage, Model, Module, Reading, Serial }
+import ./modules { Candidate, Capacity, Damage, Model, Module, Reading, Resistance, Serial }
 import ./pool { Pool }
-import ./sets { MatchedSet, Order, are_apart }
+import ./sets { MatchedSet, Order, are_apart, is_match, makes_a_set }
 
 part booking, correcting, saved_stock
 
@@ -67,13 +67,12 @@ fn is_on_record(hold: Hold, records: [Module], next_number: Int) -> Bool {
   hold.number < next_number and hold.set.members.all(member => is_sound(records, member))
 }
 
-// Whether the records show this module as tested and undamaged, with this model, serial and
-// readings.
+// Whether the records show this module as tested and undamaged, with this model and readings.
 pub fn is_sound(records: [Module], member: Candidate) -> Bool {
   record = records.get(member.id) else return false
   record.damage is none
     and record.model == member.model
-    and record.booked_as == member.booked_as
+    and record.is_made_up() == member.is_made_up
     and record.reading == Reading { capacity: member.capacity, resistance: member.resistance }
 }
 

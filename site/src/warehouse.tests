@@ -230,14 +230,14 @@ test "a held module's serial and shelf are corrected in its hold, and its model 
   moved = Module { ..seen, booked_as: "X-9", shelf: "F02" }
   expect not stock.correct_and_release(seen, bens, moved)
   expect stock.correct(seen, bens, moved)
-  relabeled = copy stock.holds[0]
-  expect relabeled.number == 2 and relabeled.set.members.map(it => it.serial()) == ["X-9", "N-3"]
+  expect stock.holds == [copy bens] and bens.number == 2
+  expect stock.stand_in().holds[0].set.members.map(it => it.booked_as else "") == ["X-9", "N-3"]
   expect json.try_decode<Warehouse>(json.encode(stock)) == stock
 
   wren = Module { ..moved, model: :wren }
-  expect not stock.correct(moved, relabeled, wren)
-  expect not stock.correct_and_release(moved, relabeled, Module { ..wren, reading: none })
-  expect stock.correct_and_release(moved, relabeled, wren)
+  expect not stock.correct(moved, bens, wren)
+  expect not stock.correct_and_release(moved, bens, Module { ..wren, reading: none })
+  expect stock.correct_and_release(moved, bens, wren)
   expect stock.holds.is_empty() and stock.modules[2] == wren
 }
 
