@@ -2,21 +2,12 @@
 import csv
 import fields
 import time { Date }
-import ./entries { Scale, both_or_neither, serial_advice, shelf_advice }
-import ./modules { AmpHours, Damage, Milliohms, Model, Reading, Serial }
+import ./modules { Damage, Model, Serial }
+import ./record_fields { BadEntry, Field, read_reading, read_serial, read_shelf }
 import ./sheet { Row }
 import ./warehouse { Arrival, MadeUpChoice, Warehouse }
 
-table Column | heading: Str | is_needed: Bool {
-  module     | "Module"     | true
-  model      | "Model"      | true
-  shelf      | "Shelf"      | true
-  capacity   | "Capacity"   | true
-  resistance | "Resistance" | true
-  damage     | "Damage"     | false
-  received   | "Received"   | false
-}
-
+const optional_columns: List<Field> = [:damage, :received]
 const earliest = Date { year: 2000, month: 1, day: 1 }
 
 // `column` is blank for a fault in the row as a whole.
@@ -35,7 +26,7 @@ pub data Delivery {
 
 pub fn template() -> Text {
   var file = csv.Writer.for_people(',')
-  file.write_row(Column.all.map(column => Text(column.heading)))
+  file.write_row(Field.all.map(column => Text(column.label)))
   file.take_text()
 }
 
@@ -63,7 +54,7 @@ pub fn read(text: Str, in_use: Set<Text>, today: Date) -> Delivery {
   read_rows(headings, rows[1..], in_use, today)
 }
 
-fn column_named(cell: Str) -> Column? { Column.from_name(cell.lower_ascii()) }
+fn column_named(cell: Str) -> Field? { Field.from_name(cell.lower_ascii()) }
 
 fn read_rows(headings: Row, rows: [Row], in_use: Set<Text>, today: Date) -> Delivery {
   // No row is dropped without a word.
@@ -94,31 +85,31 @@ fn read_rows(headings: Row, rows: [Row], in_use: Set<Text>, today: Date) -> Deli
       delivery.arrivals.push(arrival)
     }
 
-    delivery.faults += checker.faults
+    delivery.faults += checker.bad.map(entry => fault(row, entry.field, entry.advice))
   }
 
   delivery
 }
 
 // A delivery with no modules yet, and all that there is to say about its headings.
-fn read_headings(headings: Row, columns: [Column?]) -> Delivery {
+fn read_headings(headings: Row, columns: [Field?]) -> Delivery {
   claim result.arrivals.is_empty()
 
   var delivery = Delivery {}
-  for column in Column.all {
+  for column in Field.all {
     count = columns.count(found => found == column)
     if count > 1 {
-      delivery.faults.push(fault(headings, column, "The {column.heading} heading is repeated."))
+      delivery.faults.push(fault(headings, column, "The {column.label} heading is repeated."))
     }
 
-    if count == 0 and column.is_needed {
-      delivery.faults.push(fault(headings, column, "The {column.heading} heading is missing."))
+    if count == 0 and not optional_columns.has(column) {
+      delivery.faults.push(fault(headings, column, "The {column.label} heading is missing."))
     }
   }
 
   others = headings.cells.filter(cell => not cell.is_empty() and column_named(cell) is none)
   for heading in Set.of(others) {
-    if not columns.has(Column.damage) and heading.lower_ascii().contains("damage") {
+    if not columns.has(Field.damage) and heading.lower_ascii().contains("damage") {
       advice =
         "If this column has the modules' damage, name it Damage. If not, rename or remove it."
       delivery.faults.push(Fault { line: headings.line, column: heading, advice })
@@ -127,12 +118,12 @@ fn read_headings(headings: Row, columns: [Column?]) -> Delivery {
     }
   }
 
-  delivery.is_damage_left_out = delivery.faults.is_empty() and not columns.has(Column.damage)
+  delivery.is_damage_left_out = delivery.faults.is_empty() and not columns.has(Field.damage)
   delivery
 }
 
-fn fault(row: Row, column: Column, advice: Str) -> Fault {
-  Fault { line: row.line, column: column.heading, advice }
+fn fault(row: Row, column: Field, advice: Str) -> Fault {
+  Fault { line: row.line, column: column.label, advice }
 }
 
 spec fn lines_up(row: Row, headings: Row) -> Bool {
@@ -176,15 +167,15 @@ fn quote_advice(kind: csv.ErrorKind) -> Text {
 }
 
 // Reads one row, and notes each cell that it refuses.
-type Checker { row: read Row, columns: [Column?], faults: List<Fault> = [] }
+type Checker { row: read Row, columns: [Field?], bad: List<BadEntry> = [] }
 
-fn Checker.cell(self, column: Column) -> Text {
+fn Checker.cell(self, column: Field) -> Text {
   position = @columns.find(column) else return ""
   @row.cells[position]
 }
 
-fn Checker.refuse(edit self, column: Column, advice: Str) {
-  @faults.push(fault(@row, column, advice))
+fn Checker.refuse(edit self, column: Field, advice: Str) {
+  @bad.push(BadEntry { field: column, advice })
 }
 
 // `first_lines` has the line that each serial of the earlier rows is on, by its key.
@@ -194,25 +185,20 @@ fn Checker.arrival(
   edit first_lines: Map<Text, Int>,
   today: Date,
 ) -> Arrival? {
-  claim result is not none or not @faults.is_empty()
+  claim result is not none or not @bad.is_empty()
 
   serial = @serial(in_use, edit first_lines)
   model = @model()
-  shelf = @cell(:shelf)
-  if shelf.is_empty() { @refuse(:shelf, shelf_advice) }
-  reading = @reading()
+  shelf = read_shelf(@cell(:shelf), edit @bad)
+  reading = read_reading(@cell(:capacity), @cell(:resistance), edit @bad)
   damage = @damage()
   received = @received(today)
-  if not @faults.is_empty() { return none }
+  if not @bad.is_empty() { return none }
   Arrival { serial: try serial, model: try model, received: try received, shelf, reading, damage }
 }
 
 fn Checker.serial(edit self, in_use: Set<Text>, edit first_lines: Map<Text, Int>) -> Serial? {
-  serial = Serial.of(@cell(:module)) else {
-    @refuse(:module, serial_advice)
-    return none
-  }
-
+  serial = try read_serial(@cell(:module), edit @bad)
   key = serial.lower_ascii()
   if in_use.has(key) {
     @refuse(:module, "{serial} is already booked. Each module needs its own serial, ignoring case.")
@@ -239,22 +225,6 @@ fn Checker.model(edit self) -> Model? {
   }
 
   model
-}
-
-fn Checker.reading(edit self) -> Reading? {
-  if @cell(:capacity).is_empty() and @cell(:resistance).is_empty() { return none }
-  (tenths, hundredths) = (@steps(:capacity, :capacity), @steps(:resistance, :resistance))
-  Reading { capacity: AmpHours.units(try tenths), resistance: Milliohms.units(try hundredths) }
-}
-
-fn Checker.steps(edit self, column: Column, scale: Scale) -> Int? {
-  entry = @cell(column)
-  steps = scale.steps(entry)
-  if steps is none {
-    @refuse(column, if entry.is_empty() { both_or_neither } else { scale.advice(entry) })
-  }
-
-  steps
 }
 
 fn Checker.damage(edit self) -> Damage? {

@@ -1,5 +1,6 @@
 import random
 import ./helpers { bad_delivery, days_ago, headings, record, today, usual_delivery, windows_file }
+import ./modules { Reading }
 
 fn read_new(text: Str) -> Delivery { read(text, Set(), today) }
 
@@ -15,7 +16,7 @@ const plain = Arrival {
 }
 
 // The plain row, with one cell changed.
-fn file_with(column: Column, cell: Str) -> Text {
+fn file_with(column: Field, cell: Str) -> Text {
   var cells: List<Text> = ["N-1", "Kestrel", "E01", "54.1", "1.35", "", ""]
   cells[Int(column)] = "\"{cell}\""
   headings + cells.join(",")
@@ -61,34 +62,34 @@ test "each bad row is listed with its line, its column and what's allowed, and n
 
 test "cells that are right on a limit, or in another case, are taken" {
   for (column, cell, expected) in [
-    (Column.module, "x", Arrival { ..plain, serial: "x" }),
-    (Column.module, "0aZ9-0aZ9-0aZ9-0aZ9-", Arrival { ..plain, serial: "0aZ9-0aZ9-0aZ9-0aZ9-" }),
-    (Column.model, "ORYX 94", Arrival { ..plain, model: :oryx }),
-    (Column.model, "wRen", Arrival { ..plain, model: :wren }),
-    (Column.shelf, "\u{a0}Étage 2, left ", Arrival { ..plain, shelf: "Étage 2, left" }),
+    (Field.module, "x", Arrival { ..plain, serial: "x" }),
+    (Field.module, "0aZ9-0aZ9-0aZ9-0aZ9-", Arrival { ..plain, serial: "0aZ9-0aZ9-0aZ9-0aZ9-" }),
+    (Field.model, "ORYX 94", Arrival { ..plain, model: :oryx }),
+    (Field.model, "wRen", Arrival { ..plain, model: :wren }),
+    (Field.shelf, "\u{a0}Étage 2, left ", Arrival { ..plain, shelf: "Étage 2, left" }),
     (
-      Column.capacity,
+      Field.capacity,
       "200",
       Arrival { ..plain, reading: Reading { capacity: 200.0, resistance: 1.35 } },
     ),
     (
-      Column.resistance,
+      Field.resistance,
       "0,01",
       Arrival { ..plain, reading: Reading { capacity: 54.1, resistance: 0.01 } },
     ),
-    (Column.damage, "cracked CASE", Arrival { ..plain, damage: :cracked }),
+    (Field.damage, "cracked CASE", Arrival { ..plain, damage: :cracked }),
     (
-      Column.received,
+      Field.received,
       "2000-01-01",
       Arrival { ..plain, received: Date { year: 2000, month: 1, day: 1 } },
     ),
-    (Column.received, "2027-03-01", plain),
+    (Field.received, "2027-03-01", plain),
   ] {
     expect read_new(file_with(column, cell)) == Delivery { arrivals: [expected] }
   }
 }
 
-table bad_cells(column: Column) -> List<Text> {
+table bad_cells(column: Field) -> List<Text> {
   :module     => ["", "-1", "N 1", "N_1", "É1", "=1+1", "0aZ9-0aZ9-0aZ9-0aZ9-x"]
   :model      => ["", "Kestrel 75", "60", "KE"]
   :shelf      => ["", " \u{a0}"]
@@ -99,9 +100,14 @@ table bad_cells(column: Column) -> List<Text> {
 }
 
 test "a bad cell is named, and its row isn't an arrival" {
-  column = each(Column.all)
+  column = each(Field.all)
   text = file_with(column, each(bad_cells(column)))
-  expect places(text) == ["2 {column.heading}"] and read_new(text).arrivals.is_empty()
+  expect places(text) == ["2 {column.label}"] and read_new(text).arrivals.is_empty()
+}
+
+test "a reading that's only a zero-width space is a fault, and isn't taken for untested" {
+  expect read_new(headings + "N-1,Wren,E01,\u{200b},\u{200b},,").faults.map(it => it.advice)
+    == ["Enter 0 to 200 Ah.", "Enter 0.01 to 20 mΩ."]
 }
 
 test "all of a row's faults are listed, and its serial still counts against later rows" {

@@ -6,13 +6,6 @@ import ./sets { CapacitySpread, ResistanceSpread, SetSize }
 
 type Number = Decimal(2)
 
-pub const both_or_neither = "Enter both readings, or leave both blank if it hasn't been tested."
-
-pub const serial_advice =
-  "Enter 1 to 20 of A–Z, a–z, digits and hyphens, not starting with a hyphen."
-
-pub const shelf_advice = "Enter the shelf that it's on."
-
 pub table Scale     | low: Number | high: Number | step: Number | unit: Str | step_unit: Str {
   size              | 2           | 48           | 1            | "modules" | "module"
   capacity          | 0           | 200          | 0.1          | "Ah"      | "Ah"

@@ -1,10 +1,9 @@
 // Where the clerk enters a new test of a module, notes its damage, or corrects its record.
-import unicode
 import widgets/dialog
 import widgets/toasts
 import ./commands
-import ./entries { Scale, both_or_neither, serial_advice, shelf_advice }
-import ./modules { AmpHours, Damage, Milliohms, Model, Module, Reading, Serial }
+import ./modules { Damage, Model, Module }
+import ./record_fields { BadEntry, first_refusal, read_reading, read_serial, read_shelf }
 import ./saving { Outcome }
 import ./store
 import ./warehouse { Hold, breaks_its_set }
@@ -23,13 +22,13 @@ pub view RecordDialog(module: Module, on.close) {
   live name = module.serial()
   live is_locked = @hold_as_opened is not none
 
-  fn entered() -> Module {
+  fn entered(edit bad: List<BadEntry>) -> Module {
     Module {
       ..module,
-      booked_as: if module.is_made_up() { none } else { read_serial(@serial) },
+      booked_as: if module.is_made_up() { none } else { read_serial(@serial, edit bad) },
       model: @model,
-      shelf: read_shelf(@shelf),
-      reading: read_entries(@capacity, @resistance),
+      shelf: read_shelf(@shelf, edit bad),
+      reading: read_reading(empty_if_blank(@capacity), empty_if_blank(@resistance), edit bad),
       damage: @damage,
     }
   }
@@ -38,8 +37,10 @@ pub view RecordDialog(module: Module, on.close) {
     skip if running
 
     @problem = ""
-    wanted = entered() catch bad {
-      @problem = bad.advice
+    var bad = List<BadEntry>()
+    wanted = entered(edit bad)
+    if first_refusal(bad) is some(advice) {
+      @problem = advice
       return
     }
 
@@ -157,37 +158,9 @@ pub view RecordDialog(module: Module, on.close) {
   </dialog.AlertDialog>
 }
 
-data BadEntry { advice: Text }
-
-fn read_serial(entry: Str) -> Serial {
-  Serial.of(unicode.trim(entry)) else fail BadEntry { advice: "Module: {serial_advice}" }
-}
-
-fn read_shelf(entry: Str) -> Text {
-  shelf = unicode.trim(entry)
-  if shelf.is_empty() { fail BadEntry { advice: "Shelf: {shelf_advice}" } }
-  shelf
-}
-
-// Both are left blank for a module that hasn't been tested.
-fn read_entries(capacity: Str, resistance: Str) -> Reading? {
-  match (
-    read_entry("Capacity", :capacity, capacity),
-    read_entry("Resistance", :resistance, resistance),
-  ) {
-    (some(tenths), some(hundredths)) => Reading {
-      capacity: AmpHours.units(tenths),
-      resistance: Milliohms.units(hundredths),
-    }
-    (none, none) => none
-    else => fail BadEntry { advice: both_or_neither }
-  }
-}
-
-fn read_entry(name: Str, scale: Scale, entry: Str) -> Int? {
-  if entry.is_blank() { return none }
-  steps = scale.steps(entry) else fail BadEntry { advice: "{name}: {scale.advice(entry)}" }
-  steps
+// A field that shows nothing is blank, even if a zero-width space has been pasted into it.
+fn empty_if_blank(entry: Str) -> Str {
+  if entry.is_blank() { "" } else { entry }
 }
 
 fn what_breaks_the_set(seen: Module, wanted: Module) -> Text {

@@ -370,3 +370,10 @@ test "clearing damage completes a set, and blanking both readings breaks one up"
   expect headline(tab) == "2 full sets of 3 × Kestrel 60"
   expect tally(tab) == "9 modules qualify: 6 in sets, and 3 left over."
 }
+
+test "readings that show nothing are blank, even with spaces or zero-width spaces in them" {
+  tab = open_small_stock()
+  fill_in_record(tab, "KE-0001", [(capacity, " "), (resistance, "\u{200b}")])
+  tab.click("Save")
+  expect saved_stock(tab).modules[0].reading is none
+}
