@@ -2,8 +2,17 @@
 // shelf. `seen` is the record that the clerk began from, and `wanted` is what they made of it.
 part of warehouse
 
+pub type CorrectionRefusal =
+  | serial_taken
+  | just_sold
+  | just_held
+  | record_changed
+  | record_or_hold_changed
+  // It changes what's locked, or is the wrong kind of correction for a held module.
+  | not_allowed
+
 // Whether this is still the module's record, and that is still the hold that it's in, if any.
-pub fn Warehouse.is_as_seen(self, seen: Module, hold: Hold?) -> Bool {
+fn Warehouse.is_as_seen(self, seen: Module, hold: Hold?) -> Bool {
   @modules.get(seen.id) == seen and match hold {
     some(held) => @holds.has(held) and held.set.has(seen.id)
     none => not @is_promised(seen.id)
@@ -11,7 +20,7 @@ pub fn Warehouse.is_as_seen(self, seen: Module, hold: Hold?) -> Bool {
 }
 
 // Whether another module, sold or not, has this record's serial.
-pub fn Warehouse.is_serial_taken(self, wanted: Module) -> Bool {
+fn Warehouse.is_serial_taken(self, wanted: Module) -> Bool {
   key = wanted.serial_key()
   @modules.any(other => other.id != wanted.id and other.serial_key() == key)
 }
@@ -29,37 +38,44 @@ fn is_same_module(seen: Module, wanted: Module) -> Bool {
     and (not seen.is_made_up() or wanted.model == seen.model)
 }
 
-// A held module's readings are what its customer has been promised.
-pub fn Warehouse.can_correct(self, seen: Module, hold: Hold?, wanted: Module) -> Bool {
-  @is_as_seen(seen, hold)
-    and is_same_module(seen, wanted)
-    and (hold is none or wanted.reading == seen.reading)
-    and not @is_serial_taken(wanted)
+// Fails with the reason, if this correction can't be made.
+pub fn Warehouse.check_correction(self, seen: Module, hold: Hold?, wanted: Module) {
+  if not @is_as_seen(seen, hold) { fail @what_changed(seen, hold) }
+  if @is_serial_taken(wanted) { fail CorrectionRefusal.serial_taken }
+  if not is_same_module(seen, wanted) { fail CorrectionRefusal.not_allowed }
+
+  // A held module's readings are what its customer has been promised.
+  if hold is not none and wanted.reading != seen.reading { fail CorrectionRefusal.not_allowed }
 }
 
-// Saves the whole record, or returns false and changes nothing. A held module stays in its hold.
-pub fn Warehouse.correct(edit self, seen: Module, hold: Hold?, wanted: Module) -> Bool {
-  claim result
+fn Warehouse.what_changed(self, seen: Module, hold: Hold?) -> CorrectionRefusal {
+  if @is_sold(seen.id) { return :just_sold }
+  if hold is not none { return :record_or_hold_changed }
+  if @is_held(seen.id) { :just_held } else { :record_changed }
+}
+
+// Saves the whole record, or fails and changes nothing. A held module stays in its hold.
+pub fn Warehouse.correct(edit self, seen: Module, hold: Hold?, wanted: Module) {
+  claim succeeds
     == (old @allows(seen, hold, wanted)
       and (hold is none or (wanted.model == seen.model and wanted.damage is none)))
 
-  claim result or identical(self, old self)
-  claim if result { @modules == (old @modules).with_item_at(seen.id, wanted) }
+  claim succeeds or identical(self, old self)
+  claim if succeeds { @modules == (old @modules).with_item_at(seen.id, wanted) }
   claim @holds == old @holds and @sales == old @sales and @next_number == old @next_number
 
-  if not @can_correct(seen, hold, wanted) { return false }
-  if hold is not none and breaks_its_set(seen, wanted) { return false }
+  @check_correction(seen, hold, wanted)
+  if hold is not none and breaks_its_set(seen, wanted) { fail CorrectionRefusal.not_allowed }
   @modules[seen.id] = wanted
-  true
 }
 
 // Saves a record that breaks a held set, and releases that set: both, or neither.
-pub fn Warehouse.correct_and_release(edit self, seen: Module, hold: Hold, wanted: Module) -> Bool {
-  claim result
+pub fn Warehouse.correct_and_release(edit self, seen: Module, hold: Hold, wanted: Module) {
+  claim succeeds
     == (old @allows(seen, hold, wanted)
       and (wanted.model != seen.model or wanted.damage is not none))
 
-  claim if result {
+  claim if succeeds {
     @modules == (old @modules).with_item_at(seen.id, wanted)
       and @holds == (old @holds).filter(other => other != hold)
   } else {
@@ -68,10 +84,10 @@ pub fn Warehouse.correct_and_release(edit self, seen: Module, hold: Hold, wanted
 
   claim @sales == old @sales and @next_number == old @next_number
 
-  breaks_its_set(seen, wanted)
-    and @can_correct(seen, copy hold, wanted)
-    and @release(hold)
-    and @correct(seen, none, wanted)
+  @check_correction(seen, copy hold, wanted)
+  if not breaks_its_set(seen, wanted) { fail CorrectionRefusal.not_allowed }
+  _ = @release(hold)
+  @correct(seen, none, wanted)
 }
 
 spec fn Warehouse.allows(self, seen: Module, hold: Hold?, wanted: Module) -> Bool {

@@ -8,7 +8,7 @@ import ./calendar
 import ./commands
 import ./delivery
 import ./delivery_preview { DeliveryPreview }
-import ./saving
+import ./saving { Outdated, Trouble }
 import ./sheet
 import ./store
 import ./warehouse { MadeUpChoice, Sale }
@@ -62,16 +62,18 @@ pub view DeliveryDialog(on.close) {
     skip if running
 
     if chosen is :remove(sales) and not await agrees_to_remove(sales) { return }
-    match await commands.book(entered, chosen) {
-      :saved => {
-        toasts.show("Booked {count.with_noun("module", "modules")}.", kind: :success)
-        (@text, @is_removing) = ("", none)
-        await on.close()
+    await commands.book(entered, chosen) catch e {
+      @problem = match e {
+        Outdated(_) => "The stock has just been changed elsewhere, so nothing was booked. The preview is now up to date."
+        Trouble(trouble) => trouble.message
       }
-      :refused => @problem = "The stock has just been changed elsewhere, so nothing was booked. The preview is now up to date."
-      :unsaved => @problem = saving.why_unsaved
-      :unreadable => @problem = saving.why_unreadable
+
+      return
     }
+
+    toasts.show("Booked {count.with_noun("module", "modules")}.", kind: :success)
+    (@text, @is_removing) = ("", none)
+    await on.close()
   }
 
   // It stays open while the booking waits its turn, to say how that went.

@@ -5,7 +5,7 @@ import ./commands
 import ./group_parts { hue }
 import ./groups
 import ./pick_list { Pick }
-import ./saving
+import ./saving { Outdated, Trouble }
 import ./set_details { SetDetails }
 import ./sets { MatchedSet }
 import ./store
@@ -49,15 +49,17 @@ view HoldForm(rank: Int, set: MatchedSet, picks: List<Pick>) {
 
     name = @customer.trim()
     if name.is_empty() { return }
-    match await commands.hold(set, name) {
-      :saved => {
-        toasts.show("Held {set.order.size} modules for {name}.", kind: :success)
-        close()
+    await commands.hold(set, name) catch e {
+      @problem = match e {
+        Outdated(_) => "One of these modules has just been held, sold, retested, given another model or removed elsewhere. Cancel, and choose another set."
+        Trouble(trouble) => trouble.message
       }
-      :refused => @problem = "One of these modules has just been held, sold, retested, given another model or removed elsewhere. Cancel, and choose another set."
-      :unsaved => @problem = saving.why_unsaved
-      :unreadable => @problem = saving.why_unreadable
+
+      return
     }
+
+    toasts.show("Held {set.order.size} modules for {name}.", kind: :success)
+    close()
   }
 
   // It stays open while the hold waits its turn, to say how that went.

@@ -9,7 +9,7 @@ import widgets/toasts
 import ./commands
 import ./group_parts { Batteries, SpreadGauges, hue }
 import ./pick_list
-import ./saving
+import ./saving { Outdated, Trouble }
 import ./set_details { SetDetails }
 import ./store
 import ./warehouse { Hold }
@@ -55,46 +55,59 @@ pub view SoldScreen() {
   </section>
 }
 
+// The two ways for a hold to end.
+table Ending | button: Str       | past: Str {
+  release    | "Release the set" | "released"
+  sale       | "Sell the set"    | "sold"
+}
+
 action release(hold: Hold) {
   skip if running for hold
 
-  detail =
-    "Its {hold.set.order.size} modules go back into the search, and may be sold to someone else."
-  if await dialog.confirm(
-    "Release the set for {hold.customer}?",
-    detail: detail,
-    accept: "Release the set",
-  ) {
-    match await commands.release(hold) {
-      :saved => toasts.show("{hold.set.order.size} modules are back in the search.", kind: :success)
-      :refused => toasts.show(
-        "The set for {hold.customer} is no longer held, so nothing was released.",
-        kind: :warning,
-      )
-      :unsaved => toasts.show(saving.why_unsaved, kind: :error)
-      :unreadable => toasts.show(saving.why_unreadable, kind: :error)
-    }
-  }
+  await end_hold(hold, :release)
 }
 
 action sell(hold: Hold) {
   skip if running for hold
 
-  if await dialog.confirm(
-    "Sell the set to {hold.customer}?",
-    detail: "Its {hold.set.order.size} modules leave the stock for good. This can't be undone.",
-    accept: "Sell the set",
-    is_destructive: true,
+  await end_hold(hold, :sale)
+}
+
+// Asks first, and then says how it went.
+fn end_hold(hold: Hold, ending: Ending) {
+  (customer, size) = (hold.customer, hold.set.order.size)
+  (question, detail, report) = match ending {
+    :release => (
+      "Release the set for {customer}?",
+      "Its {size} modules go back into the search, and may be sold to someone else.",
+      "{size} modules are back in the search.",
+    )
+    :sale => (
+      "Sell the set to {customer}?",
+      "Its {size} modules leave the stock for good. This can't be undone.",
+      "Sold {size} modules to {customer}.",
+    )
+  }
+
+  if not await dialog.confirm(
+    question,
+    detail: detail,
+    accept: ending.button,
+    is_destructive: ending == :sale,
   ) {
-    match await commands.sell(hold) {
-      :saved =>
-        toasts.show("Sold {hold.set.order.size} modules to {hold.customer}.", kind: :success)
-      :refused => toasts.show(
-        "The set for {hold.customer} is no longer held, so nothing was sold.",
+    return
+  }
+
+  {
+    if ending == :sale { await commands.sell(hold) } else { await commands.release(hold) }
+    toasts.show(report, kind: :success)
+  } catch e {
+    match e {
+      Outdated(_) => toasts.show(
+        "The set for {customer} is no longer held, so nothing was {ending.past}.",
         kind: :warning,
       )
-      :unsaved => toasts.show(saving.why_unsaved, kind: :error)
-      :unreadable => toasts.show(saving.why_unreadable, kind: :error)
+      Trouble(trouble) => toasts.show(trouble.message, kind: :error)
     }
   }
 }

@@ -190,7 +190,7 @@ pub fn no_unseen_record_is_lost(edit stock: Warehouse, seen: Module, hold: Hold?
     record == seen or stock.modules.get(record.id) == record
   }
 
-  _ = stock.correct(seen, hold, wanted)
+  stock.correct(seen, hold, wanted)
 }
 
 // Whatever is entered, and whether or not it releases a set, a correction touches no other record,
@@ -205,8 +205,9 @@ pub fn no_correction_strays(edit stock: Warehouse, seen: Module, asked: Hold?, w
       and if was.booked_as is none { now.serial() == was.serial() and now.model == was.model }
   }
 
-  if stock.correct(seen, asked, wanted) { return }
-  if asked is some(hold) { _ = stock.correct_and_release(seen, hold, wanted) }
+  stock.correct(seen, asked, wanted) catch _ {
+    if asked is some(hold) { stock.correct_and_release(seen, hold, wanted) }
+  }
 }
 
 // A correction that asks no question costs no customer a module, or changes what it's like.
@@ -227,7 +228,7 @@ pub fn no_correction_costs_a_hold(
       }
   }
 
-  _ = stock.correct(seen, held, wanted)
+  stock.correct(seen, held, wanted)
 }
 
 // No customer loses a set that the clerk wasn't asked about, even if the question is out of date.
@@ -247,7 +248,7 @@ pub fn no_set_is_lost_needlessly(edit stock: Warehouse, seen: Module, asked: Hol
         and any member in hold.set.members { stock.modules.get(member.id) == wanted })
   }
 
-  _ = stock.correct_and_release(seen, asked, wanted)
+  stock.correct_and_release(seen, asked, wanted)
 }
 
 // These are as many more modules as a near miss's card asks for, each between the readings on it.

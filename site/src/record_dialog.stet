@@ -4,9 +4,9 @@ import widgets/toasts
 import ./commands
 import ./modules { Damage, Model, Module }
 import ./record_fields { BadEntry, first_refusal, read_reading, read_serial, read_shelf }
-import ./saving { Outcome }
+import ./saving { Trouble }
 import ./store
-import ./warehouse { Hold, breaks_its_set }
+import ./warehouse { CorrectionRefusal, Hold, breaks_its_set }
 
 // `module` is the record as it was when the form opened.
 pub view RecordDialog(module: Module, on.close) {
@@ -36,61 +36,20 @@ pub view RecordDialog(module: Module, on.close) {
   action save() {
     skip if running
 
-    @problem = ""
     var bad = List<BadEntry>()
     wanted = entered(edit bad)
-    if first_refusal(bad) is some(advice) {
-      @problem = advice
-      return
-    }
-
-    if @hold_as_opened is some(hold) {
-      await save_held(hold, wanted)
-    } else if report(await commands.correct(module, none, wanted), wanted) {
-      await on.close()
-    }
-  }
-
-  fn save_held(hold: Hold, wanted: Module) {
-    if commands.check_held(module, hold, wanted) is some(refusal) {
-      _ = report(refusal, wanted)
-      return
-    }
-
-    if not breaks_its_set(module, wanted) {
-      if wanted == module or report(await commands.correct(module, copy hold, wanted), wanted) {
-        await on.close()
+    @problem = first_refusal(bad) else ""
+    if not bad.is_empty() { return }
+    is_done = await submit(module, @hold_as_opened, wanted) catch e {
+      @problem = match e {
+        CorrectionRefusal(refusal) => explain(refusal, wanted)
+        Trouble(trouble) => trouble.message
       }
 
       return
     }
 
-    if await dialog.confirm(
-      "{what_breaks_the_set(module, wanted)}, and release the set for {hold.customer}?",
-      detail: "The whole set will be released. The rest of it goes back into the search, and may be sold to someone else.",
-      accept: if wanted.damage is none {
-        "Change it and release the set"
-      } else {
-        "Note it and release the set"
-      },
-      is_destructive: true,
-    ) {
-      if report(await commands.correct_and_release(module, hold, wanted), wanted) {
-        await on.close()
-      }
-    }
-  }
-
-  // Tells the clerk how it went, and returns whether the record was saved.
-  fn report(outcome: Outcome, wanted: Module) -> Bool {
-    match outcome {
-      :saved => toasts.show("Saved the record of {wanted.serial()}.", kind: :success)
-      :refused => @problem = why_refused(module, @hold_as_opened, wanted)
-      :unsaved => @problem = saving.why_unsaved
-      :unreadable => @problem = saving.why_unreadable
-    }
-
-    outcome == :saved
+    if is_done { await on.close() }
   }
 
   // This kind of dialog ignores a click outside it, which would lose the entries. It stays open
@@ -163,6 +122,37 @@ fn empty_if_blank(entry: Str) -> Str {
   if entry.is_blank() { "" } else { entry }
 }
 
+// Saves the record, and says so. Returns false if the clerk would rather keep its set.
+fn submit(seen: Module, held: Hold?, wanted: Module) -> Bool {
+  if held is not none {
+    commands.check_correction(seen, held, wanted)
+    if wanted == seen { return true }
+  }
+
+  if held is some(hold) and breaks_its_set(seen, wanted) {
+    if not await agrees_to_release(hold, seen, wanted) { return false }
+    await commands.correct_and_release(seen, hold, wanted)
+  } else {
+    await commands.correct(seen, held, wanted)
+  }
+
+  toasts.show("Saved the record of {wanted.serial()}.", kind: :success)
+  true
+}
+
+fn agrees_to_release(hold: Hold, seen: Module, wanted: Module) -> Bool {
+  await dialog.confirm(
+    "{what_breaks_the_set(seen, wanted)}, and release the set for {hold.customer}?",
+    detail: "The whole set will be released. The rest of it goes back into the search, and may be sold to someone else.",
+    accept: if wanted.damage is none {
+      "Change it and release the set"
+    } else {
+      "Note it and release the set"
+    },
+    is_destructive: true,
+  )
+}
+
 fn what_breaks_the_set(seen: Module, wanted: Module) -> Text {
   if wanted.model == seen.model {
     "Note damage on {wanted.serial()}"
@@ -173,16 +163,16 @@ fn what_breaks_the_set(seen: Module, wanted: Module) -> Text {
   }
 }
 
-fn why_refused(seen: Module, hold: Hold?, wanted: Module) -> Text {
-  if store.stock.is_as_seen(seen, hold) and store.stock.is_serial_taken(wanted) {
-    "Module: {wanted.serial()} is already on another record. Each module needs its own serial, ignoring case."
-  } else if store.stock.is_sold(seen.id) {
-    "This module has just been sold, so nothing was done. Its record can no longer be edited."
-  } else if hold is not none {
-    "This record or its hold has just been changed elsewhere, so nothing was done. Cancel, and open it again."
-  } else if store.stock.is_held(seen.id) {
-    "This module has just been held, so nothing was done. Cancel, and open it again."
-  } else {
-    "This record has just been changed elsewhere. Cancel, and open it again."
+fn explain(refusal: CorrectionRefusal, wanted: Module) -> Text {
+  match refusal {
+    :serial_taken => "Module: {wanted.serial()} is already on another record. Each module needs its own serial, ignoring case."
+    :just_sold =>
+      "This module has just been sold, so nothing was done. Its record can no longer be edited."
+    :just_held => "This module has just been held, so nothing was done. Cancel, and open it again."
+    :record_or_hold_changed => "This record or its hold has just been changed elsewhere, so nothing was done. Cancel, and open it again."
+
+    // The form's locks keep it from asking for what isn't allowed.
+    :record_changed | :not_allowed =>
+      "This record has just been changed elsewhere. Cancel, and open it again."
   }
 }

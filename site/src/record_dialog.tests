@@ -181,7 +181,7 @@ test "a correction that can't be saved keeps its entry, and of two tabs only the
   fill_in_record(second, "N-1", [("Module", "N-10")])
   first.set_storage_full(true)
   first.click("Save")
-  expect problem(first) == saving.why_unsaved and first.value("Shelf") == "F02"
+  expect problem(first) == Trouble.unsaved.message and first.value("Shelf") == "F02"
   expect saved_stock(first) == before
   first.set_storage_full(false)
   first.click("Save")
@@ -205,7 +205,7 @@ test "of two tabs that give two modules the same serial, only the first can" {
 fn correct_elsewhere(tab: BrowserTab, is_heard: Bool = true) {
   var stock = saved_stock(tab)
   seen = copy stock.modules[13]
-  expect stock.correct(seen, stock.hold_of(13), Module { ..seen, booked_as: "N-10", shelf: "F02" })
+  stock.correct(seen, stock.hold_of(13), Module { ..seen, booked_as: "N-10", shelf: "F02" })
   save_elsewhere(tab, stock, is_heard: is_heard)
 }
 

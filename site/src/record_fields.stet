@@ -5,13 +5,13 @@ import ./entries { Scale }
 import ./modules { AmpHours, Milliohms, Reading, Serial }
 
 pub table Field | label: Str {
-  module | "Module"
-  model | "Model"
-  shelf | "Shelf"
-  capacity | "Capacity"
-  resistance | "Resistance"
-  damage | "Damage"
-  received | "Received"
+  module        | "Module"
+  model         | "Model"
+  shelf         | "Shelf"
+  capacity      | "Capacity"
+  resistance    | "Resistance"
+  damage        | "Damage"
+  received      | "Received"
 }
 
 pub data BadEntry { field: Field, advice: Text, is_missing_reading: Bool = false }
@@ -28,7 +28,10 @@ pub fn read_serial(entry: Str, edit bad: List<BadEntry>) -> Serial? {
 
 pub fn read_shelf(entry: Str, edit bad: List<BadEntry>) -> Text {
   shelf = unicode.trim(entry)
-  if shelf.is_empty() { bad.push(BadEntry { field: :shelf, advice: "Enter the shelf that it's on." }) }
+  if shelf.is_empty() {
+    bad.push(BadEntry { field: :shelf, advice: "Enter the shelf that it's on." })
+  }
+
   shelf
 }
 

@@ -6,27 +6,29 @@ import ./store
 import ./turns { Revision, Turn, take_turn }
 import ./warehouse { Warehouse }
 
-// A change is refused if the warehouse's rules don't allow it, as when another tab got there first.
-// It's unsaved if the browser wouldn't store it, and isn't tried while the saved stock is
-// unreadable. In each case, nothing has changed.
-pub type Outcome = saved | refused | unsaved | unreadable
+// Why the storage wouldn't take a change, whatever that was.
+pub table Trouble | message: Str {
+  unsaved         | "Your changes couldn't be saved, so none were made. This browser's storage may be full or blocked."
+  unreadable      | "Nothing can be changed while the saved stock can't be read. See the warning at the top of the page."
+}
 
-pub const why_unsaved = "Your changes couldn't be saved, so none were made. This browser's storage may be full or blocked."
-pub const why_unreadable = "Nothing can be changed while the saved stock can't be read. See the warning at the top of the page."
+// The stock is no longer as the clerk saw it, as when another tab got there first.
+pub data Outdated {}
 
-pub fn change(make_change: pure fn(edit Warehouse) -> Bool) -> Outcome {
-  (turn, stored) = await begin() else return :unsaved
-  if not store.can_read(stored) { return :unreadable }
+// If this fails, with Trouble or with the change's own refusal, nothing has changed.
+pub fn change<E>(make_change: pure fn(edit Warehouse) fails E) {
+  (turn, stored) = await begin()
+  if not store.can_read(stored) { fail Trouble.unreadable }
   var changed = store.last_read()
-  if not make_change(edit changed) { return :refused }
+  make_change(edit changed)
   await save(turn, stored, changed)
 }
 
-// Saves the stock on show in place of what can't be read. It's refused if there's no longer any
-// need, as when another tab has carried on first.
-pub fn carry_on() -> Outcome {
-  (turn, stored) = await begin() else return :unsaved
-  if store.can_read(stored) { return :refused }
+// Saves the stock on show in place of what can't be read. It fails with Outdated if there's no
+// longer any need, as when another tab has carried on first.
+pub fn carry_on() {
+  (turn, stored) = await begin()
+  if store.can_read(stored) { fail Outdated {} }
 
   // If this tab hasn't heard yet that another has carried on, it keeps what that one saved.
   missed = missed_revision(turn).map(it => json.try_decode<Warehouse>(it.text)) else none
@@ -40,9 +42,9 @@ task recover {
 }
 
 // Waits for this tab's turn, catches up, and returns the turn with the text that's then stored.
-fn begin() -> (Turn, Text?)? {
-  turn = await take_turn() catch _ { return none }
-  if not catch_up(turn) { return none }
+fn begin() -> (Turn, Text?) {
+  turn = await take_turn() catch _ { fail Trouble.unsaved }
+  if not catch_up(turn) { fail Trouble.unsaved }
   (turn, store.read_again())
 }
 
@@ -64,13 +66,13 @@ fn missed_revision(turn: Turn) -> Revision? {
 }
 
 // Text that's spoiled, or that has a later version's fields, is put aside before it's replaced.
-fn save(turn: Turn, replaced: Text?, changed: Warehouse) -> Outcome {
+fn save(turn: Turn, replaced: Text?, changed: Warehouse) {
   is_understood = store.understands(replaced)
   old_aside = stock_keys.read_aside()
-  if not is_understood and not stock_keys.set_aside(replaced) { return :unsaved }
-  if await store_and_commit(turn, replaced, changed) { return :saved }
+  if not is_understood and not stock_keys.set_aside(replaced) { fail Trouble.unsaved }
+  if await store_and_commit(turn, replaced, changed) { return }
   if not is_understood { _ = stock_keys.set_aside(old_aside) }
-  :unsaved
+  fail Trouble.unsaved
 }
 
 // The change goes into Storage first, and is undone there if the turn can't be committed.

@@ -1,7 +1,7 @@
 // What the page says while the saved stock can't be read, and the way to carry on without it.
 import widgets/dialog
 import widgets/toasts
-import ./saving
+import ./saving { Outdated, Trouble }
 import ./store
 
 pub const carry_on_question = "Carry on from the stock on show?"
@@ -30,10 +30,15 @@ action carry_on() {
     accept: "Carry on",
     is_destructive: true,
   ) {
-    match await saving.carry_on() {
-      :saved => toasts.show("Changes can be made again.", kind: :success)
-      :refused => toasts.show("The saved stock can be read again, so it wasn't replaced.")
-      :unsaved | :unreadable => toasts.show(saving.why_unsaved, kind: :error)
+    await saving.carry_on() catch e {
+      match e {
+        Outdated(_) => toasts.show("The saved stock can be read again, so it wasn't replaced.")
+        Trouble(trouble) => toasts.show(trouble.message, kind: :error)
+      }
+
+      return
     }
+
+    toasts.show("Changes can be made again.", kind: :success)
   }
 }

@@ -46,7 +46,7 @@ test "carrying on keeps the holds that were last read" {
   tab.click("Held (1)")
   tab.click("Release hold 1")
   tab.click("Release the set")
-  expect tab.is_visible(saving.why_unreadable)
+  expect tab.is_visible(Trouble.unreadable.message)
   agree_to_carry_on(tab)
   expect tab.texts(css(".hold h3")) == ["Ada"]
   tab.reload()
@@ -71,7 +71,7 @@ test "if carrying on can't be saved, nothing changes" {
   tab = open_with_a_hold_then_spoil()
   tab.set_storage_full(true)
   agree_to_carry_on(tab)
-  expect tab.is_visible(saving.why_unsaved)
+  expect tab.is_visible(Trouble.unsaved.message)
   expect is_warned(tab) and saved_texts(tab) == (some("nonsense"), none)
 }
 
@@ -91,7 +91,7 @@ test "what an earlier version left stops changes too, if it can't be read" {
   tab.store(:local, "warehouse", "nonsense")
   tab.visit("/")
   hold_set(tab, 1, "Ben")
-  expect tab.has_text(css("dialog .alert"), saving.why_unreadable)
+  expect tab.has_text(css("dialog .alert"), Trouble.unreadable.message)
   tab.click("Cancel")
   agree_to_carry_on(tab)
   hold_set(tab, 1, "Ben")

@@ -41,7 +41,7 @@ test "a set can't be held once a member has been damaged or has tested different
   set = first_set(stock)
   changed =
     each(Module { ..good, damage: :cracked }, Module { ..good, reading: none }, record(45.0, 1.5))
-  expect stock.correct(Module { ..good, id: 1 }, none, Module { ..changed, id: 1 })
+  expect stock.correct(Module { ..good, id: 1 }, none, Module { ..changed, id: 1 }) succeeds
   expect not stock.hold(set, "Ada", today)
 }
 
@@ -49,7 +49,8 @@ test "a held module's readings and damage can't be changed under its hold" {
   var stock = Warehouse([good, good])
   expect stock.hold(first_set(stock), "Ada", today)
   wanted = each(Module { ..good, damage: :swollen }, record(50.1, 1.5))
-  expect not stock.correct(good, each(none, stock.hold_of(0)), wanted)
+  expect stock.correct(good, none, wanted) fails CorrectionRefusal.just_held
+  expect stock.correct(good, stock.hold_of(0), wanted) fails CorrectionRefusal.not_allowed
 }
 
 test "saved stock reads back, unless it breaks a rule" {
@@ -68,12 +69,26 @@ test "damage on a held module releases its set, but not if the clerk saw another
   [adas, bens] = before.holds else panic("there are two holds")
   seen = before.modules[adas.set.members[0].id]
   swollen = Module { ..seen, damage: :swollen }
-  expect not stock.correct_and_release(seen, bens, swollen)
-  expect not stock.correct_and_release(seen, Hold { ..adas, customer: "Cy" }, swollen)
-  expect not stock.correct_and_release(Module { ..seen, shelf: "B-02" }, adas, swollen)
-  expect not stock.correct_and_release(Module { ..seen, reading: none }, adas, swollen)
+  expect stock.correct_and_release(
+    seen, bens, swollen,
+  ) fails CorrectionRefusal.record_or_hold_changed
+  expect stock.correct_and_release(
+    seen,
+    Hold { ..adas, customer: "Cy" },
+    swollen,
+  ) fails CorrectionRefusal.record_or_hold_changed
+  expect stock.correct_and_release(
+    Module { ..seen, shelf: "B-02" },
+    adas,
+    swollen,
+  ) fails CorrectionRefusal.record_or_hold_changed
+  expect stock.correct_and_release(
+    Module { ..seen, reading: none },
+    adas,
+    swollen,
+  ) fails CorrectionRefusal.record_or_hold_changed
   expect stock == before
-  expect stock.correct_and_release(seen, adas, swollen)
+  expect stock.correct_and_release(seen, adas, swollen) succeeds
   expect stock.holds == [bens] and stock.modules[seen.id] == Module { ..seen, damage: :swollen }
 }
 
@@ -88,9 +103,21 @@ test "a sold set is never offered, held, changed, released or sold again" {
 
   sold = stock
   expect not stock.hold(adas.set, "Ben", today)
-  expect not stock.correct(good, none, Module { ..good, reading: none })
-  expect not stock.correct(good, each(none, some(adas)), Module { ..good, shelf: "B-02" })
-  expect not stock.correct_and_release(good, adas, Module { ..good, damage: :swollen })
+  expect stock.correct(good, none, Module {
+    ..good,
+    reading: none,
+  }) fails CorrectionRefusal.just_sold
+
+  expect stock.correct(good, each(none, some(adas)), Module {
+    ..good,
+    shelf: "B-02",
+  }) fails CorrectionRefusal.just_sold
+
+  expect stock.correct_and_release(good, adas, Module {
+    ..good,
+    damage: :swollen,
+  }) fails CorrectionRefusal.just_sold
+
   expect not stock.release(adas) and not stock.sell(adas, today)
   expect stock == sold
 }
@@ -196,9 +223,9 @@ test "a correction takes a whole record, and frees its old serial" {
   seen = before.modules[4]
   serial: Serial = each("n-4", "X-9")
   wanted = Module { ..seen, booked_as: serial, model: :wren, shelf: "F02", reading: none }
-  expect stock.correct(seen, none, wanted)
+  expect stock.correct(seen, none, wanted) succeeds
   expect stock.modules == before.modules[..4] + [wanted] and stock.holds == before.holds
-  expect not stock.correct(seen, none, seen)
+  expect stock.correct(seen, none, seen) fails CorrectionRefusal.record_changed
   expect stock.book([arrival("N-4")], :keep) == (serial == "X-9")
 }
 
@@ -206,38 +233,51 @@ test "a correction can't take another's serial in any case, or make it a differe
   var stock = mixed_stock()
   before = stock
   seen = before.modules[each(3, 4)]
-  wanted = each(
-    Module { ..seen, booked_as: each("ke-0001", "N-1", "n-2") },
-    Module { ..seen, booked_as: none },
-    Module { ..seen, received: days_ago(1) },
-    Module { ..seen, id: 5, booked_as: "N-5" },
+  (wanted, why) = each(
+    (Module { ..seen, booked_as: each("ke-0001", "N-1", "n-2") }, CorrectionRefusal.serial_taken),
+    (Module { ..seen, booked_as: none }, CorrectionRefusal.not_allowed),
+    (Module { ..seen, received: days_ago(1) }, CorrectionRefusal.not_allowed),
+    (Module { ..seen, id: 5, booked_as: "N-5" }, CorrectionRefusal.not_allowed),
   )
-  expect not stock.correct(seen, before.hold_of(seen.id), wanted)
-  expect not stock.correct_and_release(seen, before.holds[0], Module { ..wanted, model: :wren })
+  expect stock.correct(seen, before.hold_of(seen.id), wanted) fails why
+  expect stock.correct_and_release(seen, before.holds[0], Module { ..wanted, model: :wren }) fails _
   expect stock == before
 }
 
 test "a made-up module can be moved, but keeps its serial and model" {
   var stock = Warehouse([good])
-  expect not stock.correct(good, none, Module { ..good, booked_as: "N-1" })
-  expect not stock.correct(good, none, Module { ..good, model: :wren })
-  expect stock.correct(good, none, Module { ..good, shelf: "B-02" }) and stock.is_made_up()
+  expect stock.correct(good, none, Module {
+    ..good,
+    booked_as: "N-1",
+  }) fails CorrectionRefusal.not_allowed
+
+  expect stock.correct(good, none, Module {
+    ..good,
+    model: :wren,
+  }) fails CorrectionRefusal.not_allowed
+
+  expect stock.correct(good, none, Module { ..good, shelf: "B-02" }) succeeds
+  expect stock.is_made_up()
 }
 
 test "a held module's serial and shelf are corrected in its hold, and its model only by a release" {
   var stock = mixed_stock()
   (seen, bens) = (copy stock.modules[2], copy stock.holds[0])
   moved = Module { ..seen, booked_as: "X-9", shelf: "F02" }
-  expect not stock.correct_and_release(seen, bens, moved)
-  expect stock.correct(seen, bens, moved)
+  expect stock.correct_and_release(seen, bens, moved) fails CorrectionRefusal.not_allowed
+  expect stock.correct(seen, bens, moved) succeeds
   expect stock.holds == [copy bens] and bens.number == 2
   expect stock.stand_in().holds[0].set.members.map(it => it.booked_as else "") == ["X-9", "N-3"]
   expect json.try_decode<Warehouse>(json.encode(stock)) == stock
 
   wren = Module { ..moved, model: :wren }
-  expect not stock.correct(moved, bens, wren)
-  expect not stock.correct_and_release(moved, bens, Module { ..wren, reading: none })
-  expect stock.correct_and_release(moved, bens, wren)
+  expect stock.correct(moved, bens, wren) fails CorrectionRefusal.not_allowed
+  expect stock.correct_and_release(moved, bens, Module {
+    ..wren,
+    reading: none,
+  }) fails CorrectionRefusal.not_allowed
+
+  expect stock.correct_and_release(moved, bens, wren) succeeds
   expect stock.holds.is_empty() and stock.modules[2] == wren
 }
 
@@ -245,6 +285,6 @@ test "a correction can take a model past 500, and then no delivery is taken" {
   var stock = Warehouse([good])
   expect stock.book(arrivals("N", 499) + [Arrival { ..arrival("W-1"), model: :wren }], :keep)
   seen = copy stock.modules[500]
-  expect stock.correct(seen, none, Module { ..seen, model: :kestrel })
+  expect stock.correct(seen, none, Module { ..seen, model: :kestrel }) succeeds
   expect refuses(stock, [arrival("W-2")], :keep, :too_many(:kestrel, 502))
 }
