@@ -6,9 +6,10 @@ import widgets/toasts
 import widgets/tooltips
 import ./delivery_dialog { remove_question }
 import ./desk
-import ./holds_screen { HoldsScreen, SoldScreen }
+import ./holds_screen { HoldsScreen }
 import ./records_screen { RecordsScreen }
 import ./search_screen { SearchScreen }
+import ./sold_screen { SoldScreen }
 import ./stock_keys
 import ./store
 import ./turns

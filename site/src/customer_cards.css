@@ -1,6 +1,6 @@
 section { outline: none }
 section > h2 { margin: 0.5rem 0 1rem }
-.empty { padding-block: 5rem }
+section > :global(.empty) { padding-block: 5rem }
 
 ul { display: grid; grid-template-columns: repeat(auto-fill, minmax(min(20rem, 100%), 1fr)); gap: 1rem; margin: 0; padding: 0; list-style: none }
 
