@@ -1,9 +1,9 @@
-import json
 import test_tabs { BrowserTab, css, open_tab }
 import ./helpers { bad_delivery, headings, usual_delivery, windows_file }
 import ./page_helpers {
-  headline, hold_set, keep_made_up_stock, open_delivery_form, open_small_stock, paste_delivery,
-  preview, save_elsewhere, sell_hold, show_holds,
+  download_pick_list, fill_in_record, first_booked, headline, hold_set, keep_made_up_stock,
+  open_delivery_form, open_small_stock, paste_delivery, preview, record_row, save_elsewhere,
+  saved_stock, sell_hold, show_holds,
 }
 import ./warehouse { Warehouse }
 
@@ -11,10 +11,6 @@ with test_tabs
 
 const book_it = "Book this delivery"
 const remove_it = "Remove it, with its records and sales"
-
-fn saved(tab: BrowserTab) -> Warehouse {
-  json.decode<Warehouse>(tab.stored(:unsent, "warehouse") else panic("it's saved"))
-}
 
 fn faults(tab: BrowserTab, column: Int) -> List<Text> {
   tab.texts(css("dialog td:nth-child({column})"))
@@ -46,11 +42,8 @@ test "a pasted delivery is counted and booked, and its modules are then like any
 
   hold_set(tab, 2, "Ada")
   show_holds(tab)
-  tab.click("Pick list for hold 1")
-  tab.click("Download CSV")
-  expect tab.downloads()[0].text().lines()[1..]
+  expect download_pick_list(tab, "hold 1").rows
     == ["Ada,KE-0007,A-01,54.0,1.30", "Ada,KE-0008,A-01,54.2,1.32", "Ada,N-1,E01,54.1,1.35"]
-  tab.click("Close")
   preview(tab, usual_delivery)
   expect faults(tab, 1) == ["2", "3", "4", "5"] and tab.is_disabled(book_it)
   expect faults(tab, 3).all(advice => advice.contains("is already booked"))
@@ -119,7 +112,7 @@ test "the preview names each heading that it ignores, and says if there's no Dam
   }
 
   tab.click(book_it)
-  expect saved(tab).modules[13].damage == :swollen
+  expect saved_stock(tab).modules[first_booked].damage == :swollen
 }
 
 test "a delivery can come from a file, and there's a template for one" {
@@ -136,10 +129,10 @@ test "a delivery can come from a file, and there's a template for one" {
   tab.type(css("input[type=file]"), "lorry.csv")
   keep_made_up_stock(tab)
   tab.click(book_it)
-  expect tab.texts(css("tbody tr:nth-child(14) td"))[..7]
+  expect record_row(tab, first_booked)
     == ["ab-7", "Kestrel 60", "Available", "54.1", "1.35", "E01", "2027-03-01"]
   tab.click("Find sets")
-  expect headline(tab) == "3 full sets of 3 × Kestrel 60" and saved(tab).modules.size == 14
+  expect headline(tab) == "3 full sets of 3 × Kestrel 60" and saved_stock(tab).modules.size == 14
 }
 
 test "a Latin-1 file is booked, though each of its lines ends differently" {
@@ -152,9 +145,9 @@ test "a Latin-1 file is booked, though each of its lines ends differently" {
   tab.type(css("input[type=file]"), "lorry.csv")
   keep_made_up_stock(tab)
   tab.click(book_it)
-  expect tab.texts(css("tr:has([aria-label='Edit N-1']) td"))[..6]
+  expect record_row(tab, first_booked)[..6]
     == ["N-1", "Wren 50", "Available", "45.0", "1.50", "Étage 2"]
-  expect tab.texts(css("tr:has([aria-label='Edit N-2']) td"))[2] == "Untested"
+  expect record_row(tab, first_booked + 1)[2] == "Untested"
 }
 
 test "a booking that can't be saved keeps its text, and of two tabs only the first can make it" {
@@ -178,20 +171,20 @@ test "a booking that can't be saved keeps its text, and of two tabs only the fir
 }
 
 fn book_while_frozen(tab: BrowserTab, text: Str) -> Warehouse {
-  var stock = saved(tab)
+  var stock = saved_stock(tab)
   expect delivery.book(edit stock, text, :keep, helpers.today)
   save_elsewhere(tab, stock, is_heard: false)
   stock
 }
 
-test "nor can a tab that was frozen meanwhile" {
+test "a tab that was frozen can't book a delivery that another has booked meanwhile" {
   tab = open_small_stock()
   preview(tab, usual_delivery)
   keep_made_up_stock(tab)
   booked = book_while_frozen(tab, usual_delivery)
   tab.click(book_it)
   expect tab.has_text(css(".problem"), "nothing was booked") and faults(tab, 1).size == 4
-  expect saved(tab) == booked and record_count(tab) == 17
+  expect saved_stock(tab) == booked and record_count(tab) == 17
   expect tab.value("Or paste its text") == usual_delivery
 }
 
@@ -244,7 +237,7 @@ test "a yes to removing the made-up stock doesn't remove a delivery that was boo
   tab.click(book_it)
   booked = book_while_frozen(tab, headings + "R-1,Wren,E01,,,,")
   tab.click("Remove it and book")
-  expect tab.has_text(css(".problem"), "nothing was booked") and saved(tab) == booked
+  expect tab.has_text(css(".problem"), "nothing was booked") and saved_stock(tab) == booked
   expect tab.count(css("dialog [type=radio]")) == 0
   tab.click(book_it)
   expect record_count(tab) == 18
@@ -264,7 +257,7 @@ fn replace_stock_elsewhere(tab: BrowserTab, count: Int) -> Warehouse {
   rows: List<Text> = [
     "R-1,Kestrel,E01,50.0,1.50,,", "R-2,Kestrel,E01,50.1,1.53,,", "R-3,Kestrel,E01,50.2,1.51,,",
   ]
-  var stock = saved(tab)
+  var stock = saved_stock(tab)
   expect delivery.book(
     edit stock,
     headings + rows[..count].join("\n"),
@@ -282,18 +275,16 @@ test "a made-up set that's left open while its stock is removed stays as shown, 
   stock = replace_stock_elsewhere(tab, each(1, 3))
   expect tab.texts(css("dialog td:nth-child(2)")) == ["A-01", "A-01", "A-01"]
   tab.click("Hold this set")
-  expect tab.has_text(css("dialog .alert"), "elsewhere") and saved(tab) == stock
+  expect tab.has_text(css("dialog .alert"), "elsewhere") and saved_stock(tab) == stock
 }
 
 test "a made-up record that's left open doesn't become a real module's" {
   tab = open_small_stock()
-  tab.click("Test records")
-  tab.click("Edit KE-0002")
-  tab.type("Damage", "Swollen")
+  fill_in_record(tab, "KE-0002", [("Damage", "Swollen")])
   stock = replace_stock_elsewhere(tab, each(1, 3))
   expect tab.texts(css("dialog h2")) == ["KE-0002"]
   tab.click("Save")
-  expect tab.has_text(css("dialog .alert"), "changed elsewhere") and saved(tab) == stock
+  expect tab.has_text(css("dialog .alert"), "changed elsewhere") and saved_stock(tab) == stock
 }
 
 test "a made-up sale's pick list closes when the sale is removed" {
@@ -344,5 +335,5 @@ test "a model can be booked up to 500 and searched, and a sale makes room for mo
   expect refusal(tab).contains("The limit is 500") and tab.is_disabled(book_it)
   paste_delivery(tab, kestrels("B", 3))
   tab.click(book_it)
-  expect saved(tab).modules.size == 13 + 489 + 3
+  expect saved_stock(tab).modules.size == 13 + 489 + 3
 }

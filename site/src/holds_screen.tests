@@ -1,8 +1,8 @@
 import test_tabs { css, open_tab }
 import ./helpers { headings }
 import ./page_helpers {
-  agree_to_carry_on, enter, headline, hold_set, keep_made_up_stock, open_small_stock, preview,
-  sell_hold, show_holds,
+  agree_to_carry_on, download_pick_list, enter, first_booked, headline, hold_set,
+  keep_made_up_stock, open_small_stock, preview, sell_hold, show_holds,
 }
 
 with test_tabs
@@ -46,11 +46,9 @@ test "the pick list can be downloaded" {
   tab = open_small_stock()
   hold_set(tab, 2, "Ada, Ltd")
   tab.click("Held (1)")
-  tab.click("Pick list for hold 1")
-  tab.click("Download CSV")
-  [file] = tab.downloads() else panic("there's one download")
-  expect file.name == "hold-1.csv"
-  expect file.text().lines()[1..] == [
+  list = download_pick_list(tab, "hold 1")
+  expect tab.downloads().size == 1 and list.file_name == "hold-1.csv"
+  expect list.rows == [
     `"Ada, Ltd",KE-0004,A-01,45.0,1.80`,
     `"Ada, Ltd",KE-0005,A-01,45.5,1.85`,
     `"Ada, Ltd",KE-0006,A-01,46.0,1.82`,
@@ -62,9 +60,7 @@ test "a customer's name that looks like a formula is shown as it is, but defused
   hold_set(tab, 1, "=Ada")
   show_holds(tab)
   expect tab.texts(css(".hold h3")) == ["=Ada"]
-  tab.click("Pick list for hold 1")
-  tab.click("Download CSV")
-  expect tab.downloads()[0].text().lines()[1..].map(line => line.cut(',').0)
+  expect download_pick_list(tab, "hold 1").rows.map(line => line.cut(',').0)
     == [`"'=Ada"`, `"'=Ada"`, `"'=Ada"`]
 }
 
@@ -98,7 +94,7 @@ test "a pick list takes the shelves as Test records sorts them, whether it's hel
   keep_made_up_stock(tab)
   tab.click("Book this delivery")
   tab.click(css("th button", showing: "Shelf"))
-  expect tab.texts(css("tbody td:first-child"))[13..] == in_order
+  expect tab.texts(css("tbody td:first-child"))[first_booked..] == in_order
 
   tab.click("Find sets")
   tab.click(css(".model", showing: "Wren 50"))

@@ -1,6 +1,8 @@
 import test_tabs { css, open_tab, wait }
 import ./modules { Serial }
-import ./page_helpers { enter, headline, open_small_stock, save_elsewhere, small_stock }
+import ./page_helpers {
+  enter, fill_in_record, headline, open_small_stock, save_elsewhere, small_stock,
+}
 import ./warehouse { Warehouse }
 
 with test_tabs
@@ -18,10 +20,10 @@ test "a module that tests at any corner of the card's range completes the set" {
   tab = open_small_stock()
   enter(tab, "Resistance spread", "0.25")
   expect tab.texts(css(".wanted")) == ["Any within 54.0–55.0 Ah, 1.30–1.55 mΩ will do"]
-  tab.click("Test records")
-  tab.click("Edit KE-0011")
-  tab.type("Measured capacity, Ah", each("54.0", "55.0"))
-  tab.type("Internal resistance, mΩ", each("1.30", "1.55"))
+  fill_in_record(tab, "KE-0011", [
+    ("Measured capacity, Ah", each("54.0", "55.0")),
+    ("Internal resistance, mΩ", each("1.30", "1.55")),
+  ])
   tab.click("Save")
   tab.click("Find sets")
   expect headline(tab) == "3 full sets of 3 × Kestrel 60"

@@ -50,6 +50,16 @@ pub fn open_small_stock() -> BrowserTab {
   tab
 }
 
+// Ada has set 1, which is KE-0001 to KE-0003.
+pub fn open_with_a_hold() -> BrowserTab {
+  tab = open_small_stock()
+  hold_set(tab, 1, "Ada")
+  tab
+}
+
+// This is the id of the first module that's booked into the small stock, which is usually N-1.
+pub const first_booked = small_stock.size
+
 // With the usual delivery, set 2 is KE-0007, KE-0008 and N-1.
 pub fn open_with_a_delivery() -> BrowserTab {
   tab = open_small_stock()
@@ -59,15 +69,20 @@ pub fn open_with_a_delivery() -> BrowserTab {
   tab
 }
 
-pub fn saved_stock(tab: BrowserTab) -> Warehouse {
-  json.decode<Warehouse>(tab.stored(:unsent, "warehouse") else panic("it's saved"))
-}
+pub fn saved_text(tab: BrowserTab) -> Text { tab.stored(:unsent, "warehouse") else panic("it's saved") }
+
+pub fn saved_stock(tab: BrowserTab) -> Warehouse { json.decode<Warehouse>(saved_text(tab)) }
 
 // Opens a module's form, and types each entry into its field.
 pub fn fill_in_record(tab: BrowserTab, serial: Str, entries: [(Str, Str)]) {
   tab.click("Test records")
   tab.click("Edit {serial}")
   for (field, entry) in entries { tab.type(field, entry) }
+}
+
+// A module's row of Test records, without its button.
+pub fn record_row(tab: BrowserTab, id: Int) -> List<Text> {
+  tab.texts(css("tbody tr:nth-child({id + 1}) td"))[..7]
 }
 
 pub fn headline(tab: BrowserTab) -> Text { tab.texts(css(".headline")).join("") }
@@ -84,6 +99,20 @@ pub fn sell_hold(tab: BrowserTab, number: Int) {
   show_holds(tab)
   tab.click("Sell hold {number}")
   tab.click("Sell the set")
+}
+
+// `shown` is the dialog's heading and cells, and `rows` are the CSV's lines below its headings.
+pub data PickList { shown: List<Text>, file_name: Text, file_text: Text, rows: List<Text> }
+
+// Opens a pick list, such as that of "hold 1" or "sale 1", downloads it and closes it.
+pub fn download_pick_list(tab: BrowserTab, owner: Str) -> PickList {
+  tab.click("Pick list for {owner}")
+  tab.click("Download CSV")
+  shown = tab.texts(css("dialog :is(h2, td)"))
+  tab.click("Close")
+  file = tab.downloads().last() else panic("there's a download")
+  rows = file.text().lines()[1..].map(line => Text(line))
+  PickList { shown, file_name: file.name, file_text: file.text(), rows }
 }
 
 // Says yes to carrying on without the saved stock that can't be read.

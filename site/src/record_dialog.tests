@@ -2,8 +2,8 @@
 import test_tabs { BrowserTab, css, open_tab }
 import ./helpers { usual_delivery }
 import ./page_helpers {
-  fill_in_record, headline, hold_set, open_small_stock, open_with_a_delivery, preview, saved_stock,
-  save_elsewhere, sell_hold, show_holds,
+  download_pick_list, fill_in_record, first_booked, headline, hold_set, open_small_stock,
+  open_with_a_delivery, preview, record_row, save_elsewhere, saved_stock, sell_hold, show_holds,
 }
 
 with test_tabs
@@ -13,11 +13,6 @@ const resistance = "Internal resistance, mΩ"
 
 fn problem(tab: BrowserTab) -> Text { tab.texts(css("dialog .alert")).join("") }
 fn tally(tab: BrowserTab) -> Text { tab.texts(css(".tally")).join("") }
-
-// This is the row that N-1 was booked into.
-fn first_real_row(tab: BrowserTab) -> List<Text> {
-  tab.texts(css("tbody tr:nth-child(14) td"))[..7]
-}
 
 fn serials_of_set(tab: BrowserTab, rank: Int) -> List<Text> {
   tab.click("Hold set {rank}")
@@ -38,11 +33,12 @@ test "a corrected serial and shelf show in every tab and after a reload, on the 
   tab.click("Save")
   expect tab.is_visible("Saved the record of k7-0451.") and tab.is_focused("Edit k7-0451")
   row: List<Text> = ["k7-0451", "Kestrel 60", "Available", "54.1", "1.35", "F02", "2027-02-01"]
-  expect first_real_row(other) == row and saved_stock(tab).modules[13].shelf == "F02"
+  expect record_row(other, first_booked) == row
+    and saved_stock(tab).modules[first_booked].shelf == "F02"
   for _ in 0..2 {
     tab.click("Test records")
     serials = tab.texts(css("tbody td:first-child"))
-    expect serials.size == 17 and not serials.has("N-1") and first_real_row(tab) == row
+    expect serials.size == 17 and not serials.has("N-1") and record_row(tab, first_booked) == row
     tab.click("Find sets")
     expect serials_of_set(tab, 2) == ["KE-0007", "KE-0008", "k7-0451"]
     expect tab.count(css("[data-tip^=k7-0451]")) == 1
@@ -98,16 +94,8 @@ test "a refusal says what's allowed, keeps the entries, and saves none of them" 
 
   tab.type("Module", "n-1")
   tab.click("Save")
-  expect first_real_row(tab)
+  expect record_row(tab, first_booked)
     == ["n-1", "Kestrel 60", "Available", "50.0", "1.35", "F02", "2027-02-01"]
-}
-
-fn downloaded_rows(tab: BrowserTab, button: Str) -> List<Text> {
-  tab.click(button)
-  tab.click("Download CSV")
-  tab.click("Close")
-  file = tab.downloads().last() else panic("there's a download")
-  file.text().lines()[1..].map(line => Text(line))
 }
 
 test "a held module is corrected in its hold, and the sale has the same pick list" {
@@ -124,10 +112,10 @@ test "a held module is corrected in its hold, and the sale has the same pick lis
   rows: List<Text> = [
     "Ada,KE-0008,A-01,54.2,1.32", "Ada,N-10,F02,54.1,1.35", "Ada,KE-0007,G01,54.0,1.30",
   ]
-  expect downloaded_rows(tab, "Pick list for hold 1") == rows
+  expect download_pick_list(tab, "hold 1").rows == rows
   sell_hold(tab, 1)
   tab.click("Sold (1)")
-  expect downloaded_rows(tab, "Pick list for sale 1") == rows
+  expect download_pick_list(tab, "sale 1").rows == rows
 }
 
 test "changing a held module's model asks first, and then releases just that set" {
@@ -157,7 +145,14 @@ test "changing a held module's model asks first, and then releases just that set
   tab.click("Save")
   tab.click(yes)
   var records = before.modules
-  records[13] = Module { ..records[13], booked_as: "N-10", model: :oryx, shelf: "F02", damage }
+  records[first_booked] = Module {
+    ..records[first_booked],
+    booked_as: "N-10",
+    model: :oryx,
+    shelf: "F02",
+    damage,
+  }
+
   expect saved_stock(tab).modules == records and saved_stock(tab).holds == before.holds[1..]
 }
 
@@ -187,7 +182,8 @@ test "a correction that can't be saved keeps its entry, and of two tabs only the
   first.click("Save")
   second.click("Save")
   expect problem(second).contains("has just been changed elsewhere")
-  expect saved_stock(second).modules[13] == Module { ..before.modules[13], shelf: "F02" }
+  expect saved_stock(second).modules[first_booked]
+    == Module { ..before.modules[first_booked], shelf: "F02" }
 }
 
 test "of two tabs that give two modules the same serial, only the first can" {
@@ -204,8 +200,13 @@ test "of two tabs that give two modules the same serial, only the first can" {
 // Makes N-1 into N-10, on shelf F02.
 fn correct_elsewhere(tab: BrowserTab, is_heard: Bool = true) {
   var stock = saved_stock(tab)
-  seen = copy stock.modules[13]
-  stock.correct(seen, stock.hold_of(13), Module { ..seen, booked_as: "N-10", shelf: "F02" })
+  seen = copy stock.modules[first_booked]
+  stock.correct(seen, stock.hold_of(first_booked), Module {
+    ..seen,
+    booked_as: "N-10",
+    shelf: "F02",
+  })
+
   save_elsewhere(tab, stock, is_heard: is_heard)
 }
 
@@ -227,7 +228,7 @@ test "a pick list that's open follows a correction, and its set can still be hel
     tab.click("Hold this set")
   }
 
-  expect saved_stock(tab).hold_of(13)?.customer == "Ada"
+  expect saved_stock(tab).hold_of(first_booked)?.customer == "Ada"
 }
 
 test "a set that's open can't be held once one of its modules is another model" {
@@ -261,9 +262,11 @@ test "a corrected serial doesn't stop what was begun on its hold, even if the ta
   if pending is :move | :damage { tab.click("Save") }
   if pending != :move { tab.click(css(".confirm button", showing: "the set")) }
   stock = saved_stock(tab)
-  expect stock.modules[13].serial() == "N-10"
-  expect (stock.is_sold(13), stock.is_held(13)) == (pending == :sale, pending == :move)
-  expect (stock.modules[6].shelf == "G01") == (pending is :move | :damage)
+  expect stock.modules[first_booked].serial() == "N-10"
+  expect (stock.is_sold(first_booked), stock.is_held(first_booked))
+    == (pending == :sale, pending == :move)
+  expect (stock.modules.first_where(it => it.serial() == "KE-0007")?.shelf == "G01")
+    == (pending is :move | :damage)
 }
 
 test "a shelf with a line break in it is left alone by a new test" {
@@ -338,7 +341,7 @@ test "two serials are swapped by way of a spare, and the held module stays in it
   }
 
   show_holds(tab)
-  expect downloaded_rows(tab, "Pick list for hold 1")
+  expect download_pick_list(tab, "hold 1").rows
     == ["Ada,KE-0007,A-01,54.0,1.30", "Ada,KE-0008,A-01,54.2,1.32", "Ada,N-3,E01,54.1,1.35"]
   expect tab.stored(:unsent, "warehouse.unread") is none
 }
@@ -351,7 +354,7 @@ test "a record that has changed elsewhere is refused for that, even if its new s
   second.click("Save")
   first.click("Save")
   expect problem(first) == "This record has just been changed elsewhere. Cancel, and open it again."
-  record = saved_stock(first).modules[13]
+  record = saved_stock(first).modules[first_booked]
   expect record.serial() == "N-1" and record.shelf == "F02"
 }
 

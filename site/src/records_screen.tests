@@ -1,15 +1,10 @@
 import test_tabs { BrowserTab, css, open_tab }
 import ./page_helpers {
-  ask_for_threes, headline, hold_set, open_small_stock, save_elsewhere, small_stock,
+  ask_for_threes, fill_in_record, headline, hold_set, open_small_stock, save_elsewhere, small_stock,
 }
 import ./warehouse { Warehouse }
 
 with test_tabs
-
-fn open_record(tab: BrowserTab, name: Str) {
-  tab.click("Test records")
-  tab.click("Edit {name}")
-}
 
 fn cells(tab: BrowserTab, number: Int) -> List<Text> {
   tab.texts(css("tbody td:nth-child({number})"))
@@ -32,8 +27,7 @@ test "each record shows its readings and its status, and a held one's readings a
 
 test "testing a module can complete a set, once both readings are in" {
   tab = open_small_stock()
-  open_record(tab, "KE-0011")
-  tab.type("Measured capacity, Ah", "55.0")
+  fill_in_record(tab, "KE-0011", [("Measured capacity, Ah", "55.0")])
   tab.click("Save")
   expect tab.has_text(css("dialog .alert"), "Enter both readings")
   tab.type("Internal resistance, mΩ", "1.40")
@@ -44,8 +38,7 @@ test "testing a module can complete a set, once both readings are in" {
 
 test "noting damage breaks up a set" {
   tab = open_small_stock()
-  open_record(tab, "KE-0002")
-  tab.type("Damage", "Cracked case")
+  fill_in_record(tab, "KE-0002", [("Damage", "Cracked case")])
   tab.click("Save")
   tab.click("Find sets")
   expect tab.texts(css(".set .range")) == ["45.0–46.0 Ah", "1.80–1.85 mΩ"]
@@ -53,9 +46,10 @@ test "noting damage breaks up a set" {
 
 test "readings that make no sense aren't saved as blanks" {
   tab = open_small_stock()
-  open_record(tab, "KE-0001")
-  tab.type("Measured capacity, Ah", "500")
-  tab.type("Internal resistance, mΩ", "low")
+  fill_in_record(tab, "KE-0001", [
+    ("Measured capacity, Ah", "500"),
+    ("Internal resistance, mΩ", "low"),
+  ])
   tab.click("Save")
   tab.click("Cancel")
   expect cells(tab, 4)[0] == "50.0"
@@ -63,7 +57,7 @@ test "readings that make no sense aren't saved as blanks" {
 
 test "an open record isn't saved over another tab's hold" {
   (first, second) = (open_small_stock(), open_tab("/"))
-  open_record(second, "KE-0001")
+  fill_in_record(second, "KE-0001", [])
   hold_set(first, 1, "Ada")
   second.click("Save")
   expect second.has_text(css("dialog .alert"), "has just been held")
@@ -71,9 +65,8 @@ test "an open record isn't saved over another tab's hold" {
 
 test "an open record isn't saved over damage that another tab has noted" {
   (first, second) = (open_small_stock(), open_tab("/"))
-  open_record(second, "KE-0001")
-  open_record(first, "KE-0001")
-  first.type("Damage", "Swollen")
+  fill_in_record(second, "KE-0001", [])
+  fill_in_record(first, "KE-0001", [("Damage", "Swollen")])
   first.click("Save")
   second.click("Save")
   expect second.has_text(css("dialog .alert"), "changed elsewhere")
@@ -82,7 +75,7 @@ test "an open record isn't saved over damage that another tab has noted" {
 
 test "a record isn't saved over damage that was noted while this tab was frozen" {
   tab = open_small_stock()
-  open_record(tab, "KE-0001")
+  fill_in_record(tab, "KE-0001", [])
   var records = small_stock
   records[0].damage = :swollen
   save_elsewhere(tab, Warehouse(records), is_heard: false)
@@ -94,8 +87,7 @@ test "a record isn't saved over damage that was noted while this tab was frozen"
 
 test "a stray click beside the form doesn't throw away the damage that was entered" {
   tab = open_small_stock()
-  open_record(tab, "KE-0001")
-  tab.type("Damage", "Swollen")
+  fill_in_record(tab, "KE-0001", [("Damage", "Swollen")])
   tab.point_at(css("dialog"), -20.0, 20.0)
   tab.pointer_down()
   tab.pointer_up()
@@ -105,7 +97,7 @@ test "a stray click beside the form doesn't throw away the damage that was enter
 
 test "a refused reading says what's allowed" {
   tab = open_small_stock()
-  open_record(tab, "KE-0001")
+  fill_in_record(tab, "KE-0001", [])
   for (capacity, resistance, advice) in [
     ("200.1", "1.5", "Capacity: Enter 0 to 200 Ah."),
     ("50.05", "1.5", "Capacity: Enter 0 to 200 Ah, in steps of 0.1 Ah."),
@@ -126,7 +118,7 @@ fn open_adas_module() -> BrowserTab {
   tab = open_small_stock()
   hold_set(tab, 1, "Ada")
   hold_set(tab, 1, "Ben")
-  open_record(tab, "KE-0002")
+  fill_in_record(tab, "KE-0002", [])
   tab
 }
 

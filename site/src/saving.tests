@@ -4,57 +4,64 @@ import json
 import test_tabs { BrowserTab, css, open_tab, wait }
 import ./helpers { usual_delivery }
 import ./page_helpers {
-  keep_made_up_stock, preview, ask_for_threes, agree_to_carry_on, hold_set, open_small_stock,
-  saved_stock, show_holds, small_stock,
+  agree_to_carry_on, ask_for_threes, fill_in_record, keep_made_up_stock, open_with_a_hold, preview,
+  record_row, saved_stock, show_holds, small_stock,
 }
 import ./warehouse { Warehouse }
 
 with test_tabs
 
-type Change = hold | release | retest | note_damage | damage_a_held_module | sell | book | move
+table Change           | last_button: Str {
+  hold                 | "Hold this set"
+  release              | "Release the set"
+  retest               | "Save"
+  note_damage          | "Save"
+  damage_a_held_module | "Save"
+  sell                 | "Sell the set"
+  book                 | "Book this delivery"
+  move                 | "Save"
+}
 
-fn make(tab: BrowserTab, change: Change) { finish(tab, prepare(tab, change)) }
+fn make(tab: BrowserTab, change: Change) {
+  prepare(tab, change)
+  finish(tab, change)
+}
 
-// Takes every step but the last, and returns the button for that.
-fn prepare(tab: BrowserTab, change: Change) -> Text {
+// Takes every step but the last.
+fn prepare(tab: BrowserTab, change: Change) {
   match change {
     :hold => {
       tab.click("Find sets")
       tab.click("Hold set 1")
       tab.type("Customer", "Ben")
-      "Hold this set"
     }
-    :release => {
+    :release | :sell => {
       show_holds(tab)
-      tab.click("Release hold 1")
-      "Release the set"
-    }
-    :sell => {
-      show_holds(tab)
-      tab.click("Sell hold 1")
-      "Sell the set"
+      tab.click(if change == :sell { "Sell hold 1" } else { "Release hold 1" })
     }
     :book => {
       preview(tab, usual_delivery)
       keep_made_up_stock(tab)
-      "Book this delivery"
     }
-    :retest => edit_record(tab, "Measured capacity, Ah", "53.9")
-    :note_damage => edit_record(tab, "Damage", "Swollen")
-    :move => edit_record(tab, "Shelf", "F02", row: 2)
-    :damage_a_held_module => edit_record(tab, "Damage", "Swollen", row: 2)
+    :retest => fill_in_record(tab, free_serial(tab), [("Measured capacity, Ah", "53.9")])
+    :note_damage => fill_in_record(tab, free_serial(tab), [("Damage", "Swollen")])
+    :move => fill_in_record(tab, held_serial(tab), [("Shelf", "F02")])
+    :damage_a_held_module => fill_in_record(tab, held_serial(tab), [("Damage", "Swollen")])
   }
 }
 
-fn edit_record(tab: BrowserTab, field: Str, entry: Str, row: Int = 7) -> Text {
+// Test records has KE-0002 in row 2, which is in Ada's hold, and KE-0007 in row 7, which is free.
+// The rows are looked up because some tests have the sample stock instead.
+fn held_serial(tab: BrowserTab) -> Text { serial_in_row(tab, 2) }
+fn free_serial(tab: BrowserTab) -> Text { serial_in_row(tab, 7) }
+
+fn serial_in_row(tab: BrowserTab, row: Int) -> Text {
   tab.click("Test records")
-  tab.click(css("tbody tr:nth-child({row}) button"))
-  tab.type(field, entry)
-  "Save"
+  record_row(tab, row - 1)[0]
 }
 
-fn finish(tab: BrowserTab, button: Str) {
-  tab.click(button)
+fn finish(tab: BrowserTab, change: Change) {
+  tab.click(change.last_button)
   if tab.count(css(".confirm")) == 1 { tab.click("Note it and release the set") }
 }
 
@@ -63,12 +70,6 @@ fn holds_and_records(tab: BrowserTab) -> List<Text> {
   holds = tab.texts(css(".hold"))
   tab.click("Test records")
   holds + tab.texts(css("tbody tr"))
-}
-
-fn open_with_a_hold() -> BrowserTab {
-  tab = open_small_stock()
-  hold_set(tab, 1, "Ada")
-  tab
 }
 
 test "a change that can't be saved is made in no tab, and the tabs stay in step" {
@@ -89,7 +90,7 @@ test "a change that can't be saved is made in no tab, and the tabs stay in step"
   expect holds_and_records(first) == holds_and_records(second)
 }
 
-test "nor is it made on a first visit, when there's nothing saved to go back to" {
+test "a change that can't be saved isn't made on a first visit, with nothing saved to go back to" {
   tab = open_tab("/")
   before = holds_and_records(tab)
   tab.set_storage_full(true)
@@ -114,11 +115,11 @@ fn fall_behind(tab: BrowserTab, earlier: Map<Text, Text?>) {
 fn stock_after(first: Change, second: Change, is_behind: Bool) -> Warehouse {
   (tab, other) = (open_with_a_hold(), open_tab("/"))
   ask_for_threes(other)
-  button = prepare(other, second)
+  prepare(other, second)
   earlier = all_stored(other)
   make(tab, first)
   if is_behind { fall_behind(other, earlier) }
-  finish(other, button)
+  finish(other, second)
   stock = saved_stock(other)
   for it in [tab, other] { it.close() }
   stock

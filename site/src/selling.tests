@@ -1,39 +1,25 @@
 // Selling a held set, and what the rest of the page then does with its modules.
 import json
-import test_tabs { BrowserTab, css, open_tab, role, wait }
+import test_tabs { css, open_tab, role, wait }
 import ./helpers
 import ./page_helpers {
-  headline, hold_set, open_small_stock, save_elsewhere, sell_hold, show_holds,
+  download_pick_list, fill_in_record, headline, hold_set, open_small_stock, open_with_a_hold,
+  save_elsewhere, saved_stock, saved_text, sell_hold, show_holds,
 }
-import ./warehouse { Warehouse }
 
 with test_tabs
-
-fn open_with_a_hold() -> BrowserTab {
-  tab = open_small_stock()
-  hold_set(tab, 1, "Ada")
-  tab
-}
-
-fn saved(tab: BrowserTab) -> Text { tab.stored(:unsent, "warehouse") else panic("it's saved") }
-
-fn choose_swollen(tab: BrowserTab) {
-  tab.click("Test records")
-  tab.click("Edit KE-0002")
-  tab.type("Damage", "Swollen")
-}
 
 test "selling asks first, and then the set's modules leave the search and the map for good" {
   set_time_limit(120s)
   tab = open_with_a_hold()
   hold_set(tab, 1, "Ben")
-  before = saved(tab)
+  before = saved_text(tab)
   show_holds(tab)
   tab.click("Sell hold 1")
   expect tab.texts(css("dialog h2")) == ["Sell the set to Ada?"]
   expect tab.has_text(css("dialog"), "This can't be undone.")
   tab.click("Cancel")
-  expect saved(tab) == before
+  expect saved_text(tab) == before
 
   sell_hold(tab, 1)
   expect tab.is_visible("Sold 3 modules to Ada.") and tab.texts(css(".hold h3")) == ["Ben"]
@@ -88,23 +74,14 @@ test "the sales are listed, last sold first, each with its hold's number and its
   expect later.texts(css(".hold button")) == ["Pick list", "Pick list"]
 }
 
-fn pick_list_and_file(tab: BrowserTab, button: Str) -> (List<Text>, Text, Text) {
-  tab.click(button)
-  tab.click("Download CSV")
-  shown = tab.texts(css("dialog :is(h2, td)"))
-  tab.click("Close")
-  file = tab.downloads().last() else panic("there's a download")
-  (shown, file.name, file.text())
-}
-
 test "a sale has the pick list and the CSV that its hold had" {
   tab = open_with_a_hold()
   show_holds(tab)
-  held = pick_list_and_file(tab, "Pick list for hold 1")
+  held = download_pick_list(tab, "hold 1")
   sell_hold(tab, 1)
   tab.click("Sold (1)")
-  expect pick_list_and_file(tab, "Pick list for sale 1") == held and tab.downloads().size == 2
-  expect held.2.lines()[1] == "Ada,KE-0001,A-01,50.0,1.50"
+  expect download_pick_list(tab, "sale 1") == held and tab.downloads().size == 2
+  expect held.rows[0] == "Ada,KE-0001,A-01,50.0,1.50"
 }
 
 // What the clerk has left open while another tab sells the set.
@@ -119,11 +96,11 @@ test "nothing that was left open undoes or repeats a sale, even if the tab was f
       show_holds(tab)
       tab.click(if pending == :sale { "Sell hold 1" } else { "Release hold 1" })
     }
-    :held_form | :damage_question => choose_swollen(tab)
+    :held_form | :damage_question => fill_in_record(tab, "KE-0002", [("Damage", "Swollen")])
   }
 
   if pending == :damage_question { tab.click("Save") }
-  var stock = json.decode<Warehouse>(saved(tab))
+  var stock = saved_stock(tab)
   expect stock.sell(copy stock.holds[0], helpers.today)
   save_elsewhere(tab, stock, is_heard: each(true, false))
   (button, answer) = match pending {
@@ -134,18 +111,18 @@ test "nothing that was left open undoes or repeats a sale, even if the tab was f
   }
 
   tab.click(button)
-  expect tab.screen().contains(answer) and saved(tab) == json.encode(stock)
+  expect tab.screen().contains(answer) and saved_text(tab) == json.encode(stock)
 }
 
 test "a form that was opened before its module was held isn't saved once that's sold" {
   set_time_limit(120s)
   (first, second) = (open_small_stock(), open_tab("/"))
-  choose_swollen(second)
+  fill_in_record(second, "KE-0002", [("Damage", "Swollen")])
   hold_set(first, 1, "Ada")
   sell_hold(first, 1)
-  before = saved(first)
+  before = saved_text(first)
   second.click("Save")
-  expect second.has_text(css("dialog .alert"), "has just been sold") and saved(first) == before
+  expect second.has_text(css("dialog .alert"), "has just been sold") and saved_text(first) == before
 }
 
 test "a yes sells nothing if another tab has noted damage on the set since the question" {
@@ -153,11 +130,11 @@ test "a yes sells nothing if another tab has noted damage on the set since the q
   (first, second) = (open_with_a_hold(), open_tab("/"))
   show_holds(first)
   first.click("Sell hold 1")
-  choose_swollen(second)
+  fill_in_record(second, "KE-0002", [("Damage", "Swollen")])
   second.click("Save")
   second.click("Note it and release the set")
-  before = saved(first)
+  before = saved_text(first)
   first.click("Sell the set")
   expect first.is_visible("The set for Ada is no longer held, so nothing was sold.")
-  expect saved(first) == before
+  expect saved_text(first) == before
 }

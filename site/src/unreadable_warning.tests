@@ -1,7 +1,5 @@
 import test_tabs { BrowserTab, css, open_blank_tab, open_tab }
-import ./page_helpers {
-  ask_for_threes, agree_to_carry_on, enter, headline, hold_set, open_small_stock,
-}
+import ./page_helpers { agree_to_carry_on, ask_for_threes, headline, hold_set, open_with_a_hold }
 
 with test_tabs
 
@@ -12,8 +10,7 @@ fn saved_texts(tab: BrowserTab) -> (Text?, Text?) {
 }
 
 fn open_with_a_hold_then_spoil() -> BrowserTab {
-  tab = open_small_stock()
-  hold_set(tab, 1, "Ada")
+  tab = open_with_a_hold()
   tab.store(:unsent, "warehouse", "nonsense")
   tab
 }
@@ -75,7 +72,7 @@ test "if carrying on can't be saved, nothing changes" {
   expect is_warned(tab) and saved_texts(tab) == (some("nonsense"), none)
 }
 
-test "nor does it if there's room to put the text aside, but none for the stock" {
+test "carrying on changes nothing if there's room to put the text aside, but none for the stock" {
   tab = open_tab("/")
   tab.store(:unsent, "warehouse", "nonsense")
   tab.store(:unsent, "warehouse.unread", "older nonsense")
