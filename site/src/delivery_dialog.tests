@@ -1,9 +1,9 @@
 import test_tabs { BrowserTab, css, open_tab }
 import ./helpers { bad_delivery, headings, usual_delivery, windows_file }
 import ./page_helpers {
-  download_pick_list, fill_in_record, first_booked, headline, hold_set, keep_made_up_stock,
-  open_delivery_form, open_small_stock, paste_delivery, preview, record_row, save_elsewhere,
-  saved_stock, sell_hold, show_holds,
+  download_pick_list, first_booked, headline, hold_set, keep_made_up_stock, open_delivery_form,
+  open_small_stock, paste_delivery, preview, record_row, save_elsewhere, saved_stock, sell_hold,
+  show_holds,
 }
 import ./warehouse { Warehouse }
 
@@ -250,66 +250,6 @@ test "the form fits a phone, with its counts and pages of faults" {
   tab.click(css("dialog [aria-label='Next page']"))
   expect faults(tab, 1).last() == "Line 39" and tab.count(css(".problem")) == 0
   for part in ["html", "dialog", ".faults"] { expect not tab.overflows_horizontally(css(part)) }
-}
-
-// Removes the made-up stock, and books this many real modules with its first ones' readings.
-fn replace_stock_elsewhere(tab: BrowserTab, count: Int) -> Warehouse {
-  rows: List<Text> = [
-    "R-1,Kestrel,E01,50.0,1.50,,", "R-2,Kestrel,E01,50.1,1.53,,", "R-3,Kestrel,E01,50.2,1.51,,",
-  ]
-  var stock = saved_stock(tab)
-  expect delivery.book(
-    edit stock,
-    headings + rows[..count].join("\n"),
-    :remove(stock.sales),
-    helpers.today,
-  )
-  save_elsewhere(tab, stock)
-  stock
-}
-
-test "a made-up set that's left open while its stock is removed stays as shown, and can't be held" {
-  tab = open_small_stock()
-  tab.click("Hold set 1")
-  tab.type("Customer", "Ada")
-  stock = replace_stock_elsewhere(tab, each(1, 3))
-  expect tab.texts(css("dialog td:nth-child(2)")) == ["A-01", "A-01", "A-01"]
-  tab.click("Hold this set")
-  expect tab.has_text(css("dialog .alert"), "elsewhere") and saved_stock(tab) == stock
-}
-
-test "a made-up record that's left open doesn't become a real module's" {
-  tab = open_small_stock()
-  fill_in_record(tab, "KE-0002", [("Damage", "Swollen")])
-  stock = replace_stock_elsewhere(tab, each(1, 3))
-  expect tab.texts(css("dialog h2")) == ["KE-0002"]
-  tab.click("Save")
-  expect tab.has_text(css("dialog .alert"), "changed elsewhere") and saved_stock(tab) == stock
-}
-
-test "a made-up sale's pick list closes when the sale is removed" {
-  tab = open_small_stock()
-  hold_set(tab, 2, "Ada")
-  sell_hold(tab, 1)
-  tab.click("Sold (1)")
-  tab.click("Pick list for sale 1")
-  _ = replace_stock_elsewhere(tab, 1)
-  expect tab.count(css("dialog")) == 0 and tab.has_text(css(".empty"), "No sets have been sold.")
-}
-
-test "a sale's pick list fits a phone, even with a long serial and shelf" {
-  tab = open_small_stock()
-  preview(tab, headings + "{"W".repeat(20)},Kestrel,North hall aisle 12 top rack,54.1,1.35,,")
-  keep_made_up_stock(tab)
-  tab.click(book_it)
-  tab.click("Find sets")
-  hold_set(tab, 2, "Ada")
-  sell_hold(tab, 1)
-  tab.resize(360, 740)
-  tab.click("Sold (1)")
-  tab.click("Pick list for sale 1")
-  (table, room) = (tab.bounding_box(css(".picks table")), tab.bounding_box(css(".picks")))
-  expect table.x + table.width <= room.x + room.width
 }
 
 // These are all alike, which gives the search the most ways to place its window.

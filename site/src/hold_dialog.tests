@@ -1,5 +1,8 @@
-import test_tabs { css, open_blank_tab, open_tab, role }
-import ./page_helpers { ask_for_threes, enter, headline, hold_set, open_small_stock }
+import test_tabs { css, open_tab, role }
+import ./page_helpers {
+  ask_for_threes, enter, fill_in_record, headline, hold_set, open_small_stock, open_with_a_delivery,
+  problem, replace_stock_elsewhere, saved_stock,
+}
 
 with test_tabs
 
@@ -56,13 +59,6 @@ test "the count falls by one with each hold, down to none" {
   expect headline(tab) == "0 full sets of 12 × Kestrel 60"
 }
 
-test "the clerk is told if what was saved can't be read" {
-  tab = open_blank_tab()
-  tab.store(:local, "warehouse", "nonsense")
-  tab.visit("/")
-  expect tab.has_text(css(".alert"), "couldn't be read")
-}
-
 test "double clicks hold just one set" {
   tab = open_small_stock()
   tab.double_click("Hold set 1")
@@ -102,4 +98,25 @@ test "a save that fails doesn't leave a set held for two customers" {
     tab.click("Held (1)")
     expect tab.texts(css(".hold h3")) == ["Ben"]
   }
+}
+
+test "a set that's open can't be held once one of its modules is another model" {
+  set_time_limit(120s)
+  (first, second) = (open_with_a_delivery(), open_tab("/"))
+  first.click("Hold set 2")
+  first.type("Customer", "Ada")
+  fill_in_record(second, "N-1", [("Model", "Marlin 75")])
+  second.click("Save")
+  first.click("Hold this set")
+  expect problem(first).contains("given another model") and saved_stock(first).holds.is_empty()
+}
+
+test "a made-up set that's left open while its stock is removed stays as shown, and can't be held" {
+  tab = open_small_stock()
+  tab.click("Hold set 1")
+  tab.type("Customer", "Ada")
+  stock = replace_stock_elsewhere(tab, each(1, 3))
+  expect tab.texts(css("dialog td:nth-child(2)")) == ["A-01", "A-01", "A-01"]
+  tab.click("Hold this set")
+  expect tab.has_text(css("dialog .alert"), "elsewhere") and saved_stock(tab) == stock
 }

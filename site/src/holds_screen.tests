@@ -1,8 +1,9 @@
+import json
 import test_tabs { css, open_tab }
-import ./helpers { headings }
+import ./helpers
 import ./page_helpers {
-  agree_to_carry_on, download_pick_list, enter, first_booked, headline, hold_set,
-  keep_made_up_stock, open_small_stock, preview, sell_hold, show_holds,
+  agree_to_carry_on, enter, fill_in_record, headline, hold_set, open_small_stock, open_with_a_hold,
+  save_elsewhere, saved_stock, saved_text, sell_hold, show_holds,
 }
 
 with test_tabs
@@ -42,28 +43,6 @@ test "releasing asks about that set's customer first, and brings back only that 
   expect tab.texts(css(".set .range")) == ["45.0–46.0 Ah", "1.80–1.85 mΩ"]
 }
 
-test "the pick list can be downloaded" {
-  tab = open_small_stock()
-  hold_set(tab, 2, "Ada, Ltd")
-  tab.click("Held (1)")
-  list = download_pick_list(tab, "hold 1")
-  expect tab.downloads().size == 1 and list.file_name == "hold-1.csv"
-  expect list.rows == [
-    `"Ada, Ltd",KE-0004,A-01,45.0,1.80`,
-    `"Ada, Ltd",KE-0005,A-01,45.5,1.85`,
-    `"Ada, Ltd",KE-0006,A-01,46.0,1.82`,
-  ]
-}
-
-test "a customer's name that looks like a formula is shown as it is, but defused in the CSV" {
-  tab = open_small_stock()
-  hold_set(tab, 1, "=Ada")
-  show_holds(tab)
-  expect tab.texts(css(".hold h3")) == ["=Ada"]
-  expect download_pick_list(tab, "hold 1").rows.map(line => line.cut(',').0)
-    == [`"'=Ada"`, `"'=Ada"`, `"'=Ada"`]
-}
-
 test "a yes to releasing one customer's set doesn't release another's that has its number" {
   first = open_small_stock()
   hold_set(first, 1, "Ada")
@@ -81,37 +60,71 @@ test "a yes to releasing one customer's set doesn't release another's that has i
   expect first.is_visible("The set for Ada is no longer held, so nothing was released.")
 }
 
-test "a pick list takes the shelves as Test records sorts them, whether it's held or sold" {
+test "selling asks first, and then the set's modules leave the search and the map for good" {
   set_time_limit(120s)
-  shelves = [
-    (1, "R12-1"), (2, "R4-1"), (3, "R1-1"), (4, "R11-1"), (5, "e1"), (6, "F1"), (7, "E2"),
-    (9, "E10"), (10, "E10"),
-  ]
-  in_order = [5, 7, 9, 10, 6, 3, 2, 4, 1].map(number => "P-{number}")
-  rows = shelves.map(((number, shelf)) => "P-{number},Wren,{shelf},45.0,1.50,,")
-  tab = open_small_stock()
-  preview(tab, headings + rows.join("\n"))
-  keep_made_up_stock(tab)
-  tab.click("Book this delivery")
-  tab.click(css("th button", showing: "Shelf"))
-  expect tab.texts(css("tbody td:first-child"))[first_booked..] == in_order
-
-  tab.click("Find sets")
-  tab.click(css(".model", showing: "Wren 50"))
-  enter(tab, "Modules in a set", "9")
-  hold_set(tab, 1, "Ada")
+  tab = open_with_a_hold()
+  hold_set(tab, 1, "Ben")
+  before = saved_text(tab)
   show_holds(tab)
-  for noun in ["hold", "sale"] {
-    if noun == "sale" {
-      sell_hold(tab, 1)
-      tab.click("Sold (1)")
-    }
+  tab.click("Sell hold 1")
+  expect tab.texts(css("dialog h2")) == ["Sell the set to Ada?"]
+  expect tab.has_text(css("dialog"), "This can't be undone.")
+  tab.click("Cancel")
+  expect saved_text(tab) == before
 
-    tab.click("Pick list for {noun} 1")
-    expect tab.texts(css("dialog td:first-child")) == in_order
-    tab.click("Download CSV")
-    file = tab.downloads().last()?.text() else panic("it was downloaded")
-    expect file.lines()[1..].map(line => Text(line.split(',').list()[1])) == in_order
-    tab.click("Close")
+  sell_hold(tab, 1)
+  expect tab.is_visible("Sold 3 modules to Ada.") and tab.texts(css(".hold h3")) == ["Ben"]
+  tab.click("Release hold 2")
+  tab.click("Release the set")
+  tab.reload()
+  expect headline(tab) == "1 full set of 3 × Kestrel 60"
+  expect tab.texts(css(".tally")) == ["6 modules qualify: 3 in sets, and 3 left over."]
+  expect tab.count(css(".dot")) == 8 and tab.count(css("[data-tip^=KE-0001]")) == 0
+  hold_set(tab, 1, "Cy")
+  show_holds(tab)
+  expect tab.texts(css(".hold p")) == ["Hold 3 · 3 × Kestrel 60 · Mar 1, 2027"]
+}
+
+// What the clerk has left open while another tab sells the set.
+type Pending = release | sale | held_form | damage_question
+
+test "nothing that was left open undoes or repeats a sale, even if the tab was frozen" {
+  set_time_limit(120s)
+  tab = open_with_a_hold()
+  pending = each(Pending.all)
+  match pending {
+    :release | :sale => {
+      show_holds(tab)
+      tab.click(if pending == :sale { "Sell hold 1" } else { "Release hold 1" })
+    }
+    :held_form | :damage_question => fill_in_record(tab, "KE-0002", [("Damage", "Swollen")])
   }
+
+  if pending == :damage_question { tab.click("Save") }
+  var stock = saved_stock(tab)
+  expect stock.sell(copy stock.holds[0], helpers.today)
+  save_elsewhere(tab, stock, is_heard: each(true, false))
+  (button, answer) = match pending {
+    :release => ("Release the set", "no longer held, so nothing was released")
+    :sale => ("Sell the set", "no longer held, so nothing was sold")
+    :held_form => ("Save", "has just been sold, so nothing was done")
+    :damage_question => ("Note it and release the set", "has just been sold, so nothing was done")
+  }
+
+  tab.click(button)
+  expect tab.screen().contains(answer) and saved_text(tab) == json.encode(stock)
+}
+
+test "a yes sells nothing if another tab has noted damage on the set since the question" {
+  set_time_limit(120s)
+  (first, second) = (open_with_a_hold(), open_tab("/"))
+  show_holds(first)
+  first.click("Sell hold 1")
+  fill_in_record(second, "KE-0002", [("Damage", "Swollen")])
+  second.click("Save")
+  second.click("Note it and release the set")
+  before = saved_text(first)
+  first.click("Sell the set")
+  expect first.is_visible("The set for Ada is no longer held, so nothing was sold.")
+  expect saved_text(first) == before
 }

@@ -1,7 +1,7 @@
 import json
 import test_tabs { BrowserTab, css, open_tab }
 import ./delivery
-import ./helpers { record, today, usual_delivery }
+import ./helpers { headings, record, today, usual_delivery }
 import ./modules { Module }
 import ./warehouse { Warehouse }
 
@@ -57,6 +57,14 @@ pub fn open_with_a_hold() -> BrowserTab {
   tab
 }
 
+// Ben has the other set too, and the form is open on Ada's KE-0002.
+pub fn open_adas_module() -> BrowserTab {
+  tab = open_with_a_hold()
+  hold_set(tab, 1, "Ben")
+  fill_in_record(tab, "KE-0002", [])
+  tab
+}
+
 // This is the id of the first module that's booked into the small stock, which is usually N-1.
 pub const first_booked = small_stock.size
 
@@ -69,7 +77,9 @@ pub fn open_with_a_delivery() -> BrowserTab {
   tab
 }
 
-pub fn saved_text(tab: BrowserTab) -> Text { tab.stored(:unsent, "warehouse") else panic("it's saved") }
+pub fn saved_text(tab: BrowserTab) -> Text {
+  tab.stored(:unsent, "warehouse") else panic("it's saved")
+}
 
 pub fn saved_stock(tab: BrowserTab) -> Warehouse { json.decode<Warehouse>(saved_text(tab)) }
 
@@ -80,9 +90,30 @@ pub fn fill_in_record(tab: BrowserTab, serial: Str, entries: [(Str, Str)]) {
   for (field, entry) in entries { tab.type(field, entry) }
 }
 
+pub fn save_swollen(tab: BrowserTab) {
+  tab.type("Damage", "Swollen")
+  tab.click("Save")
+}
+
 // A module's row of Test records, without its button.
 pub fn record_row(tab: BrowserTab, id: Int) -> List<Text> {
   tab.texts(css("tbody tr:nth-child({id + 1}) td"))[..7]
+}
+
+// A column of Test records, counting from 1.
+pub fn column_of(tab: BrowserTab, number: Int) -> List<Text> {
+  tab.texts(css("tbody td:nth-child({number})"))
+}
+
+// What the form that's open says is wrong.
+pub fn problem(tab: BrowserTab) -> Text { tab.texts(css("dialog .alert")).join("") }
+
+// All that Held and Test records show.
+pub fn holds_and_records(tab: BrowserTab) -> List<Text> {
+  show_holds(tab)
+  holds = tab.texts(css(".hold"))
+  tab.click("Test records")
+  holds + tab.texts(css("tbody tr"))
 }
 
 pub fn headline(tab: BrowserTab) -> Text { tab.texts(css(".headline")).join("") }
@@ -137,3 +168,27 @@ pub fn preview(tab: BrowserTab, text: Str) {
 }
 
 pub fn keep_made_up_stock(tab: BrowserTab) { tab.click("Keep it, mixed with the real modules") }
+
+// Makes N-1 into N-10, on shelf F02.
+pub fn correct_elsewhere(tab: BrowserTab, is_heard: Bool = true) {
+  var stock = saved_stock(tab)
+  seen = copy stock.modules[first_booked]
+  stock.correct(seen, stock.hold_of(first_booked), Module {
+    ..seen,
+    booked_as: "N-10",
+    shelf: "F02",
+  })
+
+  save_elsewhere(tab, stock, is_heard: is_heard)
+}
+
+// Removes the made-up stock, and books this many real modules with its first ones' readings.
+pub fn replace_stock_elsewhere(tab: BrowserTab, count: Int) -> Warehouse {
+  rows: List<Text> = [
+    "R-1,Kestrel,E01,50.0,1.50,,", "R-2,Kestrel,E01,50.1,1.53,,", "R-3,Kestrel,E01,50.2,1.51,,",
+  ]
+  var stock = saved_stock(tab)
+  expect delivery.book(edit stock, headings + rows[..count].join("\n"), :remove(stock.sales), today)
+  save_elsewhere(tab, stock)
+  stock
+}

@@ -1,9 +1,10 @@
-// Correcting a record's serial, model and shelf.
+// The record form, in one tab. record_conflicts.tests has it open while another tab makes a change.
 import test_tabs { BrowserTab, css, open_tab }
 import ./helpers { usual_delivery }
 import ./page_helpers {
-  download_pick_list, fill_in_record, first_booked, headline, hold_set, open_small_stock,
-  open_with_a_delivery, preview, record_row, save_elsewhere, saved_stock, sell_hold, show_holds,
+  column_of, download_pick_list, fill_in_record, first_booked, headline, hold_set, open_adas_module,
+  open_small_stock, open_with_a_delivery, preview, problem, record_row, save_elsewhere,
+  save_swollen, saved_stock, sell_hold, show_holds,
 }
 
 with test_tabs
@@ -11,7 +12,6 @@ with test_tabs
 const capacity = "Measured capacity, Ah"
 const resistance = "Internal resistance, mΩ"
 
-fn problem(tab: BrowserTab) -> Text { tab.texts(css("dialog .alert")).join("") }
 fn tally(tab: BrowserTab) -> Text { tab.texts(css(".tally")).join("") }
 
 fn serials_of_set(tab: BrowserTab, rank: Int) -> List<Text> {
@@ -19,6 +19,59 @@ fn serials_of_set(tab: BrowserTab, rank: Int) -> List<Text> {
   serials = tab.texts(css("dialog td:first-child"))
   tab.click("Cancel")
   serials
+}
+
+test "testing a module can complete a set, once both readings are in" {
+  tab = open_small_stock()
+  fill_in_record(tab, "KE-0011", [(capacity, "55.0")])
+  tab.click("Save")
+  expect tab.has_text(css("dialog .alert"), "Enter both readings")
+  tab.type(resistance, "1.40")
+  tab.click("Save")
+  tab.click("Find sets")
+  expect headline(tab) == "3 full sets of 3 × Kestrel 60"
+}
+
+test "noting damage breaks up a set" {
+  tab = open_small_stock()
+  fill_in_record(tab, "KE-0002", [("Damage", "Cracked case")])
+  tab.click("Save")
+  tab.click("Find sets")
+  expect tab.texts(css(".set .range")) == ["45.0–46.0 Ah", "1.80–1.85 mΩ"]
+}
+
+test "clearing damage completes a set, and blanking both readings breaks one up" {
+  set_time_limit(120s)
+  tab = open_small_stock()
+  fill_in_record(tab, "KE-0010", [("Damage", "None")])
+  tab.click("Save")
+  tab.click("Find sets")
+  expect headline(tab) == "3 full sets of 3 × Kestrel 60"
+  expect serials_of_set(tab, 1) == ["KE-0007", "KE-0008", "KE-0010"]
+  fill_in_record(tab, "KE-0002", [(capacity, ""), (resistance, "")])
+  tab.click("Save")
+  expect tab.texts(css("tbody td:nth-child(3)"))[1] == "Untested"
+  tab.click("Find sets")
+  expect headline(tab) == "2 full sets of 3 × Kestrel 60"
+  expect tally(tab) == "9 modules qualify: 6 in sets, and 3 left over."
+}
+
+test "readings that show nothing are blank, even with spaces or zero-width spaces in them" {
+  tab = open_small_stock()
+  fill_in_record(tab, "KE-0001", [(capacity, " "), (resistance, "\u{200b}")])
+  tab.click("Save")
+  expect saved_stock(tab).modules[0].reading is none
+}
+
+test "a shelf with a line break in it is left alone by a new test" {
+  tab = open_small_stock()
+  var records = page_helpers.small_stock
+  records[0].shelf = "North hall\nrack 2"
+  save_elsewhere(tab, warehouse.Warehouse(records))
+  fill_in_record(tab, "KE-0001", [(capacity, "49")])
+  tab.click("Save")
+  saved = saved_stock(tab).modules[0]
+  expect saved.shelf == records[0].shelf and saved.reading?.capacity == 49.0
 }
 
 test "a corrected serial and shelf show in every tab and after a reload, on the same module" {
@@ -63,6 +116,42 @@ test "a corrected model moves the module to that model's search, with any new re
   expect tally(tab) == "4 modules qualify: 3 in sets, and 1 left over."
 }
 
+test "a made-up module can only be moved, and is still made up" {
+  tab = open_small_stock()
+  fill_in_record(tab, "KE-0004", [("Shelf", "B-02")])
+  expect tab.is_disabled("Module") and tab.is_disabled("Model")
+  tab.click("Save")
+  row = tab.texts(css("tbody tr:nth-child(4) td"))
+  expect (row[0], row[5]) == ("KE-0004", "B-02")
+  preview(tab, usual_delivery)
+  expect tab.texts(css(".refusal")) == ["Choose whether to keep or remove the made-up stock."]
+}
+
+test "readings that make no sense aren't saved as blanks" {
+  tab = open_small_stock()
+  fill_in_record(tab, "KE-0001", [(capacity, "500"), (resistance, "low")])
+  tab.click("Save")
+  tab.click("Cancel")
+  expect column_of(tab, 4)[0] == "50.0"
+}
+
+test "a refused reading says what's allowed" {
+  tab = open_small_stock()
+  fill_in_record(tab, "KE-0001", [])
+  for (amp_hours, milliohms, advice) in [
+    ("200.1", "1.5", "Capacity: Enter 0 to 200 Ah."),
+    ("50.05", "1.5", "Capacity: Enter 0 to 200 Ah, in steps of 0.1 Ah."),
+    ("50", "0", "Resistance: Enter 0.01 to 20 mΩ."),
+    ("", "low", "Resistance: Enter 0.01 to 20 mΩ."),
+    ("50", "1.505", "Resistance: Enter 0.01 to 20 mΩ, in steps of 0.01 mΩ."),
+  ] {
+    tab.type(capacity, amp_hours)
+    tab.type(resistance, milliohms)
+    tab.click("Save")
+    expect tab.texts(css("dialog .alert")) == [advice]
+  }
+}
+
 test "a refusal says what's allowed, keeps the entries, and saves none of them" {
   set_time_limit(120s)
   tab = open_with_a_delivery()
@@ -98,6 +187,60 @@ test "a refusal says what's allowed, keeps the entries, and saves none of them" 
     == ["n-1", "Kestrel 60", "Available", "50.0", "1.35", "F02", "2027-02-01"]
 }
 
+test "the form gives one refusal at a time, and a wrong reading comes before a missing one" {
+  tab = open_with_a_delivery()
+  fill_in_record(tab, "N-1", [
+    ("Module", "N 1"),
+    ("Shelf", "  "),
+    (capacity, ""),
+    (resistance, "1,350"),
+  ])
+  tab.click("Save")
+  expect problem(tab).starts_with("Module: ")
+  for (field, entry, advice) in [
+    ("Module", "N-1", "Shelf: Enter the shelf that it's on."),
+    ("Shelf", "E01", "Resistance: Enter 0.01 to 20 mΩ."),
+    (resistance, "1,35", "Enter both readings, or leave both blank if it hasn't been tested."),
+  ] {
+    tab.type(field, entry)
+    tab.click("Save")
+    expect problem(tab) == advice
+  }
+}
+
+test "a refusal is in sight on a phone" {
+  set_time_limit(120s)
+  tab = open_with_a_delivery()
+  hold_set(tab, 2, "Ada")
+  tab.resize(360, 740)
+  fill_in_record(tab, "N-1", [("Module", "-N1")])
+  tab.press("enter")
+  (refusal, buttons) =
+    (tab.bounding_box(css("dialog .alert")), tab.bounding_box(css("dialog footer")))
+  expect refusal.y + refusal.height <= buttons.y and buttons.y < 740.0
+  expect not tab.overflows_horizontally(css("dialog"))
+}
+
+test "the focus starts on the test, and not on the serial" {
+  tab = open_with_a_delivery()
+  hold_set(tab, 2, "Ada")
+  for (serial, field) in [("N-3", capacity), ("N-1", "Damage")] {
+    fill_in_record(tab, serial, [])
+    expect tab.is_focused(field)
+    tab.click("Cancel")
+  }
+}
+
+test "a stray click beside the form doesn't throw away the damage that was entered" {
+  tab = open_small_stock()
+  fill_in_record(tab, "KE-0001", [("Damage", "Swollen")])
+  tab.point_at(css("dialog"), -20.0, 20.0)
+  tab.pointer_down()
+  tab.pointer_up()
+  tab.click("Save")
+  expect column_of(tab, 3)[0] == "Damaged Swollen"
+}
+
 test "a held module is corrected in its hold, and the sale has the same pick list" {
   set_time_limit(120s)
   tab = open_with_a_delivery()
@@ -116,6 +259,59 @@ test "a held module is corrected in its hold, and the sale has the same pick lis
   sell_hold(tab, 1)
   tab.click("Sold (1)")
   expect download_pick_list(tab, "sale 1").rows == rows
+}
+
+test "two serials are swapped by way of a spare, and the held module stays in its hold" {
+  set_time_limit(120s)
+  tab = open_with_a_delivery()
+  hold_set(tab, 2, "Ada")
+  for (was, now) in [("N-1", "X-1"), ("N-3", "N-1"), ("X-1", "N-3")] {
+    fill_in_record(tab, was, [("Module", now)])
+    tab.click("Save")
+  }
+
+  tab.reload()
+  tab.click("Test records")
+  for (serial, status, shelf) in [("N-3", "Held Ada", "E01"), ("N-1", "Untested", "E02")] {
+    row = tab.texts(css("tr:has([aria-label='Edit {serial}']) td"))
+    expect row[2] == status and row[5] == shelf
+  }
+
+  show_holds(tab)
+  expect download_pick_list(tab, "hold 1").rows
+    == ["Ada,KE-0007,A-01,54.0,1.30", "Ada,KE-0008,A-01,54.2,1.32", "Ada,N-3,E01,54.1,1.35"]
+  expect tab.stored(:unsent, "warehouse.unread") is none
+}
+
+test "saving a held module without damage changes nothing" {
+  tab = open_adas_module()
+  before = tab.stored(:unsent, "warehouse")
+  tab.click("Save")
+  expect tab.count(css("dialog")) == 0 and tab.stored(:unsent, "warehouse") == before
+}
+
+test "damage on a held module asks first, and then releases just that set" {
+  tab = open_adas_module()
+  before = tab.stored(:unsent, "warehouse")
+  save_swollen(tab)
+  expect tab.texts(css(".confirm h2")) == ["Note damage on KE-0002, and release the set for Ada?"]
+  expect tab.has_text(css(".confirm"), "The whole set will be released.")
+  if each(true, false) {
+    tab.click(css(".confirm button", text: "Cancel"))
+  } else {
+    tab.press("escape")
+  }
+
+  expect tab.stored(:unsent, "warehouse") == before and tab.value("Damage") == "swollen"
+
+  tab.click("Save")
+  tab.click("Note it and release the set")
+  expect tab.count(css("dialog")) == 0 and tab.is_visible("Held (1)")
+  expect column_of(tab, 3)[..4] == ["Available", "Damaged Swollen", "Available", "Held Ben"]
+  expect (column_of(tab, 4)[1], column_of(tab, 5)[1]) == ("50.1", "1.53")
+  tab.click("Find sets")
+  expect headline(tab) == "0 full sets of 3 × Kestrel 60"
+  expect tab.texts(css(".tally")) == ["5 modules qualify: 0 in sets, and 5 left over."]
 }
 
 test "changing a held module's model asks first, and then releases just that set" {
@@ -154,229 +350,4 @@ test "changing a held module's model asks first, and then releases just that set
   }
 
   expect saved_stock(tab).modules == records and saved_stock(tab).holds == before.holds[1..]
-}
-
-test "a made-up module can only be moved, and is still made up" {
-  tab = open_small_stock()
-  fill_in_record(tab, "KE-0004", [("Shelf", "B-02")])
-  expect tab.is_disabled("Module") and tab.is_disabled("Model")
-  tab.click("Save")
-  row = tab.texts(css("tbody tr:nth-child(4) td"))
-  expect (row[0], row[5]) == ("KE-0004", "B-02")
-  preview(tab, usual_delivery)
-  expect tab.texts(css(".refusal")) == ["Choose whether to keep or remove the made-up stock."]
-}
-
-test "a correction that can't be saved keeps its entry, and of two tabs only the first makes one" {
-  set_time_limit(120s)
-  (first, second) = (open_with_a_delivery(), open_tab("/"))
-  if each(false, true) { hold_set(first, 2, "Ada") }
-  before = saved_stock(first)
-  fill_in_record(first, "N-1", [("Shelf", "F02")])
-  fill_in_record(second, "N-1", [("Module", "N-10")])
-  first.set_storage_full(true)
-  first.click("Save")
-  expect problem(first) == Trouble.unsaved.message and first.value("Shelf") == "F02"
-  expect saved_stock(first) == before
-  first.set_storage_full(false)
-  first.click("Save")
-  second.click("Save")
-  expect problem(second).contains("has just been changed elsewhere")
-  expect saved_stock(second).modules[first_booked]
-    == Module { ..before.modules[first_booked], shelf: "F02" }
-}
-
-test "of two tabs that give two modules the same serial, only the first can" {
-  set_time_limit(120s)
-  (first, second) = (open_with_a_delivery(), open_tab("/"))
-  fill_in_record(first, "N-1", [("Module", "X-1")])
-  fill_in_record(second, "N-3", [("Module", "x-1")])
-  first.click("Save")
-  after = saved_stock(first)
-  second.click("Save")
-  expect problem(second).contains("already on another record") and saved_stock(second) == after
-}
-
-// Makes N-1 into N-10, on shelf F02.
-fn correct_elsewhere(tab: BrowserTab, is_heard: Bool = true) {
-  var stock = saved_stock(tab)
-  seen = copy stock.modules[first_booked]
-  stock.correct(seen, stock.hold_of(first_booked), Module {
-    ..seen,
-    booked_as: "N-10",
-    shelf: "F02",
-  })
-
-  save_elsewhere(tab, stock, is_heard: is_heard)
-}
-
-test "a pick list that's open follows a correction, and its set can still be held" {
-  set_time_limit(120s)
-  tab = open_with_a_delivery()
-  is_held = each(false, true)
-  if is_held {
-    hold_set(tab, 2, "Ada")
-    show_holds(tab)
-  }
-
-  tab.click(if is_held { "Pick list for hold 1" } else { "Hold set 2" })
-  correct_elsewhere(tab)
-  expect tab.texts(css("dialog td:nth-child(-n + 2)"))
-    == ["KE-0007", "A-01", "KE-0008", "A-01", "N-10", "F02"]
-  if not is_held {
-    tab.type("Customer", "Ada")
-    tab.click("Hold this set")
-  }
-
-  expect saved_stock(tab).hold_of(first_booked)?.customer == "Ada"
-}
-
-test "a set that's open can't be held once one of its modules is another model" {
-  set_time_limit(120s)
-  (first, second) = (open_with_a_delivery(), open_tab("/"))
-  first.click("Hold set 2")
-  first.type("Customer", "Ada")
-  fill_in_record(second, "N-1", [("Model", "Marlin 75")])
-  second.click("Save")
-  first.click("Hold this set")
-  expect problem(first).contains("given another model") and saved_stock(first).holds.is_empty()
-}
-
-// What the clerk has begun to do with a hold while another tab corrects one of its serials.
-type Pending = sale | release | move | damage
-
-test "a corrected serial doesn't stop what was begun on its hold, even if the tab was frozen" {
-  set_time_limit(120s)
-  tab = open_with_a_delivery()
-  hold_set(tab, 2, "Ada")
-  show_holds(tab)
-  pending = each(Pending.all)
-  match pending {
-    :sale => tab.click("Sell hold 1")
-    :release => tab.click("Release hold 1")
-    :move => fill_in_record(tab, "KE-0007", [("Shelf", "G01")])
-    :damage => fill_in_record(tab, "KE-0007", [("Shelf", "G01"), ("Damage", "Swollen")])
-  }
-
-  correct_elsewhere(tab, is_heard: each(true, false))
-  if pending is :move | :damage { tab.click("Save") }
-  if pending != :move { tab.click(css(".confirm button", showing: "the set")) }
-  stock = saved_stock(tab)
-  expect stock.modules[first_booked].serial() == "N-10"
-  expect (stock.is_sold(first_booked), stock.is_held(first_booked))
-    == (pending == :sale, pending == :move)
-  expect (stock.modules.first_where(it => it.serial() == "KE-0007")?.shelf == "G01")
-    == (pending is :move | :damage)
-}
-
-test "a shelf with a line break in it is left alone by a new test" {
-  tab = open_small_stock()
-  var records = page_helpers.small_stock
-  records[0].shelf = "North hall\nrack 2"
-  save_elsewhere(tab, warehouse.Warehouse(records))
-  fill_in_record(tab, "KE-0001", [(capacity, "49")])
-  tab.click("Save")
-  saved = saved_stock(tab).modules[0]
-  expect saved.shelf == records[0].shelf and saved.reading?.capacity == 49.0
-}
-
-test "the focus starts on the test, and not on the serial" {
-  tab = open_with_a_delivery()
-  hold_set(tab, 2, "Ada")
-  for (serial, field) in [("N-3", capacity), ("N-1", "Damage")] {
-    fill_in_record(tab, serial, [])
-    expect tab.is_focused(field)
-    tab.click("Cancel")
-  }
-}
-
-test "a refusal is in sight on a phone" {
-  set_time_limit(120s)
-  tab = open_with_a_delivery()
-  hold_set(tab, 2, "Ada")
-  tab.resize(360, 740)
-  fill_in_record(tab, "N-1", [("Module", "-N1")])
-  tab.press("enter")
-  (refusal, buttons) =
-    (tab.bounding_box(css("dialog .alert")), tab.bounding_box(css("dialog footer")))
-  expect refusal.y + refusal.height <= buttons.y and buttons.y < 740.0
-  expect not tab.overflows_horizontally(css("dialog"))
-}
-
-test "the form gives one refusal at a time, and a wrong reading comes before a missing one" {
-  tab = open_with_a_delivery()
-  fill_in_record(tab, "N-1", [
-    ("Module", "N 1"),
-    ("Shelf", "  "),
-    (capacity, ""),
-    (resistance, "1,350"),
-  ])
-  tab.click("Save")
-  expect problem(tab).starts_with("Module: ")
-  for (field, entry, advice) in [
-    ("Module", "N-1", "Shelf: Enter the shelf that it's on."),
-    ("Shelf", "E01", "Resistance: Enter 0.01 to 20 mΩ."),
-    (resistance, "1,35", "Enter both readings, or leave both blank if it hasn't been tested."),
-  ] {
-    tab.type(field, entry)
-    tab.click("Save")
-    expect problem(tab) == advice
-  }
-}
-
-test "two serials are swapped by way of a spare, and the held module stays in its hold" {
-  set_time_limit(120s)
-  tab = open_with_a_delivery()
-  hold_set(tab, 2, "Ada")
-  for (was, now) in [("N-1", "X-1"), ("N-3", "N-1"), ("X-1", "N-3")] {
-    fill_in_record(tab, was, [("Module", now)])
-    tab.click("Save")
-  }
-
-  tab.reload()
-  tab.click("Test records")
-  for (serial, status, shelf) in [("N-3", "Held Ada", "E01"), ("N-1", "Untested", "E02")] {
-    row = tab.texts(css("tr:has([aria-label='Edit {serial}']) td"))
-    expect row[2] == status and row[5] == shelf
-  }
-
-  show_holds(tab)
-  expect download_pick_list(tab, "hold 1").rows
-    == ["Ada,KE-0007,A-01,54.0,1.30", "Ada,KE-0008,A-01,54.2,1.32", "Ada,N-3,E01,54.1,1.35"]
-  expect tab.stored(:unsent, "warehouse.unread") is none
-}
-
-test "a record that has changed elsewhere is refused for that, even if its new serial is taken" {
-  set_time_limit(120s)
-  (first, second) = (open_with_a_delivery(), open_tab("/"))
-  fill_in_record(first, "N-1", [("Module", "n-2")])
-  fill_in_record(second, "N-1", [("Shelf", "F02")])
-  second.click("Save")
-  first.click("Save")
-  expect problem(first) == "This record has just been changed elsewhere. Cancel, and open it again."
-  record = saved_stock(first).modules[first_booked]
-  expect record.serial() == "N-1" and record.shelf == "F02"
-}
-
-test "clearing damage completes a set, and blanking both readings breaks one up" {
-  set_time_limit(120s)
-  tab = open_small_stock()
-  fill_in_record(tab, "KE-0010", [("Damage", "None")])
-  tab.click("Save")
-  tab.click("Find sets")
-  expect headline(tab) == "3 full sets of 3 × Kestrel 60"
-  expect serials_of_set(tab, 1) == ["KE-0007", "KE-0008", "KE-0010"]
-  fill_in_record(tab, "KE-0002", [(capacity, ""), (resistance, "")])
-  tab.click("Save")
-  expect tab.texts(css("tbody td:nth-child(3)"))[1] == "Untested"
-  tab.click("Find sets")
-  expect headline(tab) == "2 full sets of 3 × Kestrel 60"
-  expect tally(tab) == "9 modules qualify: 6 in sets, and 3 left over."
-}
-
-test "readings that show nothing are blank, even with spaces or zero-width spaces in them" {
-  tab = open_small_stock()
-  fill_in_record(tab, "KE-0001", [(capacity, " "), (resistance, "\u{200b}")])
-  tab.click("Save")
-  expect saved_stock(tab).modules[0].reading is none
 }

@@ -1,11 +1,11 @@
 // The claims are about one Warehouse. These tests see that the browser has just one, whichever
 // change the clerk makes and whatever happens to its storage.
 import json
-import test_tabs { BrowserTab, css, open_tab, wait }
+import test_tabs { BrowserTab, css, open_tab }
 import ./helpers { usual_delivery }
 import ./page_helpers {
-  agree_to_carry_on, ask_for_threes, fill_in_record, keep_made_up_stock, open_with_a_hold, preview,
-  record_row, saved_stock, show_holds, small_stock,
+  agree_to_carry_on, ask_for_threes, fill_in_record, holds_and_records, keep_made_up_stock,
+  open_with_a_hold, preview, record_row, saved_stock, show_holds, small_stock,
 }
 import ./warehouse { Warehouse }
 
@@ -63,13 +63,6 @@ fn serial_in_row(tab: BrowserTab, row: Int) -> Text {
 fn finish(tab: BrowserTab, change: Change) {
   tab.click(change.last_button)
   if tab.count(css(".confirm")) == 1 { tab.click("Note it and release the set") }
-}
-
-fn holds_and_records(tab: BrowserTab) -> List<Text> {
-  show_holds(tab)
-  holds = tab.texts(css(".hold"))
-  tab.click("Test records")
-  holds + tab.texts(css("tbody tr"))
 }
 
 test "a change that can't be saved is made in no tab, and the tabs stay in step" {
@@ -204,25 +197,4 @@ test "every change outlasts a browser that's killed" {
   tab.store(:local, "warehouse", on_disk, is_heard: false)
   tab.reload()
   expect holds_and_records(tab) == after
-}
-
-test "the sample stock gets older between visits" {
-  tab = open_tab("/")
-  expect tab.texts(css(".age"))[0] == "379 days in stock on average"
-  tab.close()
-  wait(48h)
-  expect open_tab("/").texts(css(".age"))[0] == "381 days in stock on average"
-}
-
-test "a tab that's opened a day later has the same records, whatever had been saved" {
-  first = open_tab("/")
-  left = each(none, some("nonsense"))
-  first.store(:unsent, "warehouse", left)
-  if each(false, true) {
-    if left is not none { agree_to_carry_on(first) }
-    make(first, :hold)
-  }
-
-  wait(25h)
-  expect holds_and_records(open_tab("/")) == holds_and_records(first)
 }

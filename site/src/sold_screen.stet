@@ -5,7 +5,11 @@ import ./store
 pub view SoldScreen() {
   sales = store.stock.sales
 
-  <CustomerCards label="Sold sets" state="sold" sizes={sales.map(sale => sale.hold.set.members.size)}>
+  <CustomerCards
+    label="Sold sets"
+    state="sold"
+    sizes={sales.map(sale => sale.hold.set.members.size)}
+  >
     view empty() {
       <p class="empty">"No sets have been sold. When a held set is shipped, sell it from Held."</p>
     }

@@ -95,3 +95,20 @@ test "what an earlier version left stops changes too, if it can't be read" {
   expect tab.is_visible("Held (1)") and not is_warned(tab)
   expect tab.stored(:local, "warehouse") == "nonsense"
 }
+
+test "the clerk is told if what was saved can't be read" {
+  tab = open_blank_tab()
+  tab.store(:local, "warehouse", "nonsense")
+  tab.visit("/")
+  expect tab.has_text(css(".alert"), "couldn't be read")
+}
+
+test "a held set isn't held again after the saved stock goes bad" {
+  tab = open_tab("/")
+  hold_set(tab, 1, "Ada")
+  tab.store(:unsent, "warehouse", "nonsense")
+  tab.reload()
+  hold_set(tab, 1, "Ben")
+  expect tab.stored(:unsent, "warehouse") == "nonsense" and tab.is_visible("Held (0)")
+  expect tab.has_text(css("dialog .alert"), "the saved stock can't be read")
+}
