@@ -1,12 +1,22 @@
 import test_tabs { css, open_tab, role, wait }
 import ./page_helpers {
-  enter, headline, hold_set, open_small_stock, save_elsewhere, sell_hold, small_stock,
+  enter, headline, hold_set, keep_made_up_stock, open_small_stock, preview, save_elsewhere,
+  sell_hold, small_stock,
 }
 import ./warehouse { Warehouse }
 
 with test_tabs
 
-test "on a first visit, a set is found, held and sold" {
+const small_delivery = """
+  Module,Model,Shelf,Capacity,Resistance,Damage
+  N-1,Kestrel 60,E01,54.1,1.35,
+  N-2,Kestrel 60,E01,54.1,1.31,Swollen
+  N-3,Kestrel 60,E02,,,
+  N-4,Marlin 75,E02,60,1.2,
+  """
+
+// This is README.md's example, step by step.
+test "on a first visit, a set is found, held and sold, and then a delivery is booked" {
   set_time_limit(120s)
   tab = open_tab("/")
   expect headline(tab) == "4 full sets of 12 × Kestrel 60"
@@ -15,10 +25,23 @@ test "on a first visit, a set is found, held and sold" {
   hold_set(tab, 1, "Ada")
   expect headline(tab) == "3 full sets of 12 × Kestrel 60"
   expect tab.texts(css(".tally")) == ["142 modules qualify: 36 in sets, and 106 left over."]
+  tab.click("Held (1)")
+  tab.click("Pick list for hold 1")
+  expect tab.count(css("dialog tbody tr")) == 12
+  tab.click("Close")
   sell_hold(tab, 1)
   expect tab.is_visible("Held (0)") and tab.is_visible("Sold (1)")
   tab.click("Find sets")
   expect headline(tab) == "3 full sets of 12 × Kestrel 60"
+
+  preview(tab, small_delivery)
+  expect tab.texts(css(".counts dd")) == ["3", "1", "0", "0", "1", "1"]
+  keep_made_up_stock(tab)
+  tab.click("Book this delivery")
+  expect tab.is_visible("Booked 4 modules.")
+  tab.type(css("input[type=search]"), "N-3")
+  tab.click("Edit N-3")
+  expect tab.is_focused("Measured capacity, Ah")
 }
 
 test "the sets are listed with their ranges, spreads and ages" {
