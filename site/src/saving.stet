@@ -6,7 +6,7 @@ import ./store
 import ./turns { Revision, Turn, take_turn }
 import ./warehouse { Warehouse }
 
-// Why the storage wouldn't take a change, whatever that was.
+// What can stop any change from being saved, even one that the rules allow.
 pub table Trouble | message: Str {
   unsaved         | "Your changes couldn't be saved, so none were made. This browser's storage may be full or blocked."
   unreadable      | "Nothing can be changed while the saved stock can't be read. See the warning at the top of the page."
