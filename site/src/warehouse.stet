@@ -129,7 +129,16 @@ pub fn Warehouse.pool(self, order: Order) -> Pool {
 
   sold = @buyers()
   var free = List<Candidate>()
-  for module in @modules {
+  for at, module in @modules {
+    // The prover can do without this, but only by its longer search.
+    invariant every earlier in 0..at {
+      if @modules[earlier].candidate() is some(found)
+          and order.accepts(found)
+          and not @is_promised(earlier) {
+        free.has(found)
+      }
+    }
+
     if sold.has(module.id) { continue }
     candidate = module.candidate() else continue
     if order.accepts(candidate) and not @is_held(module.id) { free.push(candidate) }
